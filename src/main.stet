@@ -1,0 +1,57 @@
+// A service that tells a painting student which dabs to add next to reach a target color.
+//
+// What must never happen, and what stops it:
+// - A student publishes or changes a palette. `State.rules` refuses that, whichever route tries.
+
+import cores
+import settings
+import system
+import server/auth
+import server/config
+import server/http
+import server/members
+import server/saved_state
+import ./accounts
+import ./palette_routes
+import ./state { database, teacher_role }
+
+fn add_routes(edit router: http.Router<Text>) {
+  accounts.add_routes(edit router)
+  palette_routes.add_routes(edit router)
+  router.health("/healthz", () => true)
+}
+
+fn sign_in(request: http.SignInRequest) -> auth.SignIn<Text> {
+  members.identify_caller(request, database.members())
+}
+
+// HOSTS lists the names that the server answers to, and DATA is the folder for its data.
+// TEACHER_NAME and TEACHER_PASSWORD add a teacher. Everyone who signs up is a student.
+fn main() {
+  system.private_file_modes()  // so that this machine's other users can't read what it saves
+  host = settings.host("HOST") else "127.0.0.1"
+  port = settings.port("PORT") else 8080
+
+  http_config = http.Config {
+    max_body: 65_536,
+    staff_role: teacher_role,
+    logged_params: ["id"],  // The log shows each write's :id, so it mustn't be a secret.
+  }
+
+  // Check the settings first, since opening the data may upgrade it, and that can't be undone.
+  http_config.validate(host)
+  with saved_state.Store = database.open() {
+    members.add_admin_from_env("TEACHER_NAME", "TEACHER_PASSWORD", database, role: teacher_role)
+    cores.each(config.core_count(port), _ => {
+      http.serve(
+        host,
+        port,
+        http_config,
+        sign_in,
+        http.coded_errors,
+        add_routes,
+        store: database.upkeep(),
+      )
+    })
+  }
+}

@@ -1,0 +1,87 @@
+// These tests run the real server on a simulated network, disk and clock.
+import json
+import server/access_test { Customer }
+import server/request_search
+import server/scenarios { Reply, TestClient, anonymous, as_user, day, kill, start, wait }
+import ./samples { zorn }
+
+fn with_server(scene: fn()) {
+  settings = ["TEACHER_NAME=teacher", "TEACHER_PASSWORD=teacher password"]
+  scenarios.run(main, settings: settings, scene)
+}
+
+fn sign_up(name: Str) -> TestClient {
+  as_user(name).with_login(anonymous().post("/join", "name={name}&password={name}+password", :form))
+}
+
+fn log_in(name: Str) -> TestClient {
+  as_user(name)
+    .with_login(anonymous().post("/login", "name={name}&password={name}+password", :form))
+}
+
+test "a teacher publishes a palette, which outlasts a crash and which students can read"
+    with scenarios {
+  with_server(() => {
+    (teacher, ann) = (log_in("teacher"), sign_up("ann"))
+    expect ann.post("/palettes", json.encode(zorn())).status() == 403
+    expect teacher.post("/palettes", json.encode(zorn())).status() == 201
+
+    kill()
+    start([])
+    expect anonymous().get("/palettes").status() == 401
+    listed = ann.get("/palettes")
+    expect listed.int_at("items.size") == 1
+    expect listed.json_at("items.0.paints") == json.encode(zorn().paints)
+  })
+}
+
+test "a palette that couldn't be mixed is refused" with scenarios {
+  with_server(() => {
+    teacher = log_in("teacher")
+    gray = `{"name":"gray","absorption":[1],"scattering":[1]}`
+    for paints in [
+      "",
+      "{gray},{gray}",
+      `{"name":"negative","absorption":[-1],"scattering":[2]}`,
+      `{"name":"clear","absorption":[0],"scattering":[0]}`,
+      `{"name":"uneven","absorption":[1],"scattering":[1,1]}`,
+      `{"name":"two bands","absorption":[1,1],"scattering":[1,1]}`,
+    ] {
+      body = `{"name":"Grays","bands":["all"],"paints":[` + paints + "]}"
+      expect teacher.post("/palettes", body).status() == 400
+    }
+  })
+}
+
+// Creates one student, and sends the requests that the generated tests couldn't make up.
+fn set_up_customer(name: Str) -> Customer {
+  teacher = log_in("teacher")
+  _ = teacher.post("/palettes", json.encode(zorn()))
+  (student, spare) = (sign_up(name), log_in(name))
+  Customer {
+    people: [student],
+    staff: [teacher],
+    staff_only: ["POST /palettes"],
+    leavers: [(spare, spare.new_request("POST", "/logout", ""))],
+  }
+}
+
+test "each route keeps students apart" with scenarios {
+  set_time_limit(5m)
+  access_test.run(with_server, set_up_customer, [:shared("GET /palettes/*")])
+}
+
+// This sends thousands of generated requests, and fails if one breaks a rule in state.stet, causes
+// a panic or gets a 500.
+test "no sequence of requests breaks a rule" (seed: request_search.Seed) with scenarios {
+  request_search.run(with_server, seed, set_up_customer)
+}
+
+test "an old session needs the password to delete the account" with scenarios {
+  with_server(() => {
+    ann = sign_up("ann")
+    wait(day)
+    expect ann.delete("/me").status() == 403
+    expect ann.call("DELETE", "/me", `{"password":"ann password"}`).status() == 204
+  })
+}

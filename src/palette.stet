@@ -1,0 +1,26 @@
+// The paints that a teacher has measured. Elsewhere a paint is known by its position in its
+// palette.
+import json { Json }
+
+pub const max_bands = 40
+pub const max_paints = 16
+
+pub type Name = Text
+  where 1 <= it.char_count() <= 80 and not it.is_blank(),
+    "must be 1 to 80 characters, and not blank"
+
+// Per unit of weight. Any unit will do, as long as the whole palette uses it.
+pub type Coefficient = F64 where 0.0 <= it <= 1_000_000.0, "must be from 0 to 1000000"
+
+pub data Paint is Json { name: Name, absorption: List<Coefficient>, scattering: List<Coefficient> }
+  where absorption.size == scattering.size, "needs as many values for scattering as for absorption",
+    every band in 0..absorption.size { absorption[band] + scattering[band] >= 0.000_001 },
+    "must absorb or scatter some light in every band"
+
+pub data Palette is Json { name: Name, bands: List<Name>, paints: List<Paint> }
+  where 1 <= bands.size <= max_bands, "must have 1 to 40 bands",
+    1 <= paints.size <= max_paints, "must have 1 to 16 paints",
+    every paint in paints { paint.absorption.size == bands.size },
+    "needs a value for each band in every paint",
+    Set.of(paints.map(paint => paint.name)).size == paints.size,
+    "can't have two paints with the same name"

@@ -1,0 +1,16 @@
+// Paints and colors that several modules' tests share.
+import ./palette { Paint, Palette }
+
+// Anders Zorn's four paints, in blue, green and red light.
+pub fn zorn() -> Palette {
+  Palette {
+    name: "Zorn",
+    bands: ["blue", "green", "red"],
+    paints: [
+      Paint { name: "white", absorption: [0.01, 0.005, 0.005], scattering: [1.0, 1.0, 1.0] },
+      Paint { name: "ochre", absorption: [2.4, 0.45, 0.15], scattering: [0.3, 0.5, 0.55] },
+      Paint { name: "red", absorption: [4.0, 3.6, 0.1], scattering: [0.2, 0.25, 0.6] },
+      Paint { name: "black", absorption: [5.0, 5.2, 5.4], scattering: [0.2, 0.2, 0.2] },
+    ],
+  }
+}

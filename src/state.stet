@@ -1,0 +1,33 @@
+// The stored data, and the rules that every change to it follows.
+import server/saved_state { Tx }
+import server/store
+import ./palette { Palette }
+
+pub const teacher_role = 1
+
+pub type State { pub palettes: store.Table<Text, Palette> = store.Table() }
+pub State is store.Tables
+
+pub const database = saved_state.Database<State>.new()
+
+// Deletes a removed member's rows. The library calls it as that member.
+pub fn State.remove_member(edit self, edit _tx: Tx, _member_id: Str) {
+  // A new table won't compile until it's listed here. What a teacher published stays.
+  State { palettes: _ } = self
+}
+
+pub State is saved_state.Stored {
+  keeps_members = true
+
+  // This runs after every change, whichever route made it. If a rule is broken, nothing is saved.
+  fn rules(before: State, after: State, edit tx: Tx) {
+    State { palettes } = after  // A new table won't compile until it's listed here.
+    is_teacher = tx.role >= teacher_role
+
+    by_teacher = palettes.all_changes(before.palettes, (_, _, _) => is_teacher)
+    tx.guard_rule("only a teacher publishes a palette", by_teacher)
+
+    // Students' rows refer to a palette's paints and bands by position.
+    tx.guard_rule("a palette never changes", palettes.all_old_rows(before.palettes, _ => false))
+  }
+}
