@@ -1,7 +1,7 @@
 // A service that tells a painting student which dabs to add next to reach a target color.
 //
 // What must never happen, and what stops it:
-// - A student publishes or changes a palette. `State.rules` refuses that, whichever route tries.
+// - A student sets a palette or a target. `State.rules` refuses that, whichever route tries.
 
 import cores
 import settings
@@ -35,7 +35,7 @@ fn main() {
   http_config = http.Config {
     max_body: 65_536,
     staff_role: teacher_role,
-    logged_params: ["id"],  // The log shows each write's :id, so it mustn't be a secret.
+    logged_params: ["palette", "id"],
   }
 
   // Check the settings first, since opening the data may upgrade it, and that can't be undone.

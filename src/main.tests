@@ -3,7 +3,7 @@ import json
 import server/access_test { Customer }
 import server/request_search
 import server/scenarios { Reply, TestClient, anonymous, as_user, day, kill, start, wait }
-import ./samples { zorn }
+import ./samples { flesh, zorn }
 
 fn with_server(scene: fn()) {
   settings = ["TEACHER_NAME=teacher", "TEACHER_PASSWORD=teacher password"]
@@ -53,15 +53,35 @@ test "a palette that couldn't be mixed is refused" with scenarios {
   })
 }
 
+test "a teacher sets a target in a palette's bands, and can withdraw it" with scenarios {
+  with_server(() => {
+    (teacher, ann) = (log_in("teacher"), sign_up("ann"))
+    palette = teacher.post("/palettes", json.encode(zorn())).text_at("id")
+    targets = "/palettes/{palette}/targets"
+    gray = `{"name":"gray","color":[0.2,0.2,0.2]}`
+    expect ann.post(targets, gray).status() == 403
+    expect teacher.post("/palettes/unknown/targets", gray).status() == 404
+    expect teacher.post(targets, `{"name":"gray","color":[0.2,0.2]}`).status() == 400
+    expect teacher.post(targets, `{"name":"gray","color":[20,20,20]}`).status() == 400
+
+    id = teacher.post(targets, gray).text_at("id")
+    expect ann.get(targets).json_at("items.0.tolerance") == "1.00"
+    expect ann.delete("{targets}/{id}").status() == 403
+    expect teacher.delete("{targets}/{id}").status() == 204
+    expect ann.get(targets).int_at("items.size") == 0
+  })
+}
+
 // Creates one student, and sends the requests that the generated tests couldn't make up.
 fn set_up_customer(name: Str) -> Customer {
   teacher = log_in("teacher")
-  _ = teacher.post("/palettes", json.encode(zorn()))
+  palette = teacher.post("/palettes", json.encode(zorn())).text_at("id")
+  _ = teacher.post("/palettes/{palette}/targets", json.encode(flesh()))
   (student, spare) = (sign_up(name), log_in(name))
   Customer {
     people: [student],
     staff: [teacher],
-    staff_only: ["POST /palettes"],
+    staff_only: ["POST DELETE /palettes/*"],
     leavers: [(spare, spare.new_request("POST", "/logout", ""))],
   }
 }

@@ -1,6 +1,8 @@
 // The paints that a teacher has measured. Elsewhere a paint is known by its position in its
 // palette.
+import error
 import json { Json }
+import ./color { Reflectance }
 
 pub const max_bands = 40
 pub const max_paints = 16
@@ -24,3 +26,13 @@ pub data Palette is Json { name: Name, bands: List<Name>, paints: List<Paint> }
     "needs a value for each band in every paint",
     Set.of(paints.map(paint => paint.name)).size == paints.size,
     "can't have two paints with the same name"
+
+// Refuses a color that wasn't measured in this palette's bands.
+pub fn Palette.check_bands(self, color: [Reflectance]) {
+  if color.size != @bands.size {
+    fail error.with_field(
+      error.bad_request("needs {@bands.size} values, one for each band"),
+      "color",
+    )
+  }
+}

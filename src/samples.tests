@@ -1,5 +1,6 @@
 // Paints and colors that several modules' tests share.
 import ./palette { Paint, Palette }
+import ./target { Target }
 
 // Anders Zorn's four paints, in blue, green and red light.
 pub fn zorn() -> Palette {
@@ -14,3 +15,6 @@ pub fn zorn() -> Palette {
     ],
   }
 }
+
+// About 20 parts of white, 4 of ochre and 1 of red.
+pub fn flesh() -> Target { Target { name: "flesh", color: [0.34, 0.51, 0.77] } }

@@ -2,10 +2,15 @@
 import server/saved_state { Tx }
 import server/store
 import ./palette { Palette }
+import ./target { Target }
 
 pub const teacher_role = 1
 
-pub type State { pub palettes: store.Table<Text, Palette> = store.Table() }
+pub type State {
+  pub palettes: store.Table<Text, Palette> = store.Table(),
+  pub targets: store.Table<(Text, Text), Target> = store.Table(),  // by palette and id
+}
+
 pub State is store.Tables
 
 pub const database = saved_state.Database<State>.new()
@@ -13,7 +18,7 @@ pub const database = saved_state.Database<State>.new()
 // Deletes a removed member's rows. The library calls it as that member.
 pub fn State.remove_member(edit self, edit _tx: Tx, _member_id: Str) {
   // A new table won't compile until it's listed here. What a teacher published stays.
-  State { palettes: _ } = self
+  State { palettes: _, targets: _ } = self
 }
 
 pub State is saved_state.Stored {
@@ -21,11 +26,12 @@ pub State is saved_state.Stored {
 
   // This runs after every change, whichever route made it. If a rule is broken, nothing is saved.
   fn rules(before: State, after: State, edit tx: Tx) {
-    State { palettes } = after  // A new table won't compile until it's listed here.
+    State { palettes, targets } = after  // A new table won't compile until it's listed here.
     is_teacher = tx.role >= teacher_role
 
     by_teacher = palettes.all_changes(before.palettes, (_, _, _) => is_teacher)
-    tx.guard_rule("only a teacher publishes a palette", by_teacher)
+      and targets.all_changes(before.targets, (_, _, _) => is_teacher)
+    tx.guard_rule("only a teacher sets palettes and targets", by_teacher)
 
     // Students' rows refer to a palette's paints and bands by position.
     tx.guard_rule("a palette never changes", palettes.all_old_rows(before.palettes, _ => false))

@@ -1,10 +1,11 @@
 // These tests break each rule in `State.rules` on purpose. The routes never do, so nothing else
 // would notice if a rule were weakened or removed.
-import ./samples { zorn }
+import ./samples { flesh, zorn }
 
 fn atelier() -> State {
   var state = State {}
   state.palettes.insert("zorn", zorn())
+  state.targets.insert(("zorn", "flesh"), flesh())
   state
 }
 
@@ -18,9 +19,12 @@ fn is_allowed(user_id: Str, make_edit: fn(edit State)) -> Bool {
   tx.broken_rule is none
 }
 
-test "only a teacher publishes a palette" {
+test "only a teacher sets palettes and targets" {
   expect is_allowed("teacher", state => state.palettes.insert("new", zorn()))
   expect not is_allowed("ann", state => state.palettes.insert("new", zorn()))
+  expect is_allowed("teacher", state => state.targets.remove(("zorn", "flesh")))
+  expect not is_allowed("ann", state => state.targets.remove(("zorn", "flesh")))
+  expect not is_allowed("ann", state => state.targets.insert(("zorn", "new"), flesh()))
 }
 
 test "a palette never changes" {
