@@ -2,6 +2,8 @@
 //
 // What must never happen, and what stops it:
 // - A student sets a palette or a target. `State.rules` refuses that, whichever route tries.
+// - Someone reads or changes another student's rows. The claim below and those in access.stet rule
+//   out reading, and `State.rules` refuses a change.
 
 import cores
 import settings
@@ -10,14 +12,22 @@ import server/auth
 import server/config
 import server/http
 import server/members
+import server/private_rows
 import server/saved_state
+import ./access
 import ./accounts
+import ./kit_routes
 import ./palette_routes
 import ./state { database, teacher_role }
+
+// A student's row can only be read for her, once she's signed in or in a change that's made for
+// her.
+claim never uses private_rows.read_as except [access.viewer_for, access.writer_for]
 
 fn add_routes(edit router: http.Router<Text>) {
   accounts.add_routes(edit router)
   palette_routes.add_routes(edit router)
+  kit_routes.add_routes(edit router)
   router.health("/healthz", () => true)
 }
 

@@ -72,12 +72,37 @@ test "a teacher sets a target in a palette's bands, and can withdraw it" with sc
   })
 }
 
+const kit_json = """
+  \{"spoonful_mg": 2000, "tubes": \{
+    "white": \{"dabs": 500, "dab_mg": 200}, "ochre": \{"dabs": 500, "dab_mg": 100},
+    "red": \{"dabs": 500, "dab_mg": 50}, "black": \{"dabs": 500, "dab_mg": 20}}}
+  """
+
+test "a student says which of a palette's paints she has" with scenarios {
+  with_server(() => {
+    (ann, bo) = (sign_up("ann"), sign_up("bo"))
+    palette = log_in("teacher").post("/palettes", json.encode(zorn())).text_at("id")
+    kit = "/kits/{palette}"
+    expect ann.put("/kits/unknown", kit_json).status() == 404
+    expect ann.put(kit, kit_json.replace("ochre", "umber")).text_at("field") == "tubes.umber"
+    expect ann.put(kit, kit_json.replace("500", "0.5")).status() == 400
+    expect ann.put(kit, kit_json).status() == 200
+    expect ann.get(kit).int_at("tubes.red.dab_mg") == 50
+    expect bo.get(kit).status() == 404
+
+    expect ann.put(kit, `{"spoonful_mg":900,"tubes":{"red":{"dabs":0,"dab_mg":5}}}`).status() == 200
+    expect ann.get(kit).int_at("tubes.red.dabs") == 0
+    expect not ann.get(kit).contains("white")
+  })
+}
+
 // Creates one student, and sends the requests that the generated tests couldn't make up.
 fn set_up_customer(name: Str) -> Customer {
   teacher = log_in("teacher")
   palette = teacher.post("/palettes", json.encode(zorn())).text_at("id")
   _ = teacher.post("/palettes/{palette}/targets", json.encode(flesh()))
   (student, spare) = (sign_up(name), log_in(name))
+  _ = student.put("/kits/{palette}", kit_json)
   Customer {
     people: [student],
     staff: [teacher],
@@ -88,7 +113,12 @@ fn set_up_customer(name: Str) -> Customer {
 
 test "each route keeps students apart" with scenarios {
   set_time_limit(5m)
-  access_test.run(with_server, set_up_customer, [:shared("GET /palettes/*")])
+
+  // Every student may use any of the teacher's palettes and targets.
+  access_test.run(with_server, set_up_customer, [
+    :shared("GET /palettes/*"),
+    :shared_input("/kits/*", "palette"),
+  ])
 }
 
 // This sends thousands of generated requests, and fails if one breaks a rule in state.stet, causes

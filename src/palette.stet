@@ -36,3 +36,19 @@ pub fn Palette.check_bands(self, color: [Reflectance]) {
     )
   }
 }
+
+// Refuses a name that isn't in the palette, as a mistake in the request's `field`.
+pub fn Palette.position_of(self, name: Str, field: Str) -> Size {
+  @paints.find_where(paint => paint.name == name)
+    else fail error.with_field(error.bad_request("isn't in the palette"), "{field}.{name}")
+}
+
+// Lists a value under each paint's name, and leaves out the paints that have none.
+pub fn Palette.by_name<T>(self, value_for: fn(Size) -> T?) -> Map<Text, T> {
+  var named = Map<Text, T>()
+  for position, paint in @paints {
+    if value_for(position) is some(value) { named[paint.name] = value }
+  }
+
+  named
+}

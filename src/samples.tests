@@ -1,4 +1,6 @@
 // Paints and colors that several modules' tests share.
+import ./dabs { Dabs }
+import ./kit { Kit }
 import ./palette { Paint, Palette }
 import ./target { Target }
 
@@ -18,3 +20,8 @@ pub fn zorn() -> Palette {
 
 // About 20 parts of white, 4 of ochre and 1 of red.
 pub fn flesh() -> Target { Target { name: "flesh", color: [0.34, 0.51, 0.77] } }
+
+// 500 dabs of each of Zorn's paints, with smaller dabs of the stronger ones.
+pub fn full_kit() -> Kit {
+  Kit { tubes: [200, 100, 50, 20].map(each_mg => Dabs { count: 500, each_mg }), spoonful_mg: 2_000 }
+}

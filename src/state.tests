@@ -1,11 +1,15 @@
 // These tests break each rule in `State.rules` on purpose. The routes never do, so nothing else
 // would notice if a rule were weakened or removed.
-import ./samples { flesh, zorn }
+import ./samples { flesh, full_kit, zorn }
 
 fn atelier() -> State {
   var state = State {}
   state.palettes.insert("zorn", zorn())
   state.targets.insert(("zorn", "flesh"), flesh())
+  for student in ["ann", "bo"] {
+    state.kits.insert((student, "zorn"), Private(student, full_kit()))
+  }
+
   state
 }
 
@@ -31,4 +35,16 @@ test "a palette never changes" {
   renamed = Palette { ..zorn(), name: "Other" }
   expect not is_allowed("teacher", state => state.palettes.put("zorn", renamed))
   expect not is_allowed("teacher", state => state.palettes.remove("zorn"))
+}
+
+test "a student changes only her own rows" {
+  expect is_allowed("ann", state => state.kits.remove(("ann", "zorn")))
+  expect not is_allowed(each("bo", "teacher"), state => state.kits.remove(("ann", "zorn")))
+  expect not is_allowed("bo", state => state.kits.put(("bo", "zorn"), Private("ann", full_kit())))
+}
+
+test "a removed member's rows are deleted, and nobody else's are" {
+  var state = atelier(), tx = saved_state.fake_tx("ann", Moment.epoch())
+  state.remove_member(edit tx, "ann")
+  expect state.kits.all().keys() == [("bo", "zorn")]
 }

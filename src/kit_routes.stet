@@ -1,0 +1,56 @@
+// A student says which paints she has, and reads back what's left.
+import error
+import json { Json }
+import server/http { Request, Response, SignedIn }
+import server/private_rows { Private }
+import server/verbs { Verbs }
+import ./access
+import ./dabs { DabCount, Dabs, DabWeight }
+import ./kit { Kit, Spoonful }
+import ./palette { Palette }
+import ./state { database }
+
+pub fn add_routes(edit router: http.Router<Text>) {
+  router.write("PUT /kits/:palette", stock_kit)
+  router.read("GET /kits/:palette", show_kit)
+}
+
+data TubeView is Json { dabs: Int, dab_mg: Int }
+data KitView is Json { palette: Text, spoonful_mg: Int, tubes: Map<Text, TubeView> }
+
+fn kit_view(palette_id: Str, palette: Palette, kit: Kit) -> KitView {
+  tubes = palette.by_name(paint => {
+    tube = kit.tubes[paint]
+    if tube.each_mg > 0 { TubeView { dabs: tube.count, dab_mg: tube.each_mg } } else { none }
+  })
+
+  KitView { palette: palette_id, spoonful_mg: kit.spoonful_mg, tubes }
+}
+
+data SentTube is Json { dabs: DabCount, dab_mg: DabWeight }
+data SentKit is Json { spoonful_mg: Spoonful, tubes: Map<Text, SentTube> }
+
+fn stock_kit(caller: SignedIn<Text>, request: Request, palette: Str, sent: SentKit) -> Response {
+  database.write(request, caller, (state, tx) => {
+    viewer = access.writer_for(tx)
+    paints = error.found(state.palettes.get(palette))
+    var tubes = List.filled(paints.paints.size, Dabs {})
+    for name, tube in sent.tubes {
+      tubes[paints.position_of(name, field: "tubes")] = Dabs {
+        count: tube.dabs,
+        each_mg: tube.dab_mg,
+      }
+    }
+
+    kit = Kit { tubes, spoonful_mg: sent.spoonful_mg }
+    state.kits.put(viewer.key(palette), Private(tx.user_id, kit))
+    http.json_of(200, kit_view(palette, paints, kit))
+  })
+}
+
+fn show_kit(caller: SignedIn<Text>, request: Request, palette: Str) -> KitView {
+  database.read(request, state => {
+    kit = error.found(access.kit(state, access.viewer_for(caller), palette))
+    kit_view(palette, error.found(state.palettes.get(palette)), kit)
+  })
+}
