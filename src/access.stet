@@ -3,6 +3,7 @@ import server/http
 import server/private_rows { Private, Reader }
 import server/saved_state { Tx }
 import ./kit { Kit }
+import ./mixture { Mixture }
 import ./state { State }
 
 // Who is asking. The field is private, so that handlers can't read a row themselves.
@@ -27,12 +28,18 @@ pub fn Viewer.student(self) -> Str { @reader.owner }
 pub fn Viewer.key(self, id: Str) -> (Text, Text) { (@student(), id) }
 
 // Returns none if the row is someone else's.
-pub fn Viewer.open<T: Copy>(self, stored: Private<T>) -> T? {
+pub fn Viewer.open<T>(self, stored: Private<T>) -> read T? {
   claim if result is not none { stored.owner == @reader.owner }
 
   stored.read(@reader)
 }
 
 pub fn kit(state: State, viewer: Viewer, palette: Str) -> Kit? {
-  viewer.open(try state.kits.get(viewer.key(palette)))
+  stored = try state.kits.get(viewer.key(palette))
+  viewer.open(stored)
+}
+
+pub fn mixture(state: State, viewer: Viewer, id: Str) -> Mixture? {
+  stored = try state.mixtures.get(viewer.key(id))
+  viewer.open(stored)
 }

@@ -1,7 +1,33 @@
 // The paints of one palette that a student has.
-import ./dabs { Dabs }
+import ./dabs { DabCount, Dabs }
 
 pub type Spoonful = Int where 1 <= it <= 100_000, "must be from 1 to 100000"
 
 // `tubes` has what's left of each of the palette's paints.
 pub data Kit { tubes: List<Dabs>, spoonful_mg: Spoonful }
+
+// Whether the student has this many dabs of each paint.
+pub fn Kit.has(self, counts: [DabCount]) -> Bool {
+  counts.size == @tubes.size
+    and every paint in 0..counts.size { counts[paint] <= @tubes[paint].count }
+}
+
+// This many dabs of each paint, at the weights of the student's dabs.
+pub fn Kit.dabs(self, counts: [DabCount]) -> List<Dabs> {
+  require @has(counts)
+
+  List.filled_by(counts.size, paint => Dabs {
+    count: counts[paint],
+    each_mg: @tubes[paint].each_mg,
+  })
+}
+
+pub fn Kit.use_up(edit self, counts: [DabCount]) {
+  require @has(counts)
+  claim @tubes.size == counts.size
+  claim every paint in 0..counts.size {
+    @tubes[paint].count == (old @tubes)[paint].count - counts[paint]
+  }
+
+  for paint, count in counts { @tubes[paint].count -= count }
+}

@@ -4,6 +4,7 @@
 // - A student sets a palette or a target. `State.rules` refuses that, whichever route tries.
 // - Someone reads or changes another student's rows. The claim below and those in access.stet rule
 //   out reading, and `State.rules` refuses a change.
+// - Paint goes missing from a recipe. The claims on `Recipe` and `Mixture.take_step` rule that out.
 
 import cores
 import settings
@@ -17,6 +18,7 @@ import server/saved_state
 import ./access
 import ./accounts
 import ./kit_routes
+import ./mixture_routes
 import ./palette_routes
 import ./state { database, teacher_role }
 
@@ -28,6 +30,7 @@ fn add_routes(edit router: http.Router<Text>) {
   accounts.add_routes(edit router)
   palette_routes.add_routes(edit router)
   kit_routes.add_routes(edit router)
+  mixture_routes.add_routes(edit router)
   router.health("/healthz", () => true)
 }
 

@@ -1,5 +1,6 @@
 // These tests run the real server on a simulated network, disk and clock.
 import json
+import tasks
 import server/access_test { Customer }
 import server/request_search
 import server/scenarios { Reply, TestClient, anonymous, as_user, day, kill, start, wait }
@@ -96,13 +97,114 @@ test "a student says which of a palette's paints she has" with scenarios {
   })
 }
 
+// The ids of Zorn's palette and of a target in it.
+data Lesson { palette: Text, target: Text }
+
+fn set_lesson(teacher: TestClient) -> Lesson {
+  palette = teacher.post("/palettes", json.encode(zorn())).text_at("id")
+  target = teacher.post("/palettes/{palette}/targets", json.encode(flesh())).text_at("id")
+  Lesson { palette, target }
+}
+
+fn Lesson.kit(self) -> Text { "/kits/{@palette}" }
+
+fn Lesson.start(self, student: TestClient, add: Str) -> Reply {
+  student.post("/mixtures", "\{\"palette\":\"{@palette}\",\"target\":\"{@target}\",\"add\":{add}}")
+}
+
+// Gives the student a full kit, and returns the path of her new mixture.
+fn Lesson.begin(self, student: TestClient, add: Str) -> Text {
+  _ = student.put(@kit(), kit_json)
+  "/mixtures/" + @start(student, add).text_at("id")
+}
+
+test "a mixture's recipe shows every addition and every portion set aside" with scenarios {
+  with_server(() => {
+    (lesson, ann) = (set_lesson(log_in("teacher")), sign_up("ann"))
+    mixture = lesson.begin(ann, `{"white":10,"ochre":10}`)
+    expect ann.post("{mixture}/steps", `{"keep_mg":1000,"add":{"red":2}}`).status() == 201
+
+    // Other dabs from now on don't change what was recorded.
+    expect ann.get(lesson.kit()).int_at("tubes.red.dabs") == 498
+    _ = ann.put(lesson.kit(), kit_json.replace("50}", "70}"))
+    shown = ann.get(mixture)
+    expect shown.json_at("recipe.weight_mg") == "1100.000"
+    expect shown.json_at("recipe.paints.white")
+      == `{"added_mg":2000.000,"set_aside_mg":1333.334,"in_mixture_mg":666.666}`
+    expect shown.json_at("recipe.steps.1.set_aside_mg") == `{"white":1333.334,"ochre":666.666}`
+    expect shown.json_at("recipe.steps.1.add") == `{"red":{"dabs":2,"dab_mg":50}}`
+
+    expect ann.get("/mixtures").text_at("items.0.target") == "flesh"
+    expect ann.delete(mixture).status() == 204
+    expect ann.get(mixture).status() == 404
+  })
+}
+
+test "a step that couldn't have been made is refused, and changes nothing" with scenarios {
+  with_server(() => {
+    (lesson, ann) = (set_lesson(log_in("teacher")), sign_up("ann"))
+    expect lesson.start(ann, `{"white":1}`).text_at("error") == "no_kit"
+    mixture = lesson.begin(ann, `{"white":10}`)
+    before = (ann.get(mixture).body, ann.get(lesson.kit()).body)
+    expect lesson.start(ann, `{"white":0}`).status() == 400
+    for (step, status) in [
+      (`{}`, 400),
+      (`{"add":{"red":1.5}}`, 400),
+      (`{"add":{"red":-1}}`, 400),
+      (`{"add":{"umber":1}}`, 400),
+      (`{"keep_mg":0}`, 400),
+      (`{"keep_mg":2000}`, 409),
+      (`{"keep_mg":100,"add":{"red":1,"white":491}}`, 409),
+    ] {
+      expect ann.post("{mixture}/steps", step).status() == status
+    }
+
+    expect (ann.get(mixture).body, ann.get(lesson.kit()).body) == before
+  })
+}
+
+test "two mixtures can't both have the last of a paint" with scenarios {
+  with_server(() => {
+    (lesson, ann) = (set_lesson(log_in("teacher")), sign_up("ann"))
+    mixtures = [lesson.begin(ann, `{"white":1}`), lesson.begin(ann, `{"white":1}`)]
+    statuses = simulate(only: [], () => {
+      tasks.map_index(2, i => ann.post("{mixtures[i]}/steps", `{"add":{"red":300}}`).status())
+    })
+
+    expect statuses.sorted() == [201, 409]
+    expect ann.get(lesson.kit()).int_at("tubes.red.dabs") == 200
+  })
+}
+
+fn add_red(student: TestClient, mixture: Str, key: Int) -> Reply {
+  student.with_header("idempotency-key", "key-{key}").post("{mixture}/steps", `{"add":{"red":1}}`)
+}
+
+// This runs many times, each with a different crash, power loss or disk fault.
+test "whatever fails, a step is kept once it's acknowledged, and a retry doesn't count it twice"
+    with scenarios {
+  set_time_limit(120s)
+  with_server(() => {
+    (lesson, ann) = (set_lesson(log_in("teacher")), sign_up("ann"))
+    mixture = lesson.begin(ann, `{"white":10}`)
+    replies = simulate(() => tasks.map_index(3, key => add_red(ann, mixture, key)))
+    saved = ann.get(mixture).int_at("recipe.steps.size") - 1
+    expect saved >= replies.count(reply => reply.end is :status(201))
+    expect ann.get(lesson.kit()).int_at("tubes.red.dabs") == 500 - saved
+
+    for key in 0..3 { expect add_red(ann, mixture, key).status() == 201 }
+    expect ann.get(mixture).int_at("recipe.steps.size") == 4
+    expect ann.get(lesson.kit()).int_at("tubes.red.dabs") == 497
+  })
+}
+
 // Creates one student, and sends the requests that the generated tests couldn't make up.
 fn set_up_customer(name: Str) -> Customer {
   teacher = log_in("teacher")
-  palette = teacher.post("/palettes", json.encode(zorn())).text_at("id")
-  _ = teacher.post("/palettes/{palette}/targets", json.encode(flesh()))
+  lesson = set_lesson(teacher)
   (student, spare) = (sign_up(name), log_in(name))
-  _ = student.put("/kits/{palette}", kit_json)
+  mixture = lesson.begin(student, `{"white":20}`)
+  _ = student.post("{mixture}/steps", `{"keep_mg":3000,"add":{"ochre":2}}`)
   Customer {
     people: [student],
     staff: [teacher],
@@ -118,6 +220,8 @@ test "each route keeps students apart" with scenarios {
   access_test.run(with_server, set_up_customer, [
     :shared("GET /palettes/*"),
     :shared_input("/kits/*", "palette"),
+    :shared_input("POST /mixtures", "palette"),
+    :shared_input("POST /mixtures", "target"),
   ])
 }
 

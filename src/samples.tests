@@ -1,6 +1,7 @@
 // Paints and colors that several modules' tests share.
-import ./dabs { Dabs }
+import ./dabs { DabCount, Dabs }
 import ./kit { Kit }
+import ./mixture { Mixture }
 import ./palette { Paint, Palette }
 import ./target { Target }
 
@@ -24,4 +25,10 @@ pub fn flesh() -> Target { Target { name: "flesh", color: [0.34, 0.51, 0.77] } }
 // 500 dabs of each of Zorn's paints, with smaller dabs of the stronger ones.
 pub fn full_kit() -> Kit {
   Kit { tubes: [200, 100, 50, 20].map(each_mg => Dabs { count: 500, each_mg }), spoonful_mg: 2_000 }
+}
+
+// A mixture of these dabs from a full kit, which aims at `flesh`.
+pub fn mixture_of(counts: [DabCount]) -> Mixture {
+  var kit = full_kit()
+  mixture.start("zorn", flesh(), edit kit, counts)
 }

@@ -1,6 +1,6 @@
 // These tests break each rule in `State.rules` on purpose. The routes never do, so nothing else
 // would notice if a rule were weakened or removed.
-import ./samples { flesh, full_kit, zorn }
+import ./samples { flesh, full_kit, mixture_of, zorn }
 
 fn atelier() -> State {
   var state = State {}
@@ -8,6 +8,7 @@ fn atelier() -> State {
   state.targets.insert(("zorn", "flesh"), flesh())
   for student in ["ann", "bo"] {
     state.kits.insert((student, "zorn"), Private(student, full_kit()))
+    state.mixtures.insert((student, "first"), Private(student, mixture_of([1, 0, 0, 0])))
   }
 
   state
@@ -41,10 +42,22 @@ test "a student changes only her own rows" {
   expect is_allowed("ann", state => state.kits.remove(("ann", "zorn")))
   expect not is_allowed(each("bo", "teacher"), state => state.kits.remove(("ann", "zorn")))
   expect not is_allowed("bo", state => state.kits.put(("bo", "zorn"), Private("ann", full_kit())))
+  expect is_allowed("ann", state => state.mixtures.remove(("ann", "first")))
+  expect not is_allowed("bo", state => state.mixtures.remove(("ann", "first")))
+}
+
+test "a student has at most 1,000 mixtures" {
+  row = Private("ann", mixture_of([1, 0, 0, 0]))
+  expect is_allowed("ann", state => for i in 1..1_000 { state.mixtures.put(("ann", "{i}"), row) })
+  expect not is_allowed(
+    "ann",
+    state => for i in 0..1_000 { state.mixtures.put(("ann", "{i}"), row) },
+  )
 }
 
 test "a removed member's rows are deleted, and nobody else's are" {
   var state = atelier(), tx = saved_state.fake_tx("ann", Moment.epoch())
   state.remove_member(edit tx, "ann")
   expect state.kits.all().keys() == [("bo", "zorn")]
+  expect state.mixtures.all().keys() == [("bo", "first")]
 }
