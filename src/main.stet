@@ -5,6 +5,8 @@
 // - Someone reads or changes another student's rows. The claim below and those in access.stet rule
 //   out reading, and `State.rules` refuses a change.
 // - Paint goes missing from a recipe. The claims on `Recipe` and `Mixture.take_step` rule that out.
+// - A match is confirmed without a measurement, or a saved recipe changes. The claims on `Mixture`
+//   rule those out.
 
 import cores
 import settings
@@ -20,6 +22,7 @@ import ./accounts
 import ./kit_routes
 import ./mixture_routes
 import ./palette_routes
+import ./recipe_routes
 import ./state { database, teacher_role }
 
 // A student's row can only be read for her, once she's signed in or in a change that's made for
@@ -31,6 +34,7 @@ fn add_routes(edit router: http.Router<Text>) {
   palette_routes.add_routes(edit router)
   kit_routes.add_routes(edit router)
   mixture_routes.add_routes(edit router)
+  recipe_routes.add_routes(edit router)
   router.health("/healthz", () => true)
 }
 

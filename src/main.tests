@@ -3,7 +3,9 @@ import json
 import tasks
 import server/access_test { Customer }
 import server/request_search
-import server/scenarios { Reply, TestClient, anonymous, as_user, day, kill, start, wait }
+import server/scenarios {
+  Reply, TestClient, anonymous, as_user, day, kill, power_loss, start, wait,
+}
 import ./samples { flesh, zorn }
 
 fn with_server(scene: fn()) {
@@ -198,6 +200,51 @@ test "whatever fails, a step is kept once it's acknowledged, and a retry doesn't
   })
 }
 
+fn measure(student: TestClient, mixture: Str, color: [F64]) -> Reply {
+  student.post("{mixture}/measurements", json.object().put("color", color).finish())
+}
+
+test "only a measurement confirms a match, and then the recipe is saved for good" with scenarios {
+  with_server(() => {
+    (teacher, ann) = (log_in("teacher"), sign_up("ann"))
+    lesson = set_lesson(teacher)
+    mixture = lesson.begin(ann, `{"white":10,"ochre":4}`)
+    recipe = mixture.replace("mixtures", "recipes")
+    expect measure(ann, mixture, [0.34, 0.51]).status() == 400
+    expect measure(ann, mixture, [0.34, 0.51, 1.01]).status() == 400
+    expect measure(ann, mixture, [0.37, 0.65, 0.77]).json_at("is_matched") == "false"
+
+    // These are the right amounts, but nobody has measured them yet.
+    expect not ann.post("{mixture}/steps", `{"add":{"red":2}}`).contains("measured_at")
+    expect ann.get(recipe).status() == 404 and ann.get("/recipes").int_at("items.size") == 0
+    expect measure(ann, mixture, flesh().color).json_at("is_matched") == "true"
+
+    saved = ann.get(recipe)
+    expect saved.json_at("confirmed_by.distance") == "0.00"
+    expect ann.post("{mixture}/steps", `{"add":{"red":2}}`).text_at("error") == "matched"
+    expect teacher.delete("/palettes/{lesson.palette}/targets/{lesson.target}").status() == 204
+    power_loss()
+    start([])
+    expect ann.get(recipe).body == saved.body and ann.get("/recipes").int_at("items.size") == 1
+  })
+}
+
+test "when a match and a step race, the recipe is the one that was confirmed" with scenarios {
+  with_server(() => {
+    (lesson, ann) = (set_lesson(log_in("teacher")), sign_up("ann"))
+    mixture = lesson.begin(ann, `{"white":10}`)
+    replies = simulate(only: [], () => {
+      tasks.map_index(2, i => {
+        if i == 0 { measure(ann, mixture, flesh().color) } else { add_red(ann, mixture, 0) }
+      })
+    })
+
+    saved = ann.get(mixture.replace("mixtures", "recipes"))
+    expect saved.json_at("recipe") == replies[0].json_at("recipe")
+    expect saved.int_at("recipe.steps.size") == if replies[1].status() == 201 { 2 } else { 1 }
+  })
+}
+
 // Creates one student, and sends the requests that the generated tests couldn't make up.
 fn set_up_customer(name: Str) -> Customer {
   teacher = log_in("teacher")
@@ -205,6 +252,8 @@ fn set_up_customer(name: Str) -> Customer {
   (student, spare) = (sign_up(name), log_in(name))
   mixture = lesson.begin(student, `{"white":20}`)
   _ = student.post("{mixture}/steps", `{"keep_mg":3000,"add":{"ochre":2}}`)
+  _ = measure(student, mixture, [0.5, 0.7, 0.8])
+  _ = measure(student, lesson.begin(student, `{"white":10,"ochre":4,"red":2}`), flesh().color)
   Customer {
     people: [student],
     staff: [teacher],

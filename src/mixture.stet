@@ -1,6 +1,8 @@
 // One attempt by a student to match a target.
 import error
+import json { Json }
 import server/store
+import ./color { Color, Distance }
 import ./dabs { DabCount }
 import ./kit { Kit }
 import ./recipe { Move, Recipe }
@@ -8,17 +10,41 @@ import ./target { Target }
 
 pub const max_steps = 200
 
-// It has its own copy of the target, which the teacher may withdraw.
+// `distance` is from the target.
+pub data Measurement is Json { color: Color, distance: Distance, measured_at: Moment }
+
+// It has its own copy of the target, which the teacher may withdraw. `measurement` is of the
+// mixture as it is now, so it's none after each step.
 pub type Mixture {
   pub readonly palette: Text,
   pub readonly target: Target,
   pub readonly recipe: Recipe,
+  pub readonly measurement: Measurement? = none,
 }
+  // Only a measurement can confirm a match.
+  claim every method except [measure] {
+    if @is_matched() { (old self).is_matched() }
+  }
+  claim every method { identical(@recipe, old @recipe) or @measurement is none }
+  // A saved recipe never changes.
+  claim every method {
+    if (old self).is_matched() { identical(self, old self) }
+  }
 
 pub Mixture is store.Row
 
+// The measurement that showed a match, if there's been one.
+pub fn Mixture.confirmation(self) -> Measurement? {
+  latest = try @measurement
+  if @target.accepts(latest.distance) { latest } else { none }
+}
+
+pub fn Mixture.is_matched(self) -> Bool { @confirmation() is not none }
+
 // A mixture begins with the student's own first guess, so there's always a color to measure.
 pub fn start(palette: Str, target: Target, edit kit: Kit, counts: [DabCount]) -> Mixture {
+  claim if succeeds { result.measurement is none }
+
   var mixture = Mixture { palette, target, recipe: Recipe(kit.tubes.size) }
   mixture.take_step(edit kit, keep_mg: none, counts: counts)
   mixture
@@ -41,6 +67,7 @@ pub fn Mixture.take_step(edit self, edit kit: Kit, keep_mg: Int?, counts: [DabCo
       }
   }
 
+  @check_unfinished()
   if @recipe.steps.size >= max_steps {
     fail error.conflict("a mixture has at most {max_steps} steps", code: "too_many_steps")
   }
@@ -58,5 +85,28 @@ pub fn Mixture.take_step(edit self, edit kit: Kit, keep_mg: Int?, counts: [DabCo
   }
 
   @recipe.record(Move { keep_mg, dabs: kit.dabs(counts) })
+  @measurement = none
   kit.use_up(counts)
+}
+
+// Records the mixture's color. Measuring again before the next step corrects the last measurement.
+pub fn Mixture.measure(edit self, measured: Color, now: Moment) {
+  require measured.size == @target.color.size > 0
+  claim fails == (old self).is_matched()
+  claim identical(@recipe, old @recipe) and identical(@target, old @target)
+  claim if succeeds {
+    @measurement is some(latest)
+      and identical(latest.color, measured)
+      and @is_matched() == (color.distance(measured, @target.color) <= @target.tolerance)
+  }
+
+  @check_unfinished()
+  distance = color.distance(measured, @target.color)
+  @measurement = Measurement { color: measured, distance, measured_at: now }
+}
+
+fn Mixture.check_unfinished(self) {
+  if @is_matched() {
+    fail error.conflict("this mixture matches, and its recipe is saved", code: "matched")
+  }
 }

@@ -1,13 +1,15 @@
-// A student starts a mixture, and records each thing that she does to it.
+// A student starts a mixture, and records each step that she takes and each color that she
+// measures.
 import error
 import json { Json }
 import server/http { Created, Reply, Request, Response, SignedIn }
 import server/private_rows { Private }
 import server/verbs { Verbs }
 import ./access { Viewer }
+import ./color { Color }
 import ./dabs { DabCount }
 import ./kit { Kit }
-import ./mixture { Mixture }
+import ./mixture { Measurement, Mixture }
 import ./paging { Listing, Wanted }
 import ./palette { Palette }
 import ./recipe_view { recipe_view, RecipeView }
@@ -20,6 +22,7 @@ pub fn add_routes(edit router: http.Router<Text>) {
   router.read("GET /mixtures/:id", show_mixture)
   router.write("DELETE /mixtures/:id", delete_mixture)
   router.write("POST /mixtures/:id/steps", take_step)
+  router.write("POST /mixtures/:id/measurements", measure)
 }
 
 // A mixture, with the palette and the kit that it's made from.
@@ -27,7 +30,7 @@ data Bench { palette: Palette, kit: Kit, mixture: Mixture }
 
 fn open_bench(state: State, viewer: Viewer, id: Str) -> Bench {
   mixture = error.found(access.mixture(state, viewer, id))
-  palette = state.palettes.get(mixture.palette) else panic("a palette is never removed")
+  palette = state.palette_of(mixture)
   kit = access.kit(state, viewer, mixture.palette) else panic("a kit outlasts its mixtures")
   Bench { palette, kit, mixture }
 }
@@ -37,13 +40,22 @@ fn Bench.save(self, edit state: State, viewer: Viewer, id: Str) {
   state.mixtures.put(viewer.key(id), Private(viewer.student(), @mixture))
 }
 
-data MixtureView is Json { id: Text, palette: Text, target: Target, recipe: RecipeView }
+data MixtureView is Json {
+  id: Text,
+  palette: Text,
+  target: Target,
+  is_matched: Bool,
+  measurement: Measurement?,
+  recipe: RecipeView,
+}
 
 fn Bench.view(self, id: Str) -> MixtureView {
   MixtureView {
     id,
     palette: @mixture.palette,
     target: @mixture.target,
+    is_matched: @mixture.is_matched(),
+    measurement: @mixture.measurement,
     recipe: recipe_view(@palette, @mixture.recipe),
   }
 }
@@ -84,11 +96,24 @@ fn take_step(caller: SignedIn<Text>, request: Request, id: Str, step: NewStep) -
   })
 }
 
+data NewMeasurement is Json { color: Color }
+
+fn measure(caller: SignedIn<Text>, request: Request, id: Str, new: NewMeasurement) -> Response {
+  database.write(request, caller, (state, tx) => {
+    viewer = access.writer_for(tx)
+    var bench = open_bench(state, viewer, id)
+    bench.palette.check_bands(new.color)
+    bench.mixture.measure(new.color, tx.now)
+    bench.save(edit state, viewer, id)
+    Created(bench.view(id)).respond()
+  })
+}
+
 fn show_mixture(caller: SignedIn<Text>, request: Request, id: Str) -> MixtureView {
   database.read(request, state => open_bench(state, access.viewer_for(caller), id).view(id))
 }
 
-data Summary is Json { id: Text, palette: Text, target: Text }
+data Summary is Json { id: Text, palette: Text, target: Text, is_matched: Bool }
 
 fn list_mixtures(caller: SignedIn<Text>, request: Request, wanted: Wanted) -> Listing<Summary> {
   database.read(request, state => {
@@ -96,7 +121,12 @@ fn list_mixtures(caller: SignedIn<Text>, request: Request, wanted: Wanted) -> Li
     rows = state.mixtures.all().under(viewer.student())
     page = rows.page(wanted.from, wanted.limit, ((_, id), stored) => {
       found = try viewer.open(stored)
-      Summary { id, palette: found.palette, target: found.target.name }
+      Summary {
+        id,
+        palette: found.palette,
+        target: found.target.name,
+        is_matched: found.is_matched(),
+      }
     })
 
     Listing { items: page.items, next: page.next }

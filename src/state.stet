@@ -21,6 +21,10 @@ pub State is store.Tables
 
 pub const database = saved_state.Database<State>.new()
 
+pub fn State.palette_of(self, mixed: Mixture) -> Palette {
+  @palettes.get(mixed.palette) else panic("a palette is never removed")
+}
+
 // Deletes a removed member's rows. The library calls it as that member.
 pub fn State.remove_member(edit self, edit tx: Tx, _member_id: Str) {
   // A new table won't compile until it's listed here. What a teacher published stays.
