@@ -1,10 +1,11 @@
 // The paints of one palette that a student has.
 import ./dabs { DabCount, Dabs }
+import ./strengths { Strengths }
 
 pub type Spoonful = Int where 1 <= it <= 100_000, "must be from 1 to 100000"
 
 // `tubes` has what's left of each of the palette's paints.
-pub data Kit { tubes: List<Dabs>, spoonful_mg: Spoonful }
+pub data Kit { tubes: List<Dabs>, spoonful_mg: Spoonful, strengths: Strengths }
 
 // Whether the student has this many dabs of each paint.
 pub fn Kit.has(self, counts: [DabCount]) -> Bool {

@@ -245,6 +245,34 @@ test "when a match and a step race, the recipe is the one that was confirmed" wi
   })
 }
 
+test "a student's measurements revise her own strengths, until she has them forgotten"
+    with scenarios {
+  with_server(() => {
+    (lesson, ann, bo) = (set_lesson(log_in("teacher")), sign_up("ann"), sign_up("bo"))
+    _ = bo.put(lesson.kit(), kit_json)
+    mixture = lesson.begin(ann, `{"white":10,"black":5}`)
+
+    // The teacher's paints would reflect about 0.49.
+    _ = measure(ann, mixture, [0.37, 0.37, 0.36])
+    expect strength(ann, lesson, "black") / strength(ann, lesson, "white") > 1.9
+    expect strength(bo, lesson, "black") == 1.0
+
+    // Restocking keeps what's been learned.
+    expect ann.put(lesson.kit(), kit_json).int_at("tubes.black.measurements") == 1
+    expect ann.delete("{lesson.kit()}/strengths").status() == 204
+    expect strength(ann, lesson, "black") == 1.0
+
+    _ = measure(ann, mixture, [0.37, 0.37, 0.36])
+    expect strength(ann, lesson, "black") > 1.0
+    _ = ann.delete(mixture)
+    expect strength(ann, lesson, "black") == 1.0
+  })
+}
+
+fn strength(student: TestClient, lesson: Lesson, paint: Str) -> F64 {
+  json.decode<F64>(student.get(lesson.kit()).json_at("tubes.{paint}.strength"))
+}
+
 // Creates one student, and sends the requests that the generated tests couldn't make up.
 fn set_up_customer(name: Str) -> Customer {
   teacher = log_in("teacher")

@@ -14,6 +14,7 @@ import ./paging { Listing, Wanted }
 import ./palette { Palette }
 import ./recipe_view { recipe_view, RecipeView }
 import ./state { database, State }
+import ./strengths { Reading }
 import ./target { Target }
 
 pub fn add_routes(edit router: http.Router<Text>) {
@@ -104,6 +105,9 @@ fn measure(caller: SignedIn<Text>, request: Request, id: Str, new: NewMeasuremen
     var bench = open_bench(state, viewer, id)
     bench.palette.check_bands(new.color)
     bench.mixture.measure(new.color, tx.now)
+    recipe = bench.mixture.recipe
+    reading = Reading { mixture: id, step: recipe.steps.size, held: recipe.held, color: new.color }
+    bench.kit.strengths.learn(bench.palette, reading)
     bench.save(edit state, viewer, id)
     Created(bench.view(id)).respond()
   })
@@ -133,11 +137,14 @@ fn list_mixtures(caller: SignedIn<Text>, request: Request, wanted: Wanted) -> Li
   })
 }
 
-// The paint doesn't go back in the tubes.
+// The paint doesn't go back in the tubes. The measurements are forgotten, since a student deletes a
+// mixture that she's recorded wrongly.
 fn delete_mixture(caller: SignedIn<Text>, request: Request, id: Str) -> Response {
   database.write(request, caller, (state, tx) => {
     viewer = access.writer_for(tx)
-    _ = open_bench(state, viewer, id)
+    var bench = open_bench(state, viewer, id)
+    bench.kit.strengths.forget(bench.palette, id)
+    state.kits.put(viewer.key(bench.mixture.palette), Private(viewer.student(), bench.kit))
     state.mixtures.remove(viewer.key(id))
     http.empty(204)
   })

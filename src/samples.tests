@@ -3,6 +3,7 @@ import ./dabs { DabCount, Dabs }
 import ./kit { Kit }
 import ./mixture { Mixture }
 import ./palette { Paint, Palette }
+import ./strengths { Strengths }
 import ./target { Target }
 
 // Anders Zorn's four paints, in blue, green and red light.
@@ -24,7 +25,8 @@ pub fn flesh() -> Target { Target { name: "flesh", color: [0.34, 0.51, 0.77] } }
 
 // 500 dabs of each of Zorn's paints, with smaller dabs of the stronger ones.
 pub fn full_kit() -> Kit {
-  Kit { tubes: [200, 100, 50, 20].map(each_mg => Dabs { count: 500, each_mg }), spoonful_mg: 2_000 }
+  tubes = [200, 100, 50, 20].map(each_mg => Dabs { count: 500, each_mg })
+  Kit { tubes, spoonful_mg: 2_000, strengths: Strengths(4) }
 }
 
 // A mixture of these dabs from a full kit, which aims at `flesh`.

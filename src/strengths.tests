@@ -1,0 +1,72 @@
+import ./samples { zorn }
+
+// A reading of these milligrams of paints whose true strengths are `truth`.
+fn reading_of(step: Int, mg: [Int], truth: [F64]) -> Reading {
+  color = Blend(zorn(), List.filled_by(4, paint => F64(mg[paint]) * truth[paint])).color()
+  Reading { mixture: "m", step, held: mg.map(amount => Micrograms(amount * 1_000)), color }
+}
+
+// Strengths learned from each paint tinted with white, and from two mixtures of all four.
+fn learned(truth: [F64]) -> Strengths {
+  var strengths = Strengths(4)
+  swatches = [[9, 2, 0, 0], [9, 0, 1, 0], [20, 0, 0, 1], [30, 5, 2, 1], [10, 9, 3, 1]]
+  for step, mg in swatches { strengths.learn(zorn(), reading_of(step, mg, truth)) }
+  strengths
+}
+
+fn Strengths.agrees_with(self, truth: [F64], within: F64) -> Bool {
+  every paint in 1..4 {
+    (@factors[paint] / @factors[0] / (truth[paint] / truth[0])).is_near(1.0, within)
+  }
+}
+
+test "it finds how strong each paint is beside the white" {
+  truth = [each(0.4, 1.0, 2.5), each(0.4, 1.0, 2.5), each(0.4, 2.5), each(0.4, 2.5)]
+  expect learned(truth).agrees_with(truth, within: 0.03)
+}
+
+test "one wild measurement hardly moves the estimate" {
+  truth = [1.0, 0.6, 1.8, 1.3]
+  var strengths = learned(truth)
+  strengths.learn(zorn(), Reading { ..reading_of(9, [9, 2, 1, 1], truth), color: [0.9, 0.02, 0.9] })
+  expect strengths.agrees_with(truth, within: 0.03)
+}
+
+test "a measurement that's been corrected or forgotten leaves no trace" {
+  truth = [1.0, 0.6, 1.8, 1.3]
+  right = reading_of(1, [9, 2, 1, 0], truth)
+  var careful = Strengths(4), careless = Strengths(4)
+  careful.learn(zorn(), right)
+  careless.learn(zorn(), Reading { ..right, color: [0.1, 0.1, 0.1] })
+  careless.learn(zorn(), right)
+  expect careless == careful
+  careless.forget(zorn(), "m")
+  expect careless == Strengths(4)
+}
+
+test "a paint that's only been seen alone, or not at all, is taken to be the teacher's" {
+  var strengths = Strengths(4)
+  strengths.learn(zorn(), reading_of(1, [0, 0, 5, 0], [1.0, 2.0, 2.0, 2.0]))
+  strengths.learn(zorn(), reading_of(2, [9, 2, 0, 0], [1.0, 2.0, 2.0, 2.0]))
+  expect strengths.factors[2..] == [1.0, 1.0] and strengths.evidence_for(2) == 0
+}
+
+test "old readings make room for new ones, but a seldom used paint isn't forgotten" {
+  truth = [1.0, 0.6, 1.8, 1.3]
+  var strengths = learned(truth)
+  for step in 10..80 {
+    strengths.learn(zorn(), reading_of(step, [step, 9, 0, 0], truth))
+  }
+
+  expect strengths.readings.size == 60 and strengths.agrees_with(truth, within: 0.03)
+}
+
+test "any measurements give strengths in range" (swatches: [([u8; 4], [color.Reflectance; 3]); 3]) {
+  var strengths = Strengths(4)
+  for step, (amounts, measured) in swatches {
+    held = amounts.map(amount => Micrograms(Int(amount).pow(5)))
+    strengths.learn(zorn(), Reading { mixture: "m", step, held, color: measured })
+  }
+
+  expect strengths.factors.all(factor => 0.0499 < factor < 20.01)
+}
