@@ -1,0 +1,125 @@
+// Looks for whole dabs that would bring a mixture to its target. It only proposes them, and
+// coach.stet decides, so nothing that a student is promised depends on this module.
+//
+// It tries ever larger weights of new paint. The small ones give cheap corrections. The large ones
+// reach further, and also dilute a strong paint of which one dab would otherwise be too much.
+import ./color { lightness }
+import ./dabs { DabCount }
+import ./kit { Kit }
+import ./least_squares { Bounds, sum_of_squares }
+import ./optics { Blend }
+import ./palette { Palette }
+import ./target { Target }
+
+// Each weight that's tried is this many times the one before.
+const growth = 1.3
+
+// How hard the solver is held to a weight: missing it by a tenth counts as 3 units of distance.
+const weight_stiffness = 30.0
+
+pub type Search { palette: Palette, kit: Kit, start: Blend, goal: List<F64>, tolerance: F64 }
+
+pub fn Search.new(palette: Palette, kit: Kit, start: Blend, target: Target) -> Search {
+  goal = target.color.map(shade => lightness(shade))
+  Search { palette, kit, start, goal, tolerance: F64(target.tolerance) }
+}
+
+// Each proposal has a count for each of the palette's paints.
+pub fn Search.proposals(self) -> List<List<DabCount>> {
+  var found = Set<List<DabCount>>()
+  in_stock = @kit.tubes.filter(tube => tube.count > 0)
+  lightest = in_stock.map(tube => tube.each_mg).min() else return []
+  var weight = F64(lightest), heaviest = F64(in_stock.sum(tube => tube.mg()))
+  var fractional = List.filled(@kit.tubes.size, 0.0)
+  while weight < heaviest * growth {
+    fractional = @best_between(fractional, @stock(), lightest_mg: weight, heaviest_mg: weight)
+    whole = @polished(@rounded(fractional, weight * growth))
+    found.add(whole.map(count => DabCount(count.to_int() else panic("counts are whole"))))
+
+    // Once something matches, a far heavier match isn't worth finding.
+    if @miss(whole) < @tolerance {
+      heaviest = heaviest.min_ignoring_nan(2.0 * @weight_of(whole))
+    }
+
+    weight *= growth
+  }
+
+  found.keys()
+}
+
+fn Search.stock(self) -> List<Bounds> {
+  @kit.tubes.map(tube => Bounds { low: 0.0, high: F64(tube.count) })
+}
+
+// The nearest color that about this weight of paint can give, if dabs could be divided.
+fn Search.best_between(
+  self,
+  from: [F64],
+  bounds: [Bounds],
+  lightest_mg: F64,
+  heaviest_mg: F64,
+) -> List<F64> {
+  least_squares.minimize(from, bounds, counts => {
+    weight = @weight_of(counts)
+    var errors = @errors(counts)
+    errors.push(weight_stiffness * (weight - weight.clamp(lightest_mg, heaviest_mg)) / heaviest_mg)
+    errors
+  })
+}
+
+// Rounds the paint where rounding shows most, lets the others make up for it, and repeats.
+fn Search.rounded(self, fractional: [F64], heaviest_mg: F64) -> List<F64> {
+  var counts = copy fractional, bounds = @stock()
+  loop {
+    uneven = List
+      .filled_by(counts.size, paint => paint)
+      .filter(paint => counts[paint] != counts[paint].round())
+    coarsest = uneven.max_by(paint => @miss(with_count(counts, paint, counts[paint] + 1.0)))
+      else return counts
+    counts[coarsest] = counts[coarsest].round()
+    bounds[coarsest] = Bounds { low: counts[coarsest], high: counts[coarsest] }
+    counts = @best_between(counts, bounds, lightest_mg: 0.0, heaviest_mg: heaviest_mg)
+  }
+}
+
+// Tries one dab more and one dab fewer of each paint.
+fn Search.polished(self, whole: [F64]) -> List<F64> {
+  var best = copy whole, best_miss = @miss(whole)
+  for paint, tube in @kit.tubes {
+    for count in [best[paint] - 1.0, best[paint] + 1.0] {
+      if count < 0.0 or count > F64(tube.count) { continue }
+      changed = with_count(best, paint, count)
+      if @miss(changed) < best_miss - @tolerance / 20.0 {
+        best_miss = @miss(changed)
+        best = changed
+      }
+    }
+  }
+
+  best
+}
+
+fn with_count(counts: [F64], paint: Size, count: F64) -> List<F64> {
+  var changed = copy counts
+  changed[paint] = count
+  changed
+}
+
+fn Search.weight_of(self, counts: [F64]) -> F64 {
+  var total = 0.0
+  for paint, tube in @kit.tubes { total += counts[paint] * F64(tube.each_mg) }
+  total
+}
+
+// The distance from the target, without its rounding.
+fn Search.miss(self, counts: [F64]) -> F64 { sum_of_squares(@errors(counts)).sqrt() }
+
+fn Search.errors(self, counts: [F64]) -> List<F64> {
+  amounts = List.filled_by(counts.size, paint => {
+    counts[paint] * F64(@kit.tubes[paint].each_mg) * @kit.strengths.factors[paint]
+  })
+
+  predicted = @start.plus(@palette, amounts).color()
+  scale = F64(predicted.size).sqrt()
+  List.filled_by(predicted.size, band => (lightness(predicted[band]) - @goal[band]) / scale)
+}
