@@ -14,7 +14,7 @@
 2. Whatever I'm told to add is predicted to bring my color closer than I last measured it.
 3. My recipe accounts exactly for every addition and every portion set aside.
 4. Only a measurement of my mixture as it is now can confirm a match.
-5. I'm told to restart from a spoonful when that wastes less, and never when carrying on would
-   match with no more waste.
+5. I'm told to restart from a spoonful when that wastes less, and never when the plan for carrying
+   on would match with no more waste.
 6. What I've recorded is never lost or counted twice, and a saved recipe never changes.
 7. Nobody else sees or changes my paints and mixtures, and only a teacher sets palettes and targets.

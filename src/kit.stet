@@ -32,3 +32,10 @@ pub fn Kit.use_up(edit self, counts: [DabCount]) {
 
   for paint, count in counts { @tubes[paint].count -= count }
 }
+
+// What this many dabs of each paint are estimated to amount to, in milligrams of the teacher's.
+pub fn Kit.amounts(self, counts: [F64]) -> List<F64> {
+  List.filled_by(counts.size, paint => {
+    counts[paint] * F64(@tubes[paint].each_mg) * @strengths.factors[paint]
+  })
+}

@@ -22,11 +22,15 @@ pub fn minimize(start: [F64], bounds: [Bounds], errors_at: fn([F64]) -> List<F64
     // More damping gives a shorter step, for which the linear model is more accurate.
     loop {
       next = model.step_from(point, bounds, damping)
-      next_errors = errors_at(next)
-      if sum_of_squares(next_errors) < cost {
-        point = next
-        errors = next_errors
-        break
+
+      // If a slope is so slight that its square underflows, the step may not be a number.
+      if every i, value in next { bounds[i].low <= value <= bounds[i].high } {
+        next_errors = errors_at(next)
+        if sum_of_squares(next_errors) < cost {
+          point = next
+          errors = next_errors
+          break
+        }
       }
 
       damping *= 10.0

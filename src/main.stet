@@ -1,6 +1,8 @@
 // A service that tells a painting student which dabs to add next to reach a target color.
 //
 // What must never happen, and what stops it:
+// - A suggestion needs paint that the student lacks, isn't predicted to help, or restarts when
+//   carrying on is better. The claims on `coach.advice` rule those out.
 // - A student sets a palette or a target. `State.rules` refuses that, whichever route tries.
 // - Someone reads or changes another student's rows. The claim below and those in access.stet rule
 //   out reading, and `State.rules` refuses a change.

@@ -6,15 +6,14 @@ import server/http { Created, Reply, Request, Response, SignedIn }
 import server/private_rows { Private }
 import server/verbs { Verbs }
 import ./access { Viewer }
+import ./bench { Bench }
 import ./color { Color }
 import ./dabs { DabCount }
-import ./kit { Kit }
-import ./mixture { Measurement, Mixture }
+import ./mixture { Measurement }
 import ./paging { Listing, Wanted }
 import ./palette { Palette }
 import ./recipe_view { recipe_view, RecipeView }
 import ./state { database, State }
-import ./strengths { Reading }
 import ./target { Target }
 
 pub fn add_routes(edit router: http.Router<Text>) {
@@ -26,19 +25,16 @@ pub fn add_routes(edit router: http.Router<Text>) {
   router.write("POST /mixtures/:id/measurements", measure)
 }
 
-// A mixture, with the palette and the kit that it's made from.
-data Bench { palette: Palette, kit: Kit, mixture: Mixture }
-
 fn open_bench(state: State, viewer: Viewer, id: Str) -> Bench {
   mixture = error.found(access.mixture(state, viewer, id))
   palette = state.palette_of(mixture)
   kit = access.kit(state, viewer, mixture.palette) else panic("a kit outlasts its mixtures")
-  Bench { palette, kit, mixture }
+  Bench { id, palette, kit, mixture }
 }
 
-fn Bench.save(self, edit state: State, viewer: Viewer, id: Str) {
-  state.kits.put(viewer.key(@mixture.palette), Private(viewer.student(), @kit))
-  state.mixtures.put(viewer.key(id), Private(viewer.student(), @mixture))
+fn save(edit state: State, viewer: Viewer, bench: Bench) {
+  state.kits.put(viewer.key(bench.mixture.palette), Private(viewer.student(), bench.kit))
+  state.mixtures.put(viewer.key(bench.id), Private(viewer.student(), bench.mixture))
 }
 
 data MixtureView is Json {
@@ -50,14 +46,14 @@ data MixtureView is Json {
   recipe: RecipeView,
 }
 
-fn Bench.view(self, id: Str) -> MixtureView {
+fn view(bench: Bench) -> MixtureView {
   MixtureView {
-    id,
-    palette: @mixture.palette,
-    target: @mixture.target,
-    is_matched: @mixture.is_matched(),
-    measurement: @mixture.measurement,
-    recipe: recipe_view(@palette, @mixture.recipe),
+    id: bench.id,
+    palette: bench.mixture.palette,
+    target: bench.mixture.target,
+    is_matched: bench.mixture.is_matched(),
+    measurement: bench.mixture.measurement,
+    recipe: recipe_view(bench.palette, bench.mixture.recipe),
   }
 }
 
@@ -77,9 +73,9 @@ fn start_mixture(caller: SignedIn<Text>, request: Request, new: NewMixture) -> R
     var kit = access.kit(state, viewer, new.palette)
       else fail error.conflict("first say which of this palette's paints you have", code: "no_kit")
     started = mixture.start(new.palette, target, edit kit, counts_in(palette, new.add))
-    (bench, id) = (Bench { palette, kit, mixture: started }, tx.new_id())
-    bench.save(edit state, viewer, id)
-    Created(bench.view(id)).respond()
+    bench = Bench { id: tx.new_id(), palette, kit, mixture: started }
+    save(edit state, viewer, bench)
+    Created(view(bench)).respond()
   })
 }
 
@@ -92,8 +88,8 @@ fn take_step(caller: SignedIn<Text>, request: Request, id: Str, step: NewStep) -
     var bench = open_bench(state, viewer, id)
     counts = counts_in(bench.palette, step.add)
     bench.mixture.take_step(edit bench.kit, step.keep_mg, counts)
-    bench.save(edit state, viewer, id)
-    Created(bench.view(id)).respond()
+    save(edit state, viewer, bench)
+    Created(view(bench)).respond()
   })
 }
 
@@ -103,18 +99,14 @@ fn measure(caller: SignedIn<Text>, request: Request, id: Str, new: NewMeasuremen
   database.write(request, caller, (state, tx) => {
     viewer = access.writer_for(tx)
     var bench = open_bench(state, viewer, id)
-    bench.palette.check_bands(new.color)
-    bench.mixture.measure(new.color, tx.now)
-    recipe = bench.mixture.recipe
-    reading = Reading { mixture: id, step: recipe.steps.size, held: recipe.held, color: new.color }
-    bench.kit.strengths.learn(bench.palette, reading)
-    bench.save(edit state, viewer, id)
-    Created(bench.view(id)).respond()
+    bench.measure(new.color, tx.now)
+    save(edit state, viewer, bench)
+    Created(view(bench)).respond()
   })
 }
 
 fn show_mixture(caller: SignedIn<Text>, request: Request, id: Str) -> MixtureView {
-  database.read(request, state => open_bench(state, access.viewer_for(caller), id).view(id))
+  database.read(request, state => view(open_bench(state, access.viewer_for(caller), id)))
 }
 
 data Summary is Json { id: Text, palette: Text, target: Text, is_matched: Bool }

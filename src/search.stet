@@ -115,11 +115,7 @@ fn Search.weight_of(self, counts: [F64]) -> F64 {
 fn Search.miss(self, counts: [F64]) -> F64 { sum_of_squares(@errors(counts)).sqrt() }
 
 fn Search.errors(self, counts: [F64]) -> List<F64> {
-  amounts = List.filled_by(counts.size, paint => {
-    counts[paint] * F64(@kit.tubes[paint].each_mg) * @kit.strengths.factors[paint]
-  })
-
-  predicted = @start.plus(@palette, amounts).color()
+  predicted = @start.plus(@palette, @kit.amounts(counts)).color()
   scale = F64(predicted.size).sqrt()
   List.filled_by(predicted.size, band => (lightness(predicted[band]) - @goal[band]) / scale)
 }

@@ -1,0 +1,152 @@
+// Decides what to tell a student to do next.
+import ./bench { Bench }
+import ./color { Color, Distance }
+import ./dabs { DabCount }
+import ./mixture { max_steps, Measurement }
+import ./optics { Blend }
+import ./search { Search }
+
+// A step to take, and the color and the distance from the target that it's predicted to give.
+// `waste_mg` is what the correction costs: the paint that's set aside, plus the paint that's added.
+pub data Suggestion {
+  keep_mg: Int?,
+  counts: List<DabCount>,
+  color: Color,
+  distance: Distance,
+  waste_mg: Int,
+}
+
+// `stuck` means that nothing in the kit was found to help enough. A suggestion comes with the best
+// one of the other kind, if there is one: a restart beside carrying on, or the reverse.
+pub type Advice =
+  | measure
+  | matched
+  | stuck
+  | out_of_steps
+  | suggest(best: Suggestion, alternative: Suggestion?)
+
+pub fn advice(bench: Bench) -> Advice {
+  claim (result is :matched) == bench.mixture.is_matched()
+  claim (result is :measure) == (bench.mixture.measurement is none)
+  claim if result is :suggest(best, alternative) {
+    is_sound(bench, best) and if alternative is some(other) { is_sound(bench, other) }
+  }
+
+  // A restart that's advised wastes less than carrying on, or else gets closer.
+  claim if result is :suggest(best, some(other)) and best.keep_mg is not none {
+    other.keep_mg is none
+      and (best.waste_mg < other.waste_mg or best.distance < other.distance)
+      and if other.distance <= bench.mixture.target.tolerance { best.waste_mg < other.waste_mg }
+  }
+
+  // A restart that would match and waste less is never passed over.
+  claim if result is :suggest(best, some(other)) and best.keep_mg is none {
+    not (other.distance <= bench.mixture.target.tolerance and other.waste_mg < best.waste_mg)
+  }
+
+  latest = bench.mixture.measurement else return :measure
+  if bench.mixture.is_matched() { return :matched }
+  if bench.mixture.recipe.steps.size >= max_steps { return :out_of_steps }
+
+  carry_on = best_step(bench, latest, keep_mg: none)
+  can_restart = bench.mixture.recipe.can_keep(bench.kit.spoonful_mg)
+  restart = if can_restart {
+    best_step(bench, latest, keep_mg: bench.kit.spoonful_mg)
+  } else {
+    none
+  }
+
+  match (carry_on, restart) {
+    (some(a), some(b)) => if prefers_restart(bench, b, a) { :suggest(b, a) } else { :suggest(a, b) }
+    (some(only), none) | (none, some(only)) => :suggest(only, none)
+    (none, none) => :stuck
+  }
+}
+
+// What a student is promised of every suggestion.
+spec fn is_sound(bench: Bench, suggestion: Suggestion) -> Bool {
+  leaves_some_out = if suggestion.keep_mg is some(mg) {
+    mg == bench.kit.spoonful_mg and mg * 1_000 < bench.mixture.recipe.held.sum()
+  } else {
+    true
+  }
+
+  leaves_some_out
+    and bench.mixture.measurement is some(latest)
+    and is_helpful(bench, latest, suggestion)
+}
+
+// It takes whole dabs that she has, and its predicted color is closer than the measured one.
+spec fn is_helpful(bench: Bench, latest: Measurement, suggestion: Suggestion) -> Bool {
+  Suggestion { counts, distance, .. } = suggestion
+  counts.size == bench.kit.tubes.size
+    and counts.any(count => count > 0)
+    and (every paint, count in counts { 0 <= count <= bench.kit.tubes[paint].count })
+    and suggestion.color.size == bench.mixture.target.color.size > 0
+    and distance == color.distance(suggestion.color, bench.mixture.target.color)
+    and distance < latest.distance
+}
+
+fn prefers_restart(bench: Bench, restart: Suggestion, carry_on: Suggestion) -> Bool {
+  match (
+    bench.mixture.target.accepts(restart.distance),
+    bench.mixture.target.accepts(carry_on.distance),
+  ) {
+    (true, true) => restart.waste_mg < carry_on.waste_mg
+    (true, false) => true
+    (false, true) => false
+    (false, false) => (restart.waste_mg < carry_on.waste_mg or restart.distance < carry_on.distance)
+      and shortfall(bench, restart) < shortfall(bench, carry_on)
+  }
+}
+
+// The best step that keeps this much, or none if no step is worth its paint.
+fn best_step(bench: Bench, latest: Measurement, keep_mg: Int?) -> Suggestion? {
+  claim if result is some(chosen) {
+    chosen.keep_mg == keep_mg and is_helpful(bench, latest, chosen)
+  }
+
+  kept = bench.kit.strengths.blend(bench.palette, bench.mixture.recipe.portion(keep_mg))
+    .with_color(latest.color)
+  var helpful = List<Suggestion>()
+  for counts in Search(bench.palette, bench.kit, kept, bench.mixture.target).proposals() {
+    invariant every each in helpful { each.keep_mg == keep_mg and is_helpful(bench, latest, each) }
+
+    if not bench.kit.has(counts) or counts.all(count => count == 0) { continue }
+    suggestion = predict(bench, kept, keep_mg, counts)
+    if suggestion.distance < latest.distance { helpful.push(suggestion) }
+  }
+
+  matching = helpful.filter(each => bench.mixture.target.accepts(each.distance))
+  if matching.min_by(each => cost_of_match(bench, each)) is some(cheapest) { return cheapest }
+  nearest = try helpful.min_by(each => shortfall(bench, each))
+  if shortfall(bench, nearest) < F64(latest.distance) { nearest } else { none }
+}
+
+fn predict(bench: Bench, kept: Blend, keep_mg: Int?, counts: [DabCount]) -> Suggestion {
+  dabs = bench.kit.dabs(counts)
+  predicted = kept.plus(bench.palette, bench.kit.amounts(counts.map(count => F64(count)))).color()
+  set_aside_mg = if keep_mg is some(mg) { weight_mg(bench) - mg } else { 0 }
+  Suggestion {
+    keep_mg,
+    counts,
+    color: predicted,
+    distance: color.distance(predicted, bench.mixture.target.color),
+    waste_mg: set_aside_mg + dabs.sum(each => each.mg()),
+  }
+}
+
+// A match at the edge of the tolerance often measures as a miss, so one at the center is worth up
+// to twice the paint.
+fn cost_of_match(bench: Bench, suggestion: Suggestion) -> F64 {
+  F64(suggestion.waste_mg)
+    * (1.0 + (F64(suggestion.distance) / F64(bench.mixture.target.tolerance)).powi(2))
+}
+
+// The distance that a step leaves, marked up for its waste, so that a color that's out of reach
+// doesn't use up the kit for ever smaller gains. Wasting the mixture's own weight has to gain 16%.
+fn shortfall(bench: Bench, suggestion: Suggestion) -> F64 {
+  F64(suggestion.distance) * (1.0 + F64(suggestion.waste_mg) / F64(weight_mg(bench))).pow(0.25)
+}
+
+fn weight_mg(bench: Bench) -> Int { bench.mixture.recipe.weight() / 1_000 }

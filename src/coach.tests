@@ -1,0 +1,175 @@
+import random
+import ./dabs { Dabs }
+import ./kit { Kit, Spoonful }
+import ./palette { Coefficient, Paint, Palette }
+import ./samples { flesh, full_kit, zorn }
+import ./strengths { Strengths }
+import ./target { Target }
+
+const as_teachers = [1.0, 1.0, 1.0, 1.0]
+
+// The real color of these weights of Zorn's paints, written from the textbook's formula.
+fn real_color(weights: [F64], truth: [F64]) -> Color {
+  paints = zorn().paints
+  Color.filled_by(3, band => {
+    var absorption = 0.0, scattering = 0.0
+    for paint, weight in weights {
+      absorption += weight * truth[paint] * paints[paint].absorption[band]
+      scattering += weight * truth[paint] * paints[paint].scattering[band]
+    }
+
+    ratio = absorption / scattering
+    1.0 + ratio - (ratio * ratio + 2.0 * ratio).sqrt()
+  })
+}
+
+fn Bench.real_color(self, truth: [F64]) -> Color {
+  real_color(@mixture.recipe.held.map(amount => F64(amount)), truth)
+}
+
+fn begin(take kit: Kit, target: Target, counts: [DabCount]) -> Bench {
+  started = mixture.start("zorn", target, edit kit, counts)
+  Bench { id: "m", palette: zorn(), kit, mixture: started }
+}
+
+fn measured(take kit: Kit, target: Target, counts: [DabCount]) -> Bench {
+  var bench = begin(kit, target, counts)
+  bench.measure(bench.real_color(as_teachers), Moment.epoch())
+  bench
+}
+
+// A student does as she's told, with an instrument that's off by up to `noise` of each value.
+// Returns the last advice.
+fn Bench.follow(edit self, truth: [F64], noise: F64, edit rng: random.Rng) -> Advice {
+  loop {
+    shades = @real_color(truth)
+    @measure(
+      shades.map(shade => color.Reflectance(shade * (1.0 + noise * (2.0 * rng.float() - 1.0)))),
+      Moment.epoch(),
+    )
+    last = advice(self)
+    :suggest(best, _) = last else return last
+    @mixture.take_step(edit @kit, best.keep_mg, best.counts)
+  }
+}
+
+test "a small correction is added to the whole mixture" {
+  :suggest(best, some(restart)) =
+    advice(measured(full_kit(), flesh(), [20, 8, 0, 0])) else panic("no choice")
+  expect best.keep_mg is none and best.counts == [0, 0, 4, 0] and best.waste_mg == 200
+  expect restart.waste_mg > 2_800
+}
+
+test "a mixture that's far too dark is restarted from a spoonful" {
+  gray = Target { name: "gray", color: real_color([100.0, 0.0, 0.0, 1.0], as_teachers) }
+  :suggest(best, some(carry_on)) =
+    advice(measured(full_kit(), gray, [50, 0, 0, 25])) else panic("no choice")
+  expect best.keep_mg == 2_000 and best.distance <= 1 and carry_on.distance <= 1
+  expect best.waste_mg == 8_500 + best.counts[0] * 200
+  expect carry_on.waste_mg == carry_on.counts[0] * 200 and carry_on.waste_mg > 2 * best.waste_mg
+}
+
+test "a spoonful is advised when there isn't enough paint to correct it all" {
+  var kit = full_kit()
+  kit.tubes[2].count = 2
+  :suggest(best, some(carry_on)) =
+    advice(measured(kit, flesh(), [100, 40, 0, 0])) else panic("no choice")
+  expect best.keep_mg == 2_000 and best.distance <= 1 and carry_on.distance > 1
+}
+
+test "with only paints that would make it worse, the student is stuck" {
+  var kit = full_kit()
+  kit.tubes[0].count = 5
+  expect advice(measured(kit, Target { name: "white", color: [0.9, 0.9, 0.9] }, [5, 0, 0, 1]))
+    is :stuck
+}
+
+test "nothing is suggested that a full recipe couldn't record" {
+  var bench = begin(full_kit(), flesh(), [1, 0, 0, 0])
+  for _ in 1..200 { bench.mixture.take_step(edit bench.kit, none, [1, 0, 0, 0]) }
+  bench.measure(bench.real_color(as_teachers), Moment.epoch())
+  expect advice(bench) is :out_of_steps
+}
+
+test "with the teacher's own paints, a prediction comes true" (counts: [u8; 4]) {
+  var bench = measured(full_kit(), flesh(), [Int(counts[0]) + 1, counts[1], counts[2], counts[3]])
+  :suggest(best, _) = advice(bench) else return
+  before = color.distance(bench.real_color(as_teachers), flesh().color)
+  bench.mixture.take_step(edit bench.kit, best.keep_mg, best.counts)
+  expect color.distance(bench.real_color(as_teachers), best.color) <= 0.02
+  expect color.distance(bench.real_color(as_teachers), flesh().color) < before
+}
+
+test "a color that these paints can't make doesn't use up the kit" {
+  var rng = random.new(1)
+  var bench = begin(full_kit(), Target { name: "blue", color: [0.6, 0.2, 0.1] }, [10, 2, 2, 0])
+  expect bench.follow(as_teachers, noise: 0.0, rng: edit rng) is :stuck
+  expect bench.kit.tubes.all(tube => tube.count > 400)
+}
+
+// Each of her paints is from half to twice the teacher's strength, and her instrument is noisy.
+test "a student who follows the advice soon has a match" (seed: u32) {
+  var rng = random.new(seed)
+  truth = List.filled_by(4, _ => 2.0.pow(2.0 * rng.float() - 1.0))
+  goal = [5.0 + 30.0 * rng.float(), 10.0 * rng.float(), 4.0 * rng.float(), 2.0 * rng.float()]
+  first_guess = [5 + rng.below(15), rng.below(6), rng.below(4), rng.below(3)]
+  target = Target { name: "goal", color: real_color(goal, as_teachers) }
+  var bench = begin(full_kit(), target, first_guess.map(count => DabCount(count)))
+  expect bench.follow(truth, noise: 0.01, rng: edit rng) is :matched
+  expect bench.mixture.recipe.steps.size <= 10
+}
+
+test "odd paints, kits and measurements get advice that can be followed" (
+  coefficients: [[(Coefficient, Coefficient); 2]; 3],
+  tubes: [Dabs; 3],
+  spoonful_mg: Spoonful,
+  colors: [[color.Reflectance; 2]; 2],
+) {
+  try_odd_case(coefficients, tubes, spoonful_mg, colors)
+}
+
+test "a paint that scatters almost nothing doesn't derail the search" {
+  try_odd_case(
+    [
+      [(1.0, 0.0), (0.0, 0.0)],
+      [(1.0, 0.0), (25_496.0, 2.4711370015944437e-152)],
+      [(1.0, 0.0), (815_876.0, 0.0)],
+    ],
+    [
+      Dabs { count: 2, each_mg: 1 },
+      Dabs { count: 2, each_mg: 6 },
+      Dabs { count: 2_131, each_mg: 1 },
+    ],
+    spoonful_mg: 1,
+    colors: [[1.0, 0.0], [0.0, 0.0]],
+  )
+}
+
+// `colors` has the target's and then the measured one.
+fn try_odd_case(
+  coefficients: [[(Coefficient, Coefficient); 2]; 3],
+  tubes: [Dabs; 3],
+  spoonful_mg: Spoonful,
+  colors: [[color.Reflectance; 2]; 2],
+) {
+  paints = List.filled_by(3, paint => Paint {
+    name: "paint {paint}",
+    absorption: coefficients[paint].map(pair => pair.0),
+    scattering: coefficients[paint].map(pair => if pair.0 + pair.1 < 1e-6 {
+      Coefficient(1e-6)
+    } else {
+      pair.1
+    }),
+  })
+
+  var kit = Kit { tubes, spoonful_mg, strengths: Strengths(3) }
+  counts = tubes.map(tube => DabCount(tube.count.ceil_div(3)))
+  if counts.all(count => count == 0) { return }
+  started = mixture.start("odd", Target { name: "odd", color: colors[0] }, edit kit, counts)
+  palette = Palette { name: "odd", bands: ["a", "b"], paints }
+  var bench = Bench { id: "m", palette, kit, mixture: started }
+  bench.measure(colors[1], Moment.epoch())
+  :suggest(best, _) = advice(bench) else return
+  expect color.distance(best.color, colors[0]) < color.distance(colors[1], colors[0])
+  expect bench.mixture.take_step(edit bench.kit, best.keep_mg, best.counts) succeeds
+}
