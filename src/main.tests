@@ -6,6 +6,7 @@ import server/request_search
 import server/scenarios {
   Reply, TestClient, anonymous, as_user, day, kill, power_loss, start, wait,
 }
+import ./optics { Blend }
 import ./samples { flesh, zorn }
 
 fn with_server(scene: fn()) {
@@ -271,6 +272,64 @@ test "a student's measurements revise her own strengths, until she has them forg
 
 fn strength(student: TestClient, lesson: Lesson, paint: Str) -> F64 {
   json.decode<F64>(student.get(lesson.kit()).json_at("tubes.{paint}.strength"))
+}
+
+// The color of the mixture in this reply, for a student whose red is three times as strong as the
+// teacher's.
+fn color_with_strong_red(mixture: Reply) -> List<F64> {
+  accounts = json.parse(mixture.body).at("recipe").at("paints")
+  amounts = zorn().paints.map(paint => {
+    mg = accounts.at(paint.name).at("in_mixture_mg").opt_float() else 0.0
+    if paint.name == "red" { 3.0 * mg } else { mg }
+  })
+
+  Blend(zorn(), amounts).color().map(shade => F64(shade))
+}
+
+test "a student is coached past an overshoot to a recipe that she can repeat" with scenarios {
+  with_server(() => {
+    (lesson, ann) = (set_lesson(log_in("teacher")), sign_up("ann"))
+    mixture = lesson.begin(ann, `{"white":40,"ochre":16}`)
+    expect ann.get("{mixture}/advice").text_at("action") == "measure"
+
+    // The first advice is for the teacher's red, so it overshoots.
+    var verdict = measure(ann, mixture, color_with_strong_red(ann.get(mixture)))
+    expect verdict.text_at("advice.message") == "Add 7 dabs of red, then measure again."
+    var steps = List<Text>()
+    for action in ["add", "restart"] {
+      expect verdict.text_at("advice.action") == action
+      expect verdict.json_at("advice") == ann.get("{mixture}/advice").body
+      steps.push(verdict.json_at("advice.suggestion.step"))
+      stepped = ann.post("{mixture}/steps", steps[steps.size - 1])
+      verdict = measure(ann, mixture, color_with_strong_red(stepped))
+    }
+
+    expect verdict.text_at("advice.action") == "matched"
+
+    // The same steps give the same mixture, which still has to be measured.
+    again = lesson.begin(ann, `{"white":40,"ochre":16}`)
+    for step in steps { expect ann.post("{again}/steps", step).status() == 201 }
+    saved = ann.get(mixture.replace("mixtures", "recipes"))
+    expect ann.get(again).json_at("recipe") == saved.json_at("recipe")
+    expect ann.get("{again}/advice").text_at("action") == "measure"
+  })
+}
+
+test "advice follows the kit as another mixture uses it up" with scenarios {
+  with_server(() => {
+    (lesson, ann) = (set_lesson(log_in("teacher")), sign_up("ann"))
+    mixture = lesson.begin(ann, `{"white":10}`)
+    _ = measure(ann, mixture, color_with_strong_red(ann.get(mixture)))
+    expect ann.get("{mixture}/advice").int_at("suggestion.step.add.red") == 2
+
+    _ = lesson.start(ann, `{"red":500}`)
+    advice = ann.get("{mixture}/advice")
+    expect not advice.json_at("suggestion.step").contains("red")
+    expect advice.text_at("message").ends_with("isn't expected to match.")
+
+    _ = lesson.start(ann, `{"ochre":500,"black":500}`)
+    expect ann.get("{mixture}/advice").text_at("action") == "stuck"
+  })
 }
 
 // Creates one student, and sends the requests that the generated tests couldn't make up.

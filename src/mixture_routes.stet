@@ -6,7 +6,9 @@ import server/http { Created, Reply, Request, Response, SignedIn }
 import server/private_rows { Private }
 import server/verbs { Verbs }
 import ./access { Viewer }
+import ./advice_view { advice_view, AdviceView }
 import ./bench { Bench }
+import ./coach
 import ./color { Color }
 import ./dabs { DabCount }
 import ./mixture { Measurement }
@@ -20,9 +22,14 @@ pub fn add_routes(edit router: http.Router<Text>) {
   router.write("POST /mixtures", start_mixture)
   router.read("GET /mixtures", list_mixtures)
   router.read("GET /mixtures/:id", show_mixture)
-  router.write("DELETE /mixtures/:id", delete_mixture)
   router.write("POST /mixtures/:id/steps", take_step)
-  router.write("POST /mixtures/:id/measurements", measure)
+
+  // These estimate strengths or search for dabs, which takes a while with the largest palette.
+  router.with(http.Options { cpu: 1s }, group => {
+    group.write("POST /mixtures/:id/measurements", measure)
+    group.read("GET /mixtures/:id/advice", show_advice)
+    group.write("DELETE /mixtures/:id", delete_mixture)
+  })
 }
 
 fn open_bench(state: State, viewer: Viewer, id: Str) -> Bench {
@@ -44,6 +51,7 @@ data MixtureView is Json {
   is_matched: Bool,
   measurement: Measurement?,
   recipe: RecipeView,
+  advice: AdviceView? = none,  // Only the reply to a measurement has this.
 }
 
 fn view(bench: Bench) -> MixtureView {
@@ -101,7 +109,16 @@ fn measure(caller: SignedIn<Text>, request: Request, id: Str, new: NewMeasuremen
     var bench = open_bench(state, viewer, id)
     bench.measure(new.color, tx.now)
     save(edit state, viewer, bench)
-    Created(view(bench)).respond()
+    advice = advice_view(bench, coach.advice(bench))
+    Created(MixtureView { ..view(bench), advice }).respond()
+  })
+}
+
+// Advice isn't stored, so it always suits what's in the kit now.
+fn show_advice(caller: SignedIn<Text>, request: Request, id: Str) -> AdviceView {
+  database.read(request, state => {
+    bench = open_bench(state, access.viewer_for(caller), id)
+    advice_view(bench, coach.advice(bench))
   })
 }
 

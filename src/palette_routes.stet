@@ -10,8 +10,11 @@ import ./state { database }
 import ./target { Target }
 
 pub fn add_routes(edit router: http.Router<Text>) {
-  // allow(mass-assignment): the teacher supplies every field of a palette.
-  router.write("POST /palettes", publish_palette)
+  router.with(http.Options { max_body: 262_144 }, group => {
+    // allow(mass-assignment): the teacher supplies every field of a palette.
+    group.write("POST /palettes", publish_palette)
+  })
+
   router.read("GET /palettes", list_palettes)
 
   // allow(mass-assignment): the teacher supplies every field of a target.

@@ -34,7 +34,7 @@ pub fn Search.proposals(self) -> List<List<DabCount>> {
   while weight < heaviest * growth {
     fractional = @best_between(fractional, @stock(), lightest_mg: weight, heaviest_mg: weight)
     whole = @polished(@rounded(fractional, weight * growth))
-    found.add(whole.map(count => DabCount(count.to_int() else panic("counts are whole"))))
+    found.add(as_dabs(whole))
 
     // Once something matches, a far heavier match isn't worth finding.
     if @miss(whole) < @tolerance {
@@ -44,7 +44,22 @@ pub fn Search.proposals(self) -> List<List<DabCount>> {
     weight *= growth
   }
 
+  // One paint is the easiest advice to follow, and the weights above may step over it.
+  for paint in 0..@kit.tubes.size { found.add(as_dabs(@best_alone(paint))) }
   found.keys()
+}
+
+fn as_dabs(whole: [F64]) -> List<DabCount> {
+  whole.map(count => DabCount(count.to_int() else panic("a count is finite")))
+}
+
+fn Search.best_alone(self, paint: Size) -> List<F64> {
+  nothing = List.filled(@kit.tubes.size, 0.0)
+  best = least_squares.minimize([0.0], [@stock()[paint]], count => {
+    @errors(with_count(nothing, paint, count[0]))
+  })
+
+  with_count(nothing, paint, best[0].round())
 }
 
 fn Search.stock(self) -> List<Bounds> {

@@ -6,10 +6,13 @@ It starts in an empty folder, with the program's path in PROGRAM and its address
 import json
 import math
 import os
+import random
 import subprocess
+import time
 import urllib.request
 
 BANDS, PAINTS = 40, 16
+slowest = {}
 
 
 def start():
@@ -28,8 +31,12 @@ def call(token, method, path, body=None):
     if body is not None:
         request.add_header("Content-Type", "application/json")
         request.data = json.dumps(body).encode()
+    began = time.monotonic()
     with urllib.request.urlopen(request, timeout=60) as reply:
-        return json.loads(reply.read() or "null")
+        answer = json.loads(reply.read() or "null")
+    route = f"{method} {'/'.join(path.split('/')[1::2])}"
+    slowest[route] = max(slowest.get(route, 0), time.monotonic() - began)
+    return answer
 
 
 def sign_in(path, name):
@@ -47,15 +54,79 @@ def largest_palette():
     return {"name": "Largest", "bands": [f"band {band}" for band in range(BANDS)], "paints": paints}
 
 
+def real_color(palette, strengths, weights):
+    """Kubelka and Munk's formula, for a student whose paints have these strengths."""
+    color = []
+    for band in range(BANDS):
+        k, s = (
+            sum(weights.get(p["name"], 0) * strengths[p["name"]] * p[kind][band] for p in palette["paints"])
+            for kind in ("absorption", "scattering")
+        )
+        color.append(1 + k / s - math.sqrt((k / s) ** 2 + 2 * k / s))
+    return color
+
+
+def coach_to_a_match(teacher, student, palette, strengths, rng):
+    """Follows the advice, and returns the saved recipe."""
+    goal = {name: rng.random() for name in rng.sample(sorted(strengths), 5)} | {"paint 0": 3}
+    target = {"name": "goal", "color": real_color(palette, strengths, goal)}
+    target = call(teacher, "POST", f"/palettes/{palette['id']}/targets", target)
+    guess = {name: rng.randint(1, 5) for name in strengths}
+    mixture = call(student, "POST", "/mixtures", {"palette": palette["id"], "target": target["id"], "add": guess})
+    path = f"/mixtures/{mixture['id']}"
+    for _ in range(12):
+        held = {name: paint["in_mixture_mg"] for name, paint in mixture["recipe"]["paints"].items()}
+        measured = {"color": real_color(palette, strengths, held)}
+        advice = call(student, "POST", f"{path}/measurements", measured)["advice"]
+        if advice["action"] == "matched":
+            return call(student, "GET", f"/recipes/{mixture['id']}")
+        mixture = call(student, "POST", f"{path}/steps", advice["suggestion"]["step"])
+    raise AssertionError("the advice didn't lead to a match")
+
+
+def fill_a_mixture(teacher, student, palette, rng):
+    """Takes every step allowed, with the heaviest dabs, and measurements that make no sense."""
+    names = [paint["name"] for paint in palette["paints"]]
+    noise = lambda: [rng.random() for _ in range(BANDS)]
+    target = call(teacher, "POST", f"/palettes/{palette['id']}/targets", {"name": "noise", "color": noise(), "tolerance": 0.1})
+    tubes = {name: {"dabs": 10_000, "dab_mg": 10_000} for name in names}
+    tubes[names[1]]["dab_mg"] = 1
+    restock = lambda: call(student, "PUT", f"/kits/{palette['id']}", {"spoonful_mg": 100_000, "tubes": tubes})
+    restock()
+    mixture = call(student, "POST", "/mixtures", {"palette": palette["id"], "target": target["id"], "add": {names[0]: 100}})
+    path = f"/mixtures/{mixture['id']}"
+    for step in range(1, 200):
+        restock()
+        if step <= 64 or step == 199:
+            call(student, "POST", f"{path}/measurements", {"color": noise()})
+        most = 10_000 if step > 64 else 10
+        add = {name: rng.randint(1, most) for name in names}
+        mixture = call(student, "POST", f"{path}/steps", {"keep_mg": int(mixture["recipe"]["weight_mg"]) - 7, "add": add})
+    call(student, "GET", f"{path}/advice")
+    return call(student, "GET", path)
+
+
 server = start()
 try:
     teacher, ann = sign_in("/login", "teacher"), sign_in("/join", "ann")
     palette = call(teacher, "POST", "/palettes", largest_palette())
+    rng = random.Random(1)
+    strengths = {paint["name"]: 2 ** rng.uniform(-1, 1) for paint in palette["paints"]}
+    tubes = {name: {"dabs": 10_000, "dab_mg": 50} for name in strengths}
+    call(ann, "PUT", f"/kits/{palette['id']}", {"spoonful_mg": 1_000, "tubes": tubes})
+    recipes = [coach_to_a_match(teacher, ann, palette, strengths, rng) for _ in range(8)]
+    print("steps to a match:", [len(recipe["recipe"]["steps"]) for recipe in recipes])
+    longest = fill_a_mixture(teacher, ann, palette, rng)
 
     server.kill()
     server.wait()
     server = start()
     assert call(ann, "GET", "/palettes")["items"] == [palette]
+    assert [call(ann, "GET", f"/recipes/{recipe['id']}") for recipe in recipes] == recipes
+    assert call(ann, "GET", f"/mixtures/{longest['id']}") == longest
+    call(ann, "DELETE", f"/mixtures/{longest['id']}")
+    for route, seconds in slowest.items():
+        print(f"{route}: at most {seconds * 1000:.0f} ms")
 
     server.terminate()
     assert server.wait(timeout=20) == 0, "the server didn't stop cleanly"
