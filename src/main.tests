@@ -6,6 +6,7 @@ import server/request_search
 import server/scenarios {
   Reply, TestClient, anonymous, as_user, day, kill, power_loss, start, wait,
 }
+import server/two_worlds
 import ./optics { Blend }
 import ./samples { flesh, zorn }
 
@@ -365,6 +366,23 @@ test "each route keeps students apart" with scenarios {
 // a panic or gets a 500.
 test "no sequence of requests breaks a rule" (seed: request_search.Seed) with scenarios {
   request_search.run(with_server, seed, set_up_customer)
+}
+
+// This runs in two worlds, and Ann measures her mixture in only one. Then the others try every
+// route, and the test fails if they're sent anything different.
+test "nobody else can tell what Ann has measured" with scenarios {
+  set_time_limit(120s)
+  two_worlds.run(with_server, worlds => {
+    (teacher, ann, bo) = (log_in("teacher"), sign_up("ann"), sign_up("bo"))
+    lesson = set_lesson(teacher)
+    mixture = lesson.begin(ann, `{"white":10,"red":1}`)
+    _ = lesson.begin(bo, `{"white":10,"red":1}`)
+    _ = worlds.secretly(
+      owner: ann,
+      outsiders: [bo, teacher, anonymous()],
+      () => measure(ann, mixture, flesh().color),
+    )
+  })
 }
 
 test "an old session needs the password to delete the account" with scenarios {

@@ -53,6 +53,7 @@ pub fn start(palette: Str, target: Target, edit kit: Kit, counts: [DabCount]) ->
 // Records what the student did, whether or not it was suggested, and takes the dabs from her kit.
 pub fn Mixture.take_step(edit self, edit kit: Kit, keep_mg: Int?, counts: [DabCount]) {
   require counts.size == kit.tubes.size == @recipe.held.size
+  claim succeeds == allows_step(old self, old kit, keep_mg, counts)
   claim if fails { identical(self, old self) and identical(kit, old kit) }
 
   // Each dab that leaves the kit is in the recipe, at its weight.
@@ -89,6 +90,20 @@ pub fn Mixture.take_step(edit self, edit kit: Kit, keep_mg: Int?, counts: [DabCo
   kit.use_up(counts)
 }
 
+spec fn allows_step(mixed: Mixture, kit: Kit, keep_mg: Int?, counts: [DabCount]) -> Bool {
+  does_something = if keep_mg is some(mg) {
+    0 < mg * 1_000 < mixed.recipe.held.sum()
+  } else {
+    counts.any(count => count > 0)
+  }
+
+  does_something
+    and not mixed.is_matched()
+    and mixed.recipe.steps.size < 200
+    and counts.size == kit.tubes.size
+    and every paint, count in counts { count <= kit.tubes[paint].count }
+}
+
 // Records the mixture's color. Measuring again before the next step corrects the last measurement.
 pub fn Mixture.measure(edit self, measured: Color, now: Moment) {
   require measured.size == @target.color.size > 0
@@ -97,7 +112,8 @@ pub fn Mixture.measure(edit self, measured: Color, now: Moment) {
   claim if succeeds {
     @measurement is some(latest)
       and identical(latest.color, measured)
-      and @is_matched() == (color.distance(measured, @target.color) <= @target.tolerance)
+      and latest.distance == color.distance(measured, @target.color)
+      and @is_matched() == (latest.distance <= @target.tolerance)
   }
 
   @check_unfinished()
