@@ -14,7 +14,28 @@
 2. Whatever I'm told to add is predicted to bring my color closer than I last measured it.
 3. My recipe accounts exactly for every addition and every portion set aside.
 4. Only a measurement of my mixture as it is now can confirm a match.
-5. I'm told to restart from a spoonful when that wastes less, and never when the plan for carrying
-   on would match with no more waste.
+5. I'm told to restart from a spoonful when that would match and wastes less, and never when the
+   plan for carrying on would match with no more waste.
 6. What I've recorded is never lost or counted twice, and a saved recipe never changes.
 7. Nobody else sees or changes my paints and mixtures, and only a teacher sets palettes and targets.
+
+## Other rules
+- A mixture begins with the student's own first dabs. Advice needs a measurement since the last step,
+  even if that step only set paint aside.
+- She may record any step that her kit allows, whether or not it was suggested. A step can't be undone.
+- Measuring again before the next step replaces the last measurement. A match is final.
+- Among plans that would match, one at the center of the tolerance is worth up to twice the waste of
+  one at its edge. If carrying on and restarting waste the same, she carries on.
+- If no plan would match, one that gets closer is offered only if the gain is worth its waste.
+  Otherwise she's told that she's stuck.
+- A strength scales both absorption and scattering, from 1/20 to 20 times the teacher's paint. Only
+  the ratios between her paints mean anything.
+- Strengths are learned for each student and palette, from her latest 60 measurements of two or more
+  paints. Each paint keeps its latest three, however old.
+- Putting a kit replaces its tubes and spoonful, and keeps its strengths.
+- Deleting a mixture deletes its recipe and forgets its measurements. Its paint isn't returned.
+- A palette can't be changed or removed, so a teacher publishes a new one. A mixture keeps its target
+  if that's withdrawn.
+- A palette has up to 16 paints and 40 bands, and a tolerance is from 0.1 to 20. A tube has up to
+  10,000 dabs of 1 mg to 10 g, and a spoonful is 1 mg to 100 g. A mixture has up to 200 steps, and a
+  student up to 1,000 mixtures.
