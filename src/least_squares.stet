@@ -3,7 +3,8 @@
 
 const max_rounds = 40
 
-// A round that removes less than this share of the squared error is the last.
+// It stops after two rounds in a row that each remove less than this share of the squared error.
+// One isn't enough, since a slight move can free a value from its bound for the next round.
 const least_progress = 1e-5
 
 pub data Bounds { low: F64, high: F64 }
@@ -14,7 +15,7 @@ pub fn sum_of_squares(values: [F64]) -> F64 { dot(values, values) }
 pub fn minimize(start: [F64], bounds: [Bounds], errors_at: fn([F64]) -> List<F64>) -> List<F64> {
   require start.size == bounds.size
 
-  var point = copy start, errors = errors_at(start), damping = 1e-4
+  var point = copy start, errors = errors_at(start), damping = 1e-4, was_slow = false
   for _ in 0..max_rounds {
     cost = sum_of_squares(errors)
     model = linearize(point, errors, bounds, errors_at)
@@ -37,7 +38,9 @@ pub fn minimize(start: [F64], bounds: [Bounds], errors_at: fn([F64]) -> List<F64
       if damping > 1e6 { return point }
     }
 
-    if cost - sum_of_squares(errors) < cost * least_progress { break }
+    is_slow = cost - sum_of_squares(errors) < cost * least_progress
+    if is_slow and was_slow { break }
+    was_slow = is_slow
     damping = max(damping / 10.0, 1e-9)
   }
 

@@ -18,6 +18,14 @@ test "a value that's fixed, or that makes no difference, stays where it is" {
 }
 
 test "no point of a grid beats it on a linear problem" (rows: [[i8; 3]; 3]) {
+  compare_with_grid(rows)
+}
+
+test "it goes on along a narrow valley that begins at a bound" {
+  compare_with_grid([[74, -22, 12], [75, -22, 12], [74, -22, 11]])
+}
+
+fn compare_with_grid(rows: [[i8; 3]; 3]) {
   bounds = Bounds { low: 0.0, high: 2.0 }
   found = minimize([0.0, 0.0], [bounds, bounds], x => linear_errors(rows, x))
   expect found.all(value => 0.0 <= value <= 2.0)
