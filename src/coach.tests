@@ -2,9 +2,9 @@ import random
 import ./dabs { Dabs }
 import ./kit { Kit, Spoonful }
 import ./palette { Coefficient, Paint, Palette }
-import ./samples { flesh, full_kit, zorn }
+import ./samples { earths, flesh, full_kit, zorn }
 import ./strengths { Strengths }
-import ./target { Target }
+import ./target { Target, Tolerance }
 
 const as_teachers = [1.0, 1.0, 1.0, 1.0]
 
@@ -75,6 +75,61 @@ test "a spoonful is advised when there isn't enough paint to correct it all" {
   :suggest(best, some(carry_on)) =
     advice(measured(kit, flesh(), [100, 40, 0, 0])) else panic("no choice")
   expect best.keep_mg == 2_000 and best.distance <= 1 and carry_on.distance > 1
+}
+
+// A new student with the tubes of README.md's first lesson, who has mixed these dabs.
+fn first_lesson(
+  spoonful_mg: Spoonful,
+  goal: Color,
+  tolerance: Tolerance,
+  counts: [DabCount],
+) -> Bench {
+  tubes = [(200, 200), (100, 100), (100, 50)].map(((count, each_mg)) => Dabs { count, each_mg })
+  var kit = Kit { tubes, spoonful_mg, strengths: Strengths(3) }
+  started =
+    mixture.start("earths", Target { name: "goal", color: goal, tolerance }, edit kit, counts)
+  Bench { id: "m", palette: earths(), kit, mixture: started }
+}
+
+// Measures the mixture, and returns the advice, which has to be predicted to match.
+fn Bench.match_advised(edit self, measured: Color) -> Suggestion {
+  @measure(measured, Moment.epoch())
+  :suggest(best, _) = advice(self) else panic("no suggestion")
+  expect best.distance <= @mixture.target.tolerance
+  best
+}
+
+test "a restart that's cheaper and closer is advised over adding 30 white and 3 ochre" {
+  var bench = first_lesson(2_000, [0.41, 0.593, 0.795], 2, [12, 5, 7])
+  expect bench.match_advised([0.2677, 0.3667, 0.7484]).keep_mg == 2_000
+}
+
+test "an addition that's cheaper and closer is advised over a restart with 2 white and 1 ochre" {
+  var bench = first_lesson(1_000, [0.331, 0.439, 0.779], 1, [8, 1, 5])
+  expect bench.match_advised([0.3144, 0.3637, 0.7944]).keep_mg is none
+}
+
+test "a restart that's cheaper and closer is advised over adding 23 white and 9 ochre" {
+  var bench = first_lesson(2_000, flesh().color, 1, [11, 4, 7])
+  expect bench.match_advised([0.2685, 0.3558, 0.7535]).keep_mg == 2_000
+}
+
+test "a restart that's cheaper and closer is advised over adding 34 white and 8 ochre" {
+  var bench = first_lesson(2_000, flesh().color, 1, [6, 7, 8])
+  expect bench.match_advised([0.1598, 0.258, 0.6676]).keep_mg == 2_000
+}
+
+test "an addition that's cheaper and closer is advised over a restart with 4 white and 2 red" {
+  var bench = first_lesson(1_000, [0.368, 0.476, 0.794], 1, [22, 12, 1])
+  expect bench.match_advised([0.3363, 0.5841, 0.7526]).keep_mg is none
+}
+
+test "the first lesson adds red, and restarts when that overshoots" {
+  var bench = first_lesson(2_000, flesh().color, 1, [40, 16, 0])
+  first = bench.match_advised([0.395, 0.662, 0.778])
+  expect first.keep_mg is none and first.counts == [0, 0, 7]
+  bench.mixture.take_step(edit bench.kit, none, first.counts)
+  expect bench.match_advised([0.277, 0.374, 0.753]).keep_mg == 2_000
 }
 
 test "with only paints that would make it worse, the student is stuck" {
