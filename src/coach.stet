@@ -44,6 +44,16 @@ pub fn advice(bench: Bench) -> Advice {
     not (other.distance <= bench.mixture.target.tolerance and other.waste_mg < best.waste_mg)
   }
 
+  // Advice that would match isn't beaten by any plan of the other kind that was found on the way,
+  // whether or not that plan is shown.
+  claim every predict returned plan {
+    if result is :suggest(best, _) and best.distance <= bench.mixture.target.tolerance {
+      (plan.keep_mg is none) == (best.keep_mg is none)
+        or plan.waste_mg >= best.waste_mg
+        or plan.distance > best.distance
+    }
+  }
+
   latest = bench.mixture.measurement else return :measure
   if bench.mixture.is_matched() { return :matched }
   if bench.mixture.recipe.steps.size >= max_steps { return :out_of_steps }

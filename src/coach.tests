@@ -7,15 +7,15 @@ import ./strengths { Strengths }
 import ./target { Target, Tolerance }
 
 const as_teachers = [1.0, 1.0, 1.0, 1.0]
+const paints_of_zorn = zorn().paints
 
 // The real color of these weights of Zorn's paints, written from the textbook's formula.
 fn real_color(weights: [F64], truth: [F64]) -> Color {
-  paints = zorn().paints
   Color.filled_by(3, band => {
     var absorption = 0.0, scattering = 0.0
     for paint, weight in weights {
-      absorption += weight * truth[paint] * paints[paint].absorption[band]
-      scattering += weight * truth[paint] * paints[paint].scattering[band]
+      absorption += weight * truth[paint] * paints_of_zorn[paint].absorption[band]
+      scattering += weight * truth[paint] * paints_of_zorn[paint].scattering[band]
     }
 
     ratio = absorption / scattering
@@ -130,6 +130,56 @@ test "the first lesson adds red, and restarts when that overshoots" {
   expect first.keep_mg is none and first.counts == [0, 0, 7]
   bench.mixture.take_step(edit bench.kit, none, first.counts)
   expect bench.match_advised([0.277, 0.374, 0.753]).keep_mg == 2_000
+}
+
+// Whether any dabs of her three paints, added to this much of the mixture, would waste less than
+// the advice and really come at least as close. It tries every combination.
+fn Bench.can_beat(self, advised: Suggestion, keep_mg: Int?) -> Bool {
+  whole_mg = @mixture.recipe.weight() / 1_000
+  kept_mg = keep_mg else whole_mg
+  kept = @mixture.recipe.held.map(amount => F64(amount * kept_mg) / F64(@mixture.recipe.weight()))
+  [white, ochre, red] = @kit.tubes else panic("she has three paints")
+  for whites in 0..=white.count {
+    for ochres in 0..=ochre.count {
+      for reds in 0..=red.count {
+        added = [whites * white.each_mg, ochres * ochre.each_mg, reds * red.each_mg]
+        if whole_mg - kept_mg + added[0] + added[1] + added[2] >= advised.waste_mg { break }
+        weights = [kept[0] + F64(added[0]), kept[1] + F64(added[1]), kept[2] + F64(added[2])]
+        distance = color.distance(real_color(weights, as_teachers), @mixture.target.color)
+        if distance <= advised.distance { return true }
+      }
+    }
+  }
+
+  false
+}
+
+// A first guess at a color that the first lesson's paints can make, measured exactly.
+fn drawn_lesson(edit rng: random.Rng) -> Bench {
+  goal = real_color([5.0 + 30.0 * rng.float(), 10.0 * rng.float(), 4.0 * rng.float()], as_teachers)
+  counts = [1 + rng.below(24), rng.below(13), rng.below(9)].map(count => DabCount(count))
+  spoonful_mg = Spoonful(1_000 * (1 + rng.below(2)))
+  var bench = first_lesson(spoonful_mg, goal, Tolerance(1 + rng.below(2)), counts)
+  bench.measure(bench.real_color(as_teachers), Moment.epoch())
+  bench
+}
+
+test "trying every combination of a small kit seldom beats advice that would match" {
+  set_time_limit(5m)
+  var rng = random.new(2), tried = 0, beaten_by_other_kind = 0
+  while tried < 1_000 {
+    bench = drawn_lesson(edit rng)
+    spoonful_mg = bench.kit.spoonful_mg
+    if not bench.mixture.recipe.can_keep(spoonful_mg) { continue }
+    :suggest(best, _) = advice(bench) else continue
+    if best.distance > bench.mixture.target.tolerance { continue }
+
+    tried += 1
+    other_keep_mg: Int? = if best.keep_mg is none { spoonful_mg } else { none }
+    if bench.can_beat(best, other_keep_mg) { beaten_by_other_kind += 1 }
+  }
+
+  expect beaten_by_other_kind <= 5
 }
 
 test "with only paints that would make it worse, the student is stuck" {
