@@ -58,19 +58,43 @@ pub fn advice(bench: Bench) -> Advice {
   if bench.mixture.is_matched() { return :matched }
   if bench.mixture.recipe.steps.size >= max_steps { return :out_of_steps }
 
-  carry_on = best_step(bench, latest, keep_mg: none)
-  can_restart = bench.mixture.recipe.can_keep(bench.kit.spoonful_mg)
-  restart = if can_restart {
-    best_step(bench, latest, keep_mg: bench.kit.spoonful_mg)
-  } else {
-    none
+  carry_ons = helpful_steps(bench, latest, keep_mg: none)
+  restarts = helpful_steps(bench, latest, keep_mg: bench.kit.spoonful_mg)
+  (best, alternative): (Suggestion, Suggestion?) = match (
+    best_of(bench, latest, carry_ons),
+    best_of(bench, latest, restarts),
+  ) {
+    (some(a), some(b)) => if prefers_restart(bench, b, a) { (b, a) } else { (a, b) }
+    (some(only), none) | (none, some(only)) => (only, none)
+    (none, none) => return :stuck
   }
 
-  match (carry_on, restart) {
-    (some(a), some(b)) => if prefers_restart(bench, b, a) { :suggest(b, a) } else { :suggest(a, b) }
-    (some(only), none) | (none, some(only)) => :suggest(only, none)
-    (none, none) => :stuck
+  if not bench.mixture.target.accepts(best.distance) { return :suggest(best, alternative) }
+  unbeaten(bench, best, alternative, carry_ons + restarts)
+}
+
+// The best step of a kind may spend paint on nearing the center of the tolerance, and so lose on
+// waste where a cheaper step of its kind would have won on both counts. That step is then advised,
+// beside the one that it beat.
+fn unbeaten(
+  bench: Bench,
+  take best: Suggestion,
+  take alternative: Suggestion?,
+  found: [Suggestion],
+) -> Advice {
+  loop {
+    rivals = found.filter(each => each.is_restart() != best.is_restart() and each.beats(best))
+    winner =
+      rivals.min_by(each => cost_of_match(bench, each)) else return :suggest(best, alternative)
+    alternative = best
+    best = winner
   }
+}
+
+fn Suggestion.is_restart(self) -> Bool { @keep_mg is not none }
+
+fn Suggestion.beats(self, other: Suggestion) -> Bool {
+  @waste_mg < other.waste_mg and @distance <= other.distance
 }
 
 // What a student is promised of every suggestion.
@@ -110,12 +134,11 @@ fn prefers_restart(bench: Bench, restart: Suggestion, carry_on: Suggestion) -> B
   }
 }
 
-// The best step that keeps this much, or none if no step is worth its paint.
-fn best_step(bench: Bench, latest: Measurement, keep_mg: Int?) -> Suggestion? {
-  claim if result is some(chosen) {
-    chosen.keep_mg == keep_mg and is_helpful(bench, latest, chosen)
-  }
+// The steps that the search finds which keep this much, and are predicted to get closer.
+fn helpful_steps(bench: Bench, latest: Measurement, keep_mg: Int?) -> List<Suggestion> {
+  claim every each in result { each.keep_mg == keep_mg and is_helpful(bench, latest, each) }
 
+  if keep_mg is some(mg) and not bench.mixture.recipe.can_keep(mg) { return [] }
   kept = bench.kit.strengths.blend(bench.palette, bench.mixture.recipe.portion(keep_mg))
     .with_color(latest.color)
   var helpful = List<Suggestion>()
@@ -127,6 +150,11 @@ fn best_step(bench: Bench, latest: Measurement, keep_mg: Int?) -> Suggestion? {
     if suggestion.distance < latest.distance { helpful.push(suggestion) }
   }
 
+  helpful
+}
+
+// The best of one kind's steps, or none if no step is worth its paint.
+fn best_of(bench: Bench, latest: Measurement, helpful: [Suggestion]) -> Suggestion? {
   matching = helpful.filter(each => bench.mixture.target.accepts(each.distance))
   if matching.min_by(each => cost_of_match(bench, each)) is some(cheapest) { return cheapest }
   nearest = try helpful.min_by(each => shortfall(bench, each))
