@@ -70,7 +70,11 @@ pub fn advice(bench: Bench) -> Advice {
   }
 
   if not bench.mixture.target.accepts(best.distance) { return :suggest(best, alternative) }
-  unbeaten(bench, best, alternative, carry_ons + restarts)
+
+  // If a step of the other kind beats this one, it most likely wastes only a little less.
+  other_keep_mg: Int? = if best.is_restart() { none } else { bench.kit.spoonful_mg }
+  challengers = helpful_steps(bench, latest, other_keep_mg, near_waste_mg: best.waste_mg - 1)
+  unbeaten(bench, best, alternative, carry_ons + restarts + challengers)
 }
 
 // The best step of a kind may spend paint on nearing the center of the tolerance, and so lose on
@@ -134,15 +138,28 @@ fn prefers_restart(bench: Bench, restart: Suggestion, carry_on: Suggestion) -> B
   }
 }
 
-// The steps that the search finds which keep this much, and are predicted to get closer.
-fn helpful_steps(bench: Bench, latest: Measurement, keep_mg: Int?) -> List<Suggestion> {
+// The steps that the search finds which keep this much, and are predicted to get closer. With
+// `near_waste_mg`, it looks only for those that waste about that much, or a little less.
+fn helpful_steps(
+  bench: Bench,
+  latest: Measurement,
+  keep_mg: Int?,
+  near_waste_mg: Int? = none,
+) -> List<Suggestion> {
   claim every each in result { each.keep_mg == keep_mg and is_helpful(bench, latest, each) }
 
   if keep_mg is some(mg) and not bench.mixture.recipe.can_keep(mg) { return [] }
   kept = bench.kit.strengths.blend(bench.palette, bench.mixture.recipe.portion(keep_mg))
     .with_color(latest.color)
+  finder = Search(bench.palette, bench.kit, kept, bench.mixture.target)
+  proposals = if near_waste_mg is some(mg) {
+    finder.proposals_near(mg - set_aside_mg(bench, keep_mg))
+  } else {
+    finder.proposals()
+  }
+
   var helpful = List<Suggestion>()
-  for counts in Search(bench.palette, bench.kit, kept, bench.mixture.target).proposals() {
+  for counts in proposals {
     invariant every each in helpful { each.keep_mg == keep_mg and is_helpful(bench, latest, each) }
 
     if not bench.kit.has(counts) or counts.all(count => count == 0) { continue }
@@ -164,13 +181,12 @@ fn best_of(bench: Bench, latest: Measurement, helpful: [Suggestion]) -> Suggesti
 fn predict(bench: Bench, kept: Blend, keep_mg: Int?, counts: [DabCount]) -> Suggestion {
   dabs = bench.kit.dabs(counts)
   predicted = kept.plus(bench.palette, bench.kit.amounts(counts.map(count => F64(count)))).color()
-  set_aside_mg = if keep_mg is some(mg) { weight_mg(bench) - mg } else { 0 }
   Suggestion {
     keep_mg,
     counts,
     color: predicted,
     distance: color.distance(predicted, bench.mixture.target.color),
-    waste_mg: set_aside_mg + dabs.sum(each => each.mg()),
+    waste_mg: set_aside_mg(bench, keep_mg) + dabs.sum(each => each.mg()),
   }
 }
 
@@ -185,6 +201,10 @@ fn cost_of_match(bench: Bench, suggestion: Suggestion) -> F64 {
 // doesn't use up the kit for ever smaller gains. Wasting the mixture's own weight has to gain 16%.
 fn shortfall(bench: Bench, suggestion: Suggestion) -> F64 {
   F64(suggestion.distance) * (1.0 + F64(suggestion.waste_mg) / F64(weight_mg(bench))).pow(0.25)
+}
+
+fn set_aside_mg(bench: Bench, keep_mg: Int?) -> Int {
+  if keep_mg is some(mg) { weight_mg(bench) - mg } else { 0 }
 }
 
 fn weight_mg(bench: Bench) -> Int { bench.mixture.recipe.weight() / 1_000 }

@@ -21,7 +21,9 @@ pub fn zorn() -> Palette {
 }
 
 // The palette of README.md's first lesson.
-pub fn earths() -> Palette { Palette { ..zorn(), name: "Earths", paints: zorn().paints[..3] } }
+pub fn earths() -> Palette {
+  Palette { ..zorn(), name: "Earths", paints: zorn().paints[..3] }
+}
 
 // About 20 parts of white, 4 of ochre and 1 of red.
 pub fn flesh() -> Target { Target { name: "flesh", color: [0.34, 0.51, 0.77] } }

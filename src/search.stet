@@ -14,6 +14,9 @@ import ./target { Target }
 // Each weight that's tried is this many times the one before.
 const growth = 1.3
 
+// The weights that a closer look tries, as shares of the most that it may use.
+const shares_of_limit = [1.0, 0.97, 0.94, 0.91, 0.88]
+
 // How hard the solver is held to a weight: missing it by a tenth counts as 3 units of distance.
 const weight_stiffness = 30.0
 
@@ -46,6 +49,20 @@ pub fn Search.proposals(self) -> List<List<DabCount>> {
 
   // One paint is the easiest advice to follow, and the weights above may step over it.
   for paint in 0..@kit.tubes.size { found.add(as_dabs(@best_alone(paint))) }
+  found.keys()
+}
+
+// A closer look at the nearest colors that this much paint can give, since `proposals` takes long
+// strides. Rounding to whole dabs may overshoot the limit, so it tries a little less paint too.
+pub fn Search.proposals_near(self, limit_mg: Int) -> List<List<DabCount>> {
+  if limit_mg <= 0 { return [] }
+  var found = Set<List<DabCount>>(), fractional = List.filled(@kit.tubes.size, 0.0)
+  for share in shares_of_limit {
+    weight = share * F64(limit_mg)
+    fractional = @best_between(fractional, @stock(), lightest_mg: 0.0, heaviest_mg: weight)
+    found.add(as_dabs(@rounded(fractional, weight)))
+  }
+
   found.keys()
 }
 
