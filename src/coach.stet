@@ -86,13 +86,38 @@ fn unbeaten(
   take alternative: Suggestion?,
   found: [Suggestion],
 ) -> Advice {
+  claim result is :suggest(winner, _) and every each in found {
+    each.is_restart() == winner.is_restart() or not each.beats(winner)
+  }
+
+  claim result is :suggest(winner, loser)
+    and stands_or_is_beaten(winner, loser, old best, old alternative, found)
+
   loop {
+    invariant stands_or_is_beaten(best, alternative, old best, old alternative, found)
+
     rivals = found.filter(each => each.is_restart() != best.is_restart() and each.beats(best))
-    winner =
+    better =
       rivals.min_by(each => cost_of_match(bench, each)) else return :suggest(best, alternative)
     alternative = best
-    best = winner
+    best = better
   }
+}
+
+// Either the first choice stands, or a step that was found is shown beside one that it beats.
+spec fn stands_or_is_beaten(
+  winner: Suggestion,
+  loser: Suggestion?,
+  best: Suggestion,
+  alternative: Suggestion?,
+  found: [Suggestion],
+) -> Bool {
+  (identical(winner, best) and identical(loser, alternative))
+    or (is_among(winner, found)
+      and loser is some(other)
+      and (identical(other, best) or is_among(other, found))
+      and winner.beats(other)
+      and winner.is_restart() != other.is_restart())
 }
 
 fn Suggestion.is_restart(self) -> Bool { @keep_mg is not none }
@@ -147,6 +172,8 @@ fn helpful_steps(
   near_waste_mg: Int? = none,
 ) -> List<Suggestion> {
   claim every each in result { each.keep_mg == keep_mg and is_helpful(bench, latest, each) }
+  claim if keep_mg is some(mg) and not result.is_empty() { bench.mixture.recipe.can_keep(mg) }
+  claim every predict returned plan { is_listed_if_closer(plan, latest, result) }
 
   if keep_mg is some(mg) and not bench.mixture.recipe.can_keep(mg) { return [] }
   kept = bench.kit.strengths.blend(bench.palette, bench.mixture.recipe.portion(keep_mg))
@@ -161,6 +188,7 @@ fn helpful_steps(
   var helpful = List<Suggestion>()
   for counts in proposals {
     invariant every each in helpful { each.keep_mg == keep_mg and is_helpful(bench, latest, each) }
+    invariant every predict returned plan { is_listed_if_closer(plan, latest, helpful) }
 
     if not bench.kit.has(counts) or counts.all(count => count == 0) { continue }
     suggestion = predict(bench, kept, keep_mg, counts)
@@ -170,8 +198,18 @@ fn helpful_steps(
   helpful
 }
 
+spec fn is_listed_if_closer(plan: Suggestion, latest: Measurement, plans: [Suggestion]) -> Bool {
+  plan.distance >= latest.distance or is_among(plan, plans)
+}
+
+spec fn is_among(plan: Suggestion, plans: [Suggestion]) -> Bool {
+  any each in plans { identical(each, plan) }
+}
+
 // The best of one kind's steps, or none if no step is worth its paint.
 fn best_of(bench: Bench, latest: Measurement, helpful: [Suggestion]) -> Suggestion? {
+  claim if result is some(chosen) { is_among(chosen, helpful) }
+
   matching = helpful.filter(each => bench.mixture.target.accepts(each.distance))
   if matching.min_by(each => cost_of_match(bench, each)) is some(cheapest) { return cheapest }
   nearest = try helpful.min_by(each => shortfall(bench, each))
