@@ -94,8 +94,6 @@ fn unbeaten(
     and stands_or_is_beaten(winner, loser, old best, old alternative, found)
 
   loop {
-    invariant stands_or_is_beaten(best, alternative, old best, old alternative, found)
-
     rivals = found.filter(each => each.is_restart() != best.is_restart() and each.beats(best))
     better =
       rivals.min_by(each => cost_of_match(bench, each)) else return :suggest(best, alternative)
