@@ -1,31 +1,33 @@
 # Notes
 
 ## Open questions about the spec
-- **What is waste?** Here it's the paint that a correction costs: the new paint that goes in, plus
-  the paint that's set aside. The spec gives no amount that a student has to end up with.
-- **How is color measured, and how near is a match?** A color is a reflectance from 0 to 1 in each
-  of the teacher's bands. The teacher gives each target a tolerance.
-- **May one suggestion name several paints?** Here it may, since two paints together often help
-  where either alone does harm.
-- **May the teacher see a student's work?** Here she may not, and anyone may sign up as a student.
+None.
 
 ## Rules that must always hold
 1. I'm only told to add whole dabs of paint that I have.
 2. Whatever I'm told to add is predicted to bring my color closer than I last measured it.
 3. My recipe accounts exactly for every addition and every portion set aside.
 4. Only a measurement of my mixture as it is now can confirm a match.
-5. I'm told to restart from a spoonful when that would match and wastes less, and never when the
-   plan for carrying on would match with no more waste.
-6. What I've recorded is never lost or counted twice, and a saved recipe never changes.
-7. Nobody else sees or changes my paints and mixtures, and only a teacher sets palettes and targets.
+5. Of the two plans that I'm shown, I'm told to restart from a spoonful when that would match and
+   wastes less, and never when carrying on would match with no more waste.
+6. I'm never told to carry on to a match when the coach has found a restart that wastes less and
+   comes at least as close, nor the reverse.
+7. What I've recorded is never lost or counted twice, and a saved recipe never changes.
+8. Nobody else sees or changes my paints and mixtures, and only a teacher sets palettes and targets.
 
 ## Other rules
+- Waste is the paint that a correction costs: the new paint that goes in, plus the paint that's set
+  aside. There's no amount that a student has to end up with.
+- One suggestion may name several paints.
+- A teacher can't see a student's work.
 - A mixture begins with the student's own first dabs. Advice needs a measurement since the last step,
   even if that step only set paint aside.
 - She may record any step that her kit allows, whether or not it was suggested. A step can't be undone.
 - Measuring again before the next step replaces the last measurement. A match is final.
 - Among plans that would match, one at the center of the tolerance is worth up to twice the waste of
   one at its edge. If carrying on and restarting waste the same, she carries on.
+- If the plan that those rules pick is beaten by one of the other kind, the winner is advised, and
+  the beaten plan is shown as the alternative.
 - If no plan would match, one that gets closer is offered only if the gain is worth its waste.
   Otherwise she's told that she's stuck.
 - A strength scales both absorption and scattering, from 1/20 to 20 times the teacher's paint. Only

@@ -16,8 +16,8 @@ pub data Suggestion {
   waste_mg: Int,
 }
 
-// `stuck` means that nothing in the kit was found to help enough. A suggestion comes with the best
-// one of the other kind, if there is one: a restart beside carrying on, or the reverse.
+// `stuck` means that nothing in the kit was found to help enough. A suggestion comes with the one
+// that it was weighed against, if any: a restart beside carrying on, or the reverse.
 pub type Advice =
   | measure
   | matched

@@ -164,9 +164,10 @@ fn drawn_lesson(edit rng: random.Rng) -> Bench {
   bench
 }
 
+// README.md quotes these counts, and those for 10,000 mixtures, which take over a minute.
 test "trying every combination of a small kit seldom beats advice that would match" {
   set_time_limit(5m)
-  var rng = random.new(2), tried = 0, beaten_by_other_kind = 0
+  var rng = random.new(2), tried = 0, beaten_by_other_kind = 0, beaten_by_either = 0
   while tried < 1_000 {
     bench = drawn_lesson(edit rng)
     spoonful_mg = bench.kit.spoonful_mg
@@ -176,10 +177,13 @@ test "trying every combination of a small kit seldom beats advice that would mat
 
     tried += 1
     other_keep_mg: Int? = if best.keep_mg is none { spoonful_mg } else { none }
-    if bench.can_beat(best, other_keep_mg) { beaten_by_other_kind += 1 }
+    other_kind_wins = bench.can_beat(best, other_keep_mg)
+    if other_kind_wins { beaten_by_other_kind += 1 }
+    if other_kind_wins or bench.can_beat(best, best.keep_mg) { beaten_by_either += 1 }
   }
 
-  expect beaten_by_other_kind <= 5
+  expect beaten_by_other_kind == 0
+  expect beaten_by_either <= 40
 }
 
 test "with only paints that would make it worse, the student is stuck" {

@@ -3,6 +3,8 @@
 // What must never happen, and what stops it:
 // - A suggestion needs paint that the student lacks, isn't predicted to help, or restarts when
 //   carrying on is better. The claims on `coach.advice` rule those out.
+// - A student is told to carry on to a match when the coach has found a restart that wastes less
+//   and comes at least as close, or the reverse. The last claim on `coach.advice` rules that out.
 // - A student sets a palette or a target. `State.rules` refuses that, whichever route tries.
 // - Someone reads or changes another student's rows. The claim below and those in access.stet rule
 //   out reading, and `State.rules` refuses a change.
