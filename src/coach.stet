@@ -137,6 +137,15 @@ spec fn is_sound(bench: Bench, suggestion: Suggestion) -> Bool {
     and is_helpful(bench, latest, suggestion)
 }
 
+// Its waste is the paint that it sets aside plus the paint that it adds. The recipe's weights are
+// in micrograms, so nothing is rounded here.
+spec fn has_true_waste(bench: Bench, suggestion: Suggestion) -> Bool {
+  Suggestion { keep_mg, counts, waste_mg, .. } = suggestion
+  set_aside = if keep_mg is some(mg) { bench.mixture.recipe.held.sum() - mg * 1_000 } else { 0 }
+  counts.size == bench.kit.tubes.size
+    and waste_mg * 1_000 == set_aside + bench.kit.mg_of(counts) * 1_000
+}
+
 // It takes whole dabs that she has, and its predicted color is closer than the measured one.
 spec fn is_helpful(bench: Bench, latest: Measurement, suggestion: Suggestion) -> Bool {
   Suggestion { counts, distance, .. } = suggestion
@@ -146,6 +155,7 @@ spec fn is_helpful(bench: Bench, latest: Measurement, suggestion: Suggestion) ->
     and suggestion.color.size == bench.mixture.target.color.size > 0
     and distance == color.distance(suggestion.color, bench.mixture.target.color)
     and distance < latest.distance
+    and has_true_waste(bench, suggestion)
 }
 
 fn prefers_restart(bench: Bench, restart: Suggestion, carry_on: Suggestion) -> Bool {
@@ -215,6 +225,8 @@ fn best_of(bench: Bench, latest: Measurement, helpful: [Suggestion]) -> Suggesti
 }
 
 fn predict(bench: Bench, kept: Blend, keep_mg: Int?, counts: [DabCount]) -> Suggestion {
+  claim has_true_waste(bench, result)
+
   dabs = bench.kit.dabs(counts)
   predicted = kept.plus(bench.palette, bench.kit.amounts(counts.map(count => F64(count)))).color()
   Suggestion {

@@ -281,4 +281,9 @@ fn try_odd_case(
   :suggest(best, _) = advice(bench) else return
   expect color.distance(best.color, colors[0]) < color.distance(colors[1], colors[0])
   expect bench.mixture.take_step(edit bench.kit, best.keep_mg, best.counts) succeeds
+
+  // The recipe bears out the waste.
+  step = bench.mixture.recipe.steps[1]
+  added_mg = step.move.dabs.sum(each => each.mg())
+  expect best.waste_mg * 1_000 == step.set_aside.sum() + added_mg * 1_000
 }

@@ -13,9 +13,15 @@ pub fn Kit.has(self, counts: [DabCount]) -> Bool {
     and every paint in 0..counts.size { counts[paint] <= @tubes[paint].count }
 }
 
+// What this many dabs of each paint weigh together.
+pub spec fn Kit.mg_of(self, counts: [DabCount]) -> Int {
+  range_list(0, counts.size).sum(paint => counts[paint] * (@tubes.get(paint)?.each_mg else 0))
+}
+
 // This many dabs of each paint, at the weights of the student's dabs.
 pub fn Kit.dabs(self, counts: [DabCount]) -> List<Dabs> {
   require @has(counts)
+  claim result.sum(each => each.mg()) == @mg_of(counts)
 
   List.filled_by(counts.size, paint => Dabs {
     count: counts[paint],

@@ -23,6 +23,8 @@ pub type Recipe { pub readonly steps: List<Step>, pub readonly held: List<Microg
     @steps.sum(step => (step.move.dabs.get(paint)?.mg() else 0) * 1_000)
       == @held[paint] + @steps.sum(step => step.set_aside.get(paint) else 0)
   }
+  // Dabs and portions weigh whole milligrams, so the mixture does too.
+  claim @held.sum() % 1_000 == 0
 
 pub Recipe is store.Row
 
@@ -96,6 +98,7 @@ pub fn Recipe.record(edit self, move: Move) {
   kept = @portion(move.keep_mg)
   set_aside = List<Micrograms>.filled_by(kept.size, paint => @held[paint] - kept[paint])
   held = List<Micrograms>.filled_by(kept.size, paint => kept[paint] + move.dabs[paint].mg() * 1_000)
+  prove held.sum() == kept.sum() + move.dabs.sum(dabs => dabs.mg()) * 1_000
   @steps.push(Step { move, set_aside })
   @held = held
 }
