@@ -1,7 +1,9 @@
 // A mixture, with the palette and the kit that it's made from.
 import ./color { Color }
+import ./dabs { DabCount }
 import ./kit { Kit }
-import ./mixture { Mixture }
+import ./mixture { Measurement, Mixture }
+import ./optics { Blend }
 import ./palette { Palette }
 import ./strengths { Reading }
 
@@ -14,4 +16,33 @@ pub fn Bench.measure(edit self, color: Color, now: Moment) {
   recipe = @mixture.recipe
   reading = Reading { mixture: @id, step: recipe.steps.size, held: recipe.held, color }
   @kit.strengths.learn(@palette, reading)
+}
+
+// The portion that a step would keep, at the color that she last measured.
+pub fn Bench.kept_blend(self, latest: Measurement, keep_mg: Int?) -> Blend {
+  @kit.strengths.blend(@palette, @mixture.recipe.portion(keep_mg)).with_color(latest.color)
+}
+
+pub fn Bench.predicted_color(
+  self,
+  latest: Measurement,
+  keep_mg: Int?,
+  counts: [DabCount],
+) -> Color {
+  // It's the model's color for the portion that's kept, corrected to what she measured, plus the
+  // dabs. Every weight counts at the strength that's been learned for that paint.
+  spec factors = @kit.strengths.factors
+  spec portion = @mixture.recipe.portion(keep_mg)
+  spec kept = List.filled_by(portion.size, paint => F64(portion[paint]) / 1_000.0 * factors[paint])
+  spec added = List.filled_by(
+    counts.size,
+    paint => F64(counts[paint]) * F64(@kit.tubes[paint].each_mg) * factors[paint],
+  )
+  claim identical(
+    result,
+    Blend(@palette, kept).with_color(latest.color).plus(@palette, added).color(),
+  )
+
+  amounts = @kit.amounts(counts.map(count => F64(count)))
+  @kept_blend(latest, keep_mg).plus(@palette, amounts).color()
 }

@@ -3,7 +3,6 @@ import ./bench { Bench }
 import ./color { Color, Distance }
 import ./dabs { DabCount }
 import ./mixture { max_steps, Measurement }
-import ./optics { Blend }
 import ./search { Search }
 
 // A step to take, and the color and the distance from the target that it's predicted to give.
@@ -156,6 +155,14 @@ spec fn is_helpful(bench: Bench, latest: Measurement, suggestion: Suggestion) ->
     and distance == color.distance(suggestion.color, bench.mixture.target.color)
     and distance < latest.distance
     and has_true_waste(bench, suggestion)
+    and has_true_color(bench, latest, suggestion)
+}
+
+// Its color is the one that's predicted for its own portion and its own dabs.
+spec fn has_true_color(bench: Bench, latest: Measurement, suggestion: Suggestion) -> Bool {
+  Suggestion { keep_mg, counts, .. } = suggestion
+  (keep_mg is none or keep_mg is some(mg) and bench.mixture.recipe.can_keep(mg))
+    and identical(suggestion.color, bench.predicted_color(latest, keep_mg, counts))
 }
 
 fn prefers_restart(bench: Bench, restart: Suggestion, carry_on: Suggestion) -> Bool {
@@ -184,8 +191,7 @@ fn helpful_steps(
   claim every predict returned plan { is_listed_if_closer(plan, latest, result) }
 
   if keep_mg is some(mg) and not bench.mixture.recipe.can_keep(mg) { return [] }
-  kept = bench.kit.strengths.blend(bench.palette, bench.mixture.recipe.portion(keep_mg))
-    .with_color(latest.color)
+  kept = bench.kept_blend(latest, keep_mg)
   finder = Search(bench.palette, bench.kit, kept, bench.mixture.target)
   proposals = if near_waste_mg is some(mg) {
     finder.proposals_near(mg - set_aside_mg(bench, keep_mg))
@@ -199,7 +205,7 @@ fn helpful_steps(
     invariant every predict returned plan { is_listed_if_closer(plan, latest, helpful) }
 
     if not bench.kit.has(counts) or counts.all(count => count == 0) { continue }
-    suggestion = predict(bench, kept, keep_mg, counts)
+    suggestion = predict(bench, latest, keep_mg, counts)
     if suggestion.distance < latest.distance { helpful.push(suggestion) }
   }
 
@@ -224,11 +230,11 @@ fn best_of(bench: Bench, latest: Measurement, helpful: [Suggestion]) -> Suggesti
   if shortfall(bench, nearest) < F64(latest.distance) { nearest } else { none }
 }
 
-fn predict(bench: Bench, kept: Blend, keep_mg: Int?, counts: [DabCount]) -> Suggestion {
+fn predict(bench: Bench, latest: Measurement, keep_mg: Int?, counts: [DabCount]) -> Suggestion {
   claim has_true_waste(bench, result)
 
   dabs = bench.kit.dabs(counts)
-  predicted = kept.plus(bench.palette, bench.kit.amounts(counts.map(count => F64(count)))).color()
+  predicted = bench.predicted_color(latest, keep_mg, counts)
   Suggestion {
     keep_mg,
     counts,

@@ -209,6 +209,23 @@ test "with the teacher's own paints, a prediction comes true" (counts: [u8; 4]) 
   expect color.distance(bench.real_color(as_teachers), flesh().color) < before
 }
 
+test "with paints as strong as she's learned, both plans' predictions come true" {
+  var swatch = begin(full_kit(), flesh(), [10, 4, 2, 3])
+  swatch.measure(swatch.real_color([1.0, 0.5, 3.0, 2.0]), Moment.epoch())
+  learned = swatch.kit.strengths.factors
+  expect learned[2] > 2.0 * learned[1]
+
+  // Measuring the mixture alone, and not the bench, leaves the strengths as they are.
+  var bench = begin(swatch.kit, flesh(), [each(15, 40), each(0, 14), each(1, 6), each(0, 2)])
+  bench.mixture.measure(bench.real_color(learned), Moment.epoch())
+  :suggest(best, some(other)) = advice(bench) else panic("no choice")
+  for plan in [best, other] {
+    var after = copy bench
+    after.mixture.take_step(edit after.kit, plan.keep_mg, plan.counts)
+    expect color.distance(after.real_color(learned), plan.color) <= 0.01
+  }
+}
+
 test "a color that these paints can't make doesn't use up the kit" {
   var rng = random.new(1)
   var bench = begin(full_kit(), Target { name: "blue", color: [0.6, 0.2, 0.1] }, [10, 2, 2, 0])
