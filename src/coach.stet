@@ -27,6 +27,11 @@ pub type Advice =
 pub fn advice(bench: Bench) -> Advice {
   claim (result is :matched) == bench.mixture.is_matched()
   claim (result is :measure) == (bench.mixture.measurement is none)
+  claim (result is :out_of_steps)
+    == (bench.mixture.measurement is not none
+      and not bench.mixture.is_matched()
+      and bench.mixture.recipe.steps.size >= 200)
+
   claim if result is :suggest(best, alternative) {
     is_sound(bench, best) and if alternative is some(other) { is_sound(bench, other) }
   }
@@ -51,6 +56,28 @@ pub fn advice(bench: Bench) -> Advice {
         or plan.waste_mg >= best.waste_mg
         or plan.distance > best.distance
     }
+  }
+
+  // She's only shown plans that are worth their paint, and is never stuck if one was found. If one
+  // would match, the advice would too.
+  claim if result is :suggest(best, alternative) {
+    is_worthwhile(bench, best) and if alternative is some(other) { is_worthwhile(bench, other) }
+  }
+
+  claim every predict returned plan {
+    if is_worthwhile(bench, plan) { result is :suggest(_, _) }
+  }
+
+  claim every predict returned plan {
+    if plan.distance <= bench.mixture.target.tolerance {
+      result is :suggest(best, _) and best.distance <= bench.mixture.target.tolerance
+    }
+  }
+
+  // She's only stuck, or told what to do, once both kinds of plan have been looked for.
+  claim if result is :stuck | :suggest(_, _) {
+    helpful_steps(keep_mg: none, near_waste_mg: none) called
+      and helpful_steps(keep_mg: bench.kit.spoonful_mg, near_waste_mg: none) called
   }
 
   latest = bench.mixture.measurement else return :measure
@@ -113,6 +140,7 @@ spec fn stands_or_is_beaten(
     or (is_among(winner, found)
       and loser is some(other)
       and (identical(other, best) or is_among(other, found))
+      and other.distance <= best.distance
       and winner.beats(other)
       and winner.is_restart() != other.is_restart())
 }
@@ -165,6 +193,14 @@ spec fn has_true_color(bench: Bench, latest: Measurement, suggestion: Suggestion
     and identical(suggestion.color, bench.predicted_color(latest, keep_mg, counts))
 }
 
+// It would match, or it gets closer by enough to be worth its waste.
+spec fn is_worthwhile(bench: Bench, plan: Suggestion) -> Bool {
+  bench.mixture.measurement is some(latest)
+    and plan.distance < latest.distance
+    and (plan.distance <= bench.mixture.target.tolerance
+      or shortfall(bench, plan) < F64(latest.distance))
+}
+
 fn prefers_restart(bench: Bench, restart: Suggestion, carry_on: Suggestion) -> Bool {
   match (
     bench.mixture.target.accepts(restart.distance),
@@ -190,6 +226,17 @@ fn helpful_steps(
   claim if keep_mg is some(mg) and not result.is_empty() { bench.mixture.recipe.can_keep(mg) }
   claim every predict returned plan { is_listed_if_closer(plan, latest, result) }
 
+  // It searches unless the mixture is too small to keep that much, and weighs each proposal that
+  // she has the dabs for.
+  claim if near_waste_mg is none
+      and (keep_mg is none
+        or keep_mg is some(mg) and 0 < mg * 1_000 < bench.mixture.recipe.held.sum()) {
+    Search.proposals called
+  }
+
+  claim after Search.proposals returned proposed { are_weighed(bench, keep_mg, proposed) }
+  claim after Search.proposals_near returned proposed { are_weighed(bench, keep_mg, proposed) }
+
   if keep_mg is some(mg) and not bench.mixture.recipe.can_keep(mg) { return [] }
   kept = bench.kept_blend(latest, keep_mg)
   finder = Search(bench.palette, bench.kit, kept, bench.mixture.target)
@@ -200,7 +247,8 @@ fn helpful_steps(
   }
 
   var helpful = List<Suggestion>()
-  for counts in proposals {
+  for at, counts in proposals {
+    invariant are_weighed(bench, keep_mg, proposals[..at])
     invariant every each in helpful { each.keep_mg == keep_mg and is_helpful(bench, latest, each) }
     invariant every predict returned plan { is_listed_if_closer(plan, latest, helpful) }
 
@@ -210,6 +258,14 @@ fn helpful_steps(
   }
 
   helpful
+}
+
+spec fn are_weighed(bench: Bench, keep_mg: Int?, proposed: [List<DabCount>]) -> Bool {
+  every counts in proposed {
+    if bench.kit.has(counts) and counts.any(count => count > 0) {
+      any predict returned plan { plan.keep_mg == keep_mg and plan.counts == counts }
+    }
+  }
 }
 
 spec fn is_listed_if_closer(plan: Suggestion, latest: Measurement, plans: [Suggestion]) -> Bool {
@@ -223,11 +279,23 @@ spec fn is_among(plan: Suggestion, plans: [Suggestion]) -> Bool {
 // The best of one kind's steps, or none if no step is worth its paint.
 fn best_of(bench: Bench, latest: Measurement, helpful: [Suggestion]) -> Suggestion? {
   claim if result is some(chosen) { is_among(chosen, helpful) }
+  claim if result is some(chosen) {
+    chosen.distance <= bench.mixture.target.tolerance
+      or shortfall(bench, chosen) < F64(latest.distance)
+  }
+
+  claim every each in helpful {
+    if each.distance <= bench.mixture.target.tolerance {
+      result is some(chosen) and chosen.distance <= bench.mixture.target.tolerance
+    } else if shortfall(bench, each) < F64(latest.distance) {
+      result is not none
+    }
+  }
 
   matching = helpful.filter(each => bench.mixture.target.accepts(each.distance))
   if matching.min_by(each => cost_of_match(bench, each)) is some(cheapest) { return cheapest }
-  nearest = try helpful.min_by(each => shortfall(bench, each))
-  if shortfall(bench, nearest) < F64(latest.distance) { nearest } else { none }
+  worthwhile = helpful.filter(each => shortfall(bench, each) < F64(latest.distance))
+  worthwhile.min_by(each => shortfall(bench, each))
 }
 
 fn predict(bench: Bench, latest: Measurement, keep_mg: Int?, counts: [DabCount]) -> Suggestion {
