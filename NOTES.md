@@ -8,8 +8,10 @@ None.
 2. Whatever I'm told to add is predicted to bring my color closer than I last measured it.
 3. My recipe accounts exactly for every addition and every portion set aside.
 4. Only a measurement of my mixture as it is now can confirm a match.
-5. Of the two plans that I'm shown, I'm told to restart from a spoonful when that would match and
-   wastes less, and never when carrying on would match with no more waste.
+5. I'm shown a restart and a way to carry on whenever the coach has found one of each that's worth
+   its paint, and each would match if any of its kind that was found would. Of those two, I'm told to
+   restart when that would match and wastes less, and never when carrying on would match with no
+   more waste.
 6. I'm never told to carry on to a match when the coach has found a restart that wastes less and
    comes at least as close, nor the reverse.
 7. What I've recorded is never lost or counted twice, and a saved recipe never changes.

@@ -36,6 +36,14 @@ pub fn advice(bench: Bench) -> Advice {
     is_sound(bench, best) and if alternative is some(other) { is_sound(bench, other) }
   }
 
+  // If a plan of the other kind was found that's worth its paint, there's an alternative, and if
+  // one would match, so would the alternative. So the next two claims can't be met by hiding a
+  // plan.
+  claim every predict returned plan { is_represented(bench, plan, result) }
+  claim if result is :suggest(best, some(other)) {
+    (best.keep_mg is none) != (other.keep_mg is none)
+  }
+
   // A restart that's advised wastes less than carrying on, or else gets closer.
   claim if result is :suggest(best, some(other)) and best.keep_mg is not none {
     other.keep_mg is none
@@ -86,12 +94,12 @@ pub fn advice(bench: Bench) -> Advice {
 
   carry_ons = helpful_steps(bench, latest, keep_mg: none)
   restarts = helpful_steps(bench, latest, keep_mg: bench.kit.spoonful_mg)
-  (best, alternative): (Suggestion, Suggestion?) = match (
+  (best, alternative) = match (
     best_of(bench, latest, carry_ons),
     best_of(bench, latest, restarts),
   ) {
-    (some(a), some(b)) => if prefers_restart(bench, b, a) { (b, a) } else { (a, b) }
-    (some(only), none) | (none, some(only)) => (only, none)
+    (some(carry_on), restart) => ranked(bench, carry_on, restart)
+    (none, some(restart)) => ranked(bench, restart, none)
     (none, none) => return :stuck
   }
 
@@ -100,7 +108,31 @@ pub fn advice(bench: Bench) -> Advice {
   // If a step of the other kind beats this one, it most likely wastes only a little less.
   other_keep_mg: Int? = if best.is_restart() { none } else { bench.kit.spoonful_mg }
   challengers = helpful_steps(bench, latest, other_keep_mg, near_waste_mg: best.waste_mg - 1)
-  unbeaten(bench, best, alternative, carry_ons + restarts + challengers)
+
+  // That closer look may also find the other kind's first match, which has to be weighed too.
+  (first, second) =
+    ranked(bench, best, stronger_rival(bench, alternative, best_of(bench, latest, challengers)))
+  unbeaten(bench, first, second, carry_ons + restarts + challengers)
+}
+
+// Puts the plan to advise first. The two are of different kinds.
+fn ranked(bench: Bench, plan: Suggestion, rival: Suggestion?) -> (Suggestion, Suggestion?) {
+  other = rival else return (plan, none)
+  (restart, carry_on) = if plan.is_restart() { (plan, other) } else { (other, plan) }
+  if prefers_restart(bench, restart, carry_on) { (restart, carry_on) } else { (carry_on, restart) }
+}
+
+// The first search's plan stays unless it wouldn't match, and the closer look's would.
+fn stronger_rival(bench: Bench, first: Suggestion?, closer: Suggestion?) -> Suggestion? {
+  known = first else return closer
+  target = bench.mixture.target
+  if closer is some(found)
+      and target.accepts(found.distance)
+      and not target.accepts(known.distance) {
+    found
+  } else {
+    known
+  }
 }
 
 // The best step of a kind may spend paint on nearing the center of the tolerance, and so lose on
@@ -199,6 +231,22 @@ spec fn is_worthwhile(bench: Bench, plan: Suggestion) -> Bool {
     and plan.distance < latest.distance
     and (plan.distance <= bench.mixture.target.tolerance
       or shortfall(bench, plan) < F64(latest.distance))
+}
+
+// A plan of this one's kind is shown if this one is worth its paint, and would match if this would.
+spec fn is_represented(bench: Bench, plan: Suggestion, given: Advice) -> Bool {
+  :suggest(best, alternative) = given else return not is_worthwhile(bench, plan)
+  shown: Suggestion? = if (plan.keep_mg is none) == (best.keep_mg is none) {
+    best
+  } else {
+    alternative
+  }
+
+  if plan.distance <= bench.mixture.target.tolerance {
+    shown is some(it) and it.distance <= bench.mixture.target.tolerance
+  } else {
+    shown is not none or not is_worthwhile(bench, plan)
+  }
 }
 
 fn prefers_restart(bench: Bench, restart: Suggestion, carry_on: Suggestion) -> Bool {

@@ -124,6 +124,18 @@ test "an addition that's cheaper and closer is advised over a restart with 4 whi
   expect bench.match_advised([0.3363, 0.5841, 0.7526]).keep_mg is none
 }
 
+// The first search's nearest addition just misses, and only the closer look finds one that matches.
+test "a restart isn't advised when an addition was found that would match for half the paint" {
+  var bench = first_lesson(300, [0.15, 0.29, 0.63], 2, [11, 3, 7])
+  bench.kit.tubes[0].count = 17
+  bench.kit.tubes[1].count = 9
+  bench.kit.tubes[2].count = 20
+  bench.measure([0.28, 0.36, 0.77], Moment.epoch())
+  :suggest(best, some(other)) = advice(bench) else panic("no choice")
+  expect best.keep_mg is none and best.counts == [0, 9, 6] and best.waste_mg == 1_200
+  expect other.keep_mg == 300 and other.waste_mg == 3_200
+}
+
 test "the first lesson adds red, and restarts when that overshoots" {
   var bench = first_lesson(2_000, flesh().color, 1, [40, 16, 0])
   first = bench.match_advised([0.395, 0.662, 0.778])
