@@ -3,12 +3,11 @@ import json { Json }
 import ./bench { Bench }
 import ./coach { Advice, Suggestion }
 import ./color { Color, Distance }
+import ./named_step { dabs_by_name, NamedStep }
 
-// This is the body to post as the next step.
-pub data StepToTake is Json { keep_mg: Int?, add: Map<Text, Int> }
-
+// `step` is the body to post as the next step.
 pub data SuggestionView is Json {
-  step: StepToTake,
+  step: NamedStep,
   predicted_color: Color,
   predicted_distance: Distance,
   is_predicted_to_match: Bool,
@@ -47,7 +46,10 @@ pub fn advice_view(bench: Bench, advice: Advice) -> AdviceView {
 
 fn suggestion_view(bench: Bench, suggestion: Suggestion) -> SuggestionView {
   SuggestionView {
-    step: StepToTake { keep_mg: suggestion.keep_mg, add: dabs_by_name(bench, suggestion) },
+    step: NamedStep {
+      keep_mg: suggestion.keep_mg.map(mg => named_step.KeptWeight(mg)),
+      add: dabs_by_name(bench.palette, suggestion.counts),
+    },
     predicted_color: suggestion.color,
     predicted_distance: suggestion.distance,
     is_predicted_to_match: bench.mixture.target.accepts(suggestion.distance),
@@ -55,15 +57,9 @@ fn suggestion_view(bench: Bench, suggestion: Suggestion) -> SuggestionView {
   }
 }
 
-fn dabs_by_name(bench: Bench, suggestion: Suggestion) -> Map<Text, Int> {
-  bench.palette.by_name<Int>(paint => {
-    if suggestion.counts[paint] > 0 { suggestion.counts[paint] } else { none }
-  })
-}
-
 fn instructions(bench: Bench, best: Suggestion, alternative: Suggestion?) -> Text {
-  dabs =
-    dabs_by_name(bench, best).map((name, count) => "{count.with_noun("dab", "dabs")} of {name}")
+  dabs = dabs_by_name(bench.palette, best.counts)
+    .map((name, count) => "{count.with_noun("dab", "dabs")} of {name}")
   var text = "Add {dabs.join(" and ")}, then measure again."
   if best.keep_mg is some(mg) {
     reason = if alternative is some(other) and best.waste_mg < other.waste_mg {

@@ -3,11 +3,16 @@ import ./color { Color }
 import ./dabs { DabCount }
 import ./kit { Kit }
 import ./mixture { Measurement, Mixture }
+import ./named_step { counts_in, NamedStep }
 import ./optics { Blend }
 import ./palette { Palette }
 import ./strengths { Reading }
 
 pub data Bench { id: Text, palette: Palette, kit: Kit, mixture: Mixture }
+
+pub fn Bench.take_step(edit self, step: NamedStep) {
+  @mixture.take_step(edit @kit, step.keep_mg, counts_in(@palette, step.add))
+}
 
 // Records the mixture's color, and revises the estimate of the student's paints.
 pub fn Bench.measure(edit self, color: Color, now: Moment) {

@@ -12,8 +12,8 @@ import ./coach
 import ./color { Color }
 import ./dabs { DabCount }
 import ./mixture { Measurement }
+import ./named_step { counts_in, NamedStep }
 import ./paging { Listing, Wanted }
-import ./palette { Palette }
 import ./recipe_view { recipe_view, RecipeView }
 import ./state { database, State }
 import ./target { Target }
@@ -65,12 +65,6 @@ fn view(bench: Bench) -> MixtureView {
   }
 }
 
-fn counts_in(palette: Palette, add: Map<Text, DabCount>) -> List<DabCount> {
-  var counts = List<DabCount>.filled(palette.paints.size, 0)
-  for name, count in add { counts[palette.position_of(name, field: "add")] = count }
-  counts
-}
-
 data NewMixture is Json { palette: Text, target: Text, add: Map<Text, DabCount> }
 
 fn start_mixture(caller: SignedIn<Text>, request: Request, new: NewMixture) -> Response {
@@ -87,15 +81,11 @@ fn start_mixture(caller: SignedIn<Text>, request: Request, new: NewMixture) -> R
   })
 }
 
-type KeptWeight = Int where it >= 1, "must be at least 1"
-data NewStep is Json { keep_mg: KeptWeight? = none, add: Map<Text, DabCount> = Map() }
-
-fn take_step(caller: SignedIn<Text>, request: Request, id: Str, step: NewStep) -> Response {
+fn take_step(caller: SignedIn<Text>, request: Request, id: Str, step: NamedStep) -> Response {
   database.write(request, caller, (state, tx) => {
     viewer = access.writer_for(tx)
     var bench = open_bench(state, viewer, id)
-    counts = counts_in(bench.palette, step.add)
-    bench.mixture.take_step(edit bench.kit, step.keep_mg, counts)
+    bench.take_step(step)
     save(edit state, viewer, bench)
     Created(view(bench)).respond()
   })

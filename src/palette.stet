@@ -45,10 +45,27 @@ pub fn Palette.position_of(self, name: Str, field: Str) -> Size {
 
 // Lists a value under each paint's name, and leaves out the paints that have none.
 pub fn Palette.by_name<T>(self, value_for: fn(Size) -> T?) -> Map<Text, T> {
+  claim every at, paint in @paints { identical(result.get(paint.name), value_for(at)) }
+  claim every name, _ in result {
+    any paint in @paints { paint.name == name }
+  }
+
+  proof names_differ(self)
   var named = Map<Text, T>()
   for position, paint in @paints {
+    invariant every at in 0..position { identical(named.get(@paints[at].name), value_for(at)) }
+    invariant every name, _ in named {
+      any at in 0..position { @paints[at].name == name }
+    }
+
     if value_for(position) is some(value) { named[paint.name] = value }
   }
 
   named
+}
+
+pub proof fn names_differ(palette: Palette) {
+  claim every later, paint in palette.paints {
+    every earlier in 0..later { palette.paints[earlier].name != paint.name }
+  }
 }
