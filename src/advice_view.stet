@@ -3,7 +3,9 @@ import json { Json }
 import ./bench { Bench }
 import ./coach { Advice, Suggestion }
 import ./color { Color, Distance }
-import ./named_step { dabs_by_name, NamedStep }
+import ./dabs { DabCount }
+import ./named_step { dabs_by_name, KeptWeight, NamedStep, names_dabs }
+import ./mixture
 
 // `step` is the body to post as the next step.
 pub data SuggestionView is Json {
@@ -23,7 +25,62 @@ pub data AdviceView is Json {
   alternative: SuggestionView? = none,
 }
 
-pub fn advice_view(bench: Bench, advice: Advice) -> AdviceView {
+pub fn advice_for(bench: Bench) -> AdviceView {
+  claim identical(result, advice_view(bench, coach.advice(bench)))
+
+  advice_view(bench, coach.advice(bench))
+}
+
+// Nothing calls this. It proves that either plan's step is accepted if its JSON is posted as it is,
+// while her kit and mixture are still as they were.
+pub fn shown_step_is_accepted(edit bench: Bench, takes_alternative: Bool) -> Bool fails nothing {
+  claim result
+
+  reply = advice_for(bench)
+  shown = (if takes_alternative { reply.alternative } else { reply.suggestion }) else return true
+  posted = json.decode_strict<NamedStep>(json.encode(shown.step)) catch _ { return false }
+  spec given = coach.advice(bench)
+  prove given is :suggest(best, alternative)
+    and (if takes_alternative { alternative } else { some(best) }) is some(plan)
+    and posted.keep_mg == plan.keep_mg
+    and named_step.stands_for(bench.palette, posted.add, plan.counts)
+    and mixture.allows_step(bench.mixture, bench.kit, plan.keep_mg, plan.counts)
+
+  bench.take_step(posted) catch _ { return false }
+  true
+}
+
+fn advice_view(bench: Bench, advice: Advice) -> AdviceView {
+  claim result.action == match advice {
+    :measure => Action.measure
+    :matched => :matched
+    :stuck => :stuck
+    :out_of_steps => :out_of_steps
+    :suggest(best, _) => if best.keep_mg is none { :add } else { :restart }
+  }
+
+  claim if advice is :suggest(best, alternative) {
+    shows(bench, result.suggestion, best) and shows(bench, result.alternative, alternative)
+  } else {
+    result.suggestion is none and result.alternative is none
+  }
+
+  // The message says what the reply's own fields do.
+  claim if result.suggestion is some(best) {
+    result.message
+      == restart_words(best, result.alternative)
+        + "Add "
+        + dabs_in_words(best.step.add)
+        + ", then measure again."
+        + if best.is_predicted_to_match {
+          ""
+        } else {
+          " That should come closer, but isn't expected to match."
+        }
+  }
+
+  claim (result.message == "It's a match, and the recipe is saved.") == (advice is :matched)
+
   match advice {
     :measure => AdviceView { action: :measure, message: "Mix well, and measure the color." }
     :matched => AdviceView { action: :matched, message: "It's a match, and the recipe is saved." }
@@ -35,19 +92,46 @@ pub fn advice_view(bench: Bench, advice: Advice) -> AdviceView {
       action: :out_of_steps,
       message: "This recipe has no room for another step. Start a new mixture.",
     }
-    :suggest(best, alternative) => AdviceView {
-      action: if best.keep_mg is none { :add } else { :restart },
-      message: instructions(bench, best, alternative),
-      suggestion: suggestion_view(bench, best),
-      alternative: alternative.map(other => suggestion_view(bench, other)),
+    :suggest(best, other) => {
+      suggestion = suggestion_view(bench, best)
+      alternative = other.map(plan => suggestion_view(bench, plan))
+      AdviceView {
+        action: if best.keep_mg is none { :add } else { :restart },
+        message: instructions(suggestion, alternative),
+        suggestion,
+        alternative,
+      }
     }
   }
+}
+
+// Every field of the view is the plan's, and there's a view just if there's a plan.
+spec fn shows(bench: Bench, shown: SuggestionView?, suggestion: Suggestion?) -> Bool {
+  plan = suggestion else return shown is none
+  shown is some(view)
+    and view.step.keep_mg == plan.keep_mg
+    and names_dabs(bench.palette, view.step.add, plan.counts)
+    and identical(view.predicted_color, plan.color)
+    and view.predicted_distance == plan.distance
+    and view.is_predicted_to_match == (plan.distance <= bench.mixture.target.tolerance)
+    and view.waste_mg == plan.waste_mg
+}
+
+// What comes before the dabs. It only speaks of a saving if there's one, and then it's exact.
+spec fn restart_words(best: SuggestionView, alternative: SuggestionView?) -> [u8] {
+  mg = best.step.keep_mg else return []
+  saving = if alternative is some(other) { other.waste_mg - best.waste_mg } else { 0 }
+  "Restarting from a spoonful "
+    + (if saving > 0 { "wastes " + signed_decimal(saving) + " mg less" } else { "gets closer" })
+    + ". Keep "
+    + signed_decimal(mg)
+    + " mg, and set the rest aside. "
 }
 
 fn suggestion_view(bench: Bench, suggestion: Suggestion) -> SuggestionView {
   SuggestionView {
     step: NamedStep {
-      keep_mg: suggestion.keep_mg.map(mg => named_step.KeptWeight(mg)),
+      keep_mg: suggestion.keep_mg.map(mg => KeptWeight(mg)),
       add: dabs_by_name(bench.palette, suggestion.counts),
     },
     predicted_color: suggestion.color,
@@ -57,11 +141,17 @@ fn suggestion_view(bench: Bench, suggestion: Suggestion) -> SuggestionView {
   }
 }
 
-fn instructions(bench: Bench, best: Suggestion, alternative: Suggestion?) -> Text {
-  dabs = dabs_by_name(bench.palette, best.counts)
-    .map((name, count) => "{count.with_noun("dab", "dabs")} of {name}")
-  var text = "Add {dabs.join(" and ")}, then measure again."
-  if best.keep_mg is some(mg) {
+fn dabs_in_words(add: Map<Text, DabCount>) -> Text {
+  claim every name, count in add {
+    result.contains(count.with_noun("dab", "dabs") + " of " + name)
+  }
+
+  add.map((name, count) => "{count.with_noun("dab", "dabs")} of {name}").join(" and ")
+}
+
+fn instructions(best: SuggestionView, alternative: SuggestionView?) -> Text {
+  var text = "Add {dabs_in_words(best.step.add)}, then measure again."
+  if best.step.keep_mg is some(mg) {
     reason = if alternative is some(other) and best.waste_mg < other.waste_mg {
       "wastes {other.waste_mg - best.waste_mg} mg less"
     } else {
@@ -71,7 +161,7 @@ fn instructions(bench: Bench, best: Suggestion, alternative: Suggestion?) -> Tex
     text = "Restarting from a spoonful {reason}. Keep {mg} mg, and set the rest aside. {text}"
   }
 
-  if not bench.mixture.target.accepts(best.distance) {
+  if not best.is_predicted_to_match {
     text.add(" That should come closer, but isn't expected to match.")
   }
 

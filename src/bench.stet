@@ -3,7 +3,7 @@ import ./color { Color }
 import ./dabs { DabCount }
 import ./kit { Kit }
 import ./mixture { Measurement, Mixture }
-import ./named_step { counts_in, NamedStep }
+import ./named_step { counts_in, NamedStep, stands_for }
 import ./optics { Blend }
 import ./palette { Palette }
 import ./strengths { Reading }
@@ -11,6 +11,21 @@ import ./strengths { Reading }
 pub data Bench { id: Text, palette: Palette, kit: Kit, mixture: Mixture }
 
 pub fn Bench.take_step(edit self, step: NamedStep) {
+  claim every counts: List<DabCount> {
+    if stands_for((old self).palette, step.add, counts) {
+      succeeds == mixture.allows_step(old @mixture, old @kit, step.keep_mg, counts)
+    }
+  }
+
+  // What's written in the recipe is what was asked for.
+  claim if succeeds {
+    @mixture.recipe.steps.last() is some(recorded)
+      and recorded.move.keep_mg == step.keep_mg
+      and every at, paint in @palette.paints {
+        recorded.move.dabs[at].count == (step.add.get(paint.name) else 0)
+      }
+  }
+
   @mixture.take_step(edit @kit, step.keep_mg, counts_in(@palette, step.add))
 }
 

@@ -36,6 +36,11 @@ pub fn advice(bench: Bench) -> Advice {
     is_sound(bench, best) and if alternative is some(other) { is_sound(bench, other) }
   }
 
+  // She can record either plan as her next step.
+  claim if result is :suggest(best, alternative) {
+    is_allowed(bench, best) and if alternative is some(other) { is_allowed(bench, other) }
+  }
+
   // If a plan of the other kind was found that's worth its paint, there's an alternative, and if
   // one would match, so would the alternative. So the next two claims can't be met by hiding a
   // plan.
@@ -203,6 +208,10 @@ spec fn has_true_waste(bench: Bench, suggestion: Suggestion) -> Bool {
   set_aside = if keep_mg is some(mg) { bench.mixture.recipe.held.sum() - mg * 1_000 } else { 0 }
   counts.size == bench.kit.tubes.size
     and waste_mg * 1_000 == set_aside + bench.kit.mg_of(counts) * 1_000
+}
+
+spec fn is_allowed(bench: Bench, plan: Suggestion) -> Bool {
+  mixture.allows_step(bench.mixture, bench.kit, plan.keep_mg, plan.counts)
 }
 
 // It takes whole dabs that she has, and its predicted color is closer than the measured one.

@@ -316,6 +316,23 @@ test "a student is coached past an overshoot to a recipe that she can repeat" wi
   })
 }
 
+test "either plan's step can be posted as it is, whatever the paints are called" with scenarios {
+  with_server(() => {
+    (teacher, ann) = (log_in("teacher"), sign_up("ann"))
+    odd = `"Caput \"mortuum\" \\ \u00e9.0\n"`
+    palette = teacher.post("/palettes", json.encode(zorn()).replace(`"red"`, odd)).text_at("id")
+    target = teacher.post("/palettes/{palette}/targets", json.encode(flesh())).text_at("id")
+    lesson = Lesson { palette, target }
+    _ = ann.put(lesson.kit(), kit_json.replace(`"red"`, odd))
+    for plan in ["suggestion", "alternative"] {
+      mixture = "/mixtures/" + lesson.start(ann, `{"white":20,"ochre":8}`).text_at("id")
+      step = measure(ann, mixture, [0.395, 0.662, 0.778]).json_at("advice.{plan}.step")
+      expect step.contains("mortuum")
+      expect ann.post("{mixture}/steps", step).json_at("recipe.steps.1.add").contains("mortuum")
+    }
+  })
+}
+
 test "advice follows the kit as another mixture uses it up" with scenarios {
   with_server(() => {
     (lesson, ann) = (set_lesson(log_in("teacher")), sign_up("ann"))

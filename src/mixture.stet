@@ -90,7 +90,7 @@ pub fn Mixture.take_step(edit self, edit kit: Kit, keep_mg: Int?, counts: [DabCo
   kit.use_up(counts)
 }
 
-spec fn allows_step(mixed: Mixture, kit: Kit, keep_mg: Int?, counts: [DabCount]) -> Bool {
+pub spec fn allows_step(mixed: Mixture, kit: Kit, keep_mg: Int?, counts: [DabCount]) -> Bool {
   does_something = if keep_mg is some(mg) {
     0 < mg * 1_000 < mixed.recipe.held.sum()
   } else {

@@ -6,9 +6,8 @@ import server/http { Created, Reply, Request, Response, SignedIn }
 import server/private_rows { Private }
 import server/verbs { Verbs }
 import ./access { Viewer }
-import ./advice_view { advice_view, AdviceView }
+import ./advice_view { advice_for, AdviceView }
 import ./bench { Bench }
-import ./coach
 import ./color { Color }
 import ./dabs { DabCount }
 import ./mixture { Measurement }
@@ -99,7 +98,7 @@ fn measure(caller: SignedIn<Text>, request: Request, id: Str, new: NewMeasuremen
     var bench = open_bench(state, viewer, id)
     bench.measure(new.color, tx.now)
     save(edit state, viewer, bench)
-    advice = advice_view(bench, coach.advice(bench))
+    advice = advice_for(bench)
     Created(MixtureView { ..view(bench), advice }).respond()
   })
 }
@@ -108,7 +107,7 @@ fn measure(caller: SignedIn<Text>, request: Request, id: Str, new: NewMeasuremen
 fn show_advice(caller: SignedIn<Text>, request: Request, id: Str) -> AdviceView {
   database.read(request, state => {
     bench = open_bench(state, access.viewer_for(caller), id)
-    advice_view(bench, coach.advice(bench))
+    advice_for(bench)
   })
 }
 

@@ -1,0 +1,37 @@
+import ./samples { flesh, full_kit, mixture_of, zorn }
+
+fn plan(keep_mg: Int?, counts: [DabCount], distance: Distance, waste_mg: Int) -> Suggestion {
+  Suggestion { keep_mg, counts, color: flesh().color, distance, waste_mg }
+}
+
+fn view_of(advice: Advice) -> AdviceView {
+  bench = Bench { id: "m", palette: zorn(), kit: full_kit(), mixture: mixture_of([40, 0, 0, 0]) }
+  advice_view(bench, advice)
+}
+
+test "a restart at the very edge of the tolerance is sent with its saving" {
+  restart = plan(2_000, [0, 1, 2, 0], distance: 1, waste_mg: 6_200)
+  sent = view_of(:suggest(restart, plan(none, [31, 0, 0, 1], distance: 1.01, waste_mg: 6_220)))
+  expect sent.action == :restart
+  expect sent.message
+    == "Restarting from a spoonful wastes 20 mg less. Keep 2000 mg, and set the rest aside. "
+      + "Add 1 dab of ochre and 2 dabs of red, then measure again."
+
+  expect json.encode(sent.suggestion?.step) == `{"keep_mg":2000,"add":{"ochre":1,"red":2}}`
+  expect json.encode(sent.alternative?.step) == `{"add":{"white":31,"black":1}}`
+  expect sent.suggestion?.is_predicted_to_match == true
+  expect sent.alternative?.is_predicted_to_match == false
+}
+
+test "a restart that saves nothing only says that it gets closer" {
+  restart = plan(2_000, [0, 0, 1, 0], distance: 3, waste_mg: 6_050)
+  carry_on = plan(none, [0, 0, 121, 0], distance: 9, waste_mg: 6_050)
+  expect view_of(:suggest(restart, each(some(carry_on), none))).message
+    == "Restarting from a spoonful gets closer. Keep 2000 mg, and set the rest aside. "
+      + "Add 1 dab of red, then measure again. That should come closer, but isn't expected to match."
+}
+
+test "a full recipe is sent with no plan" {
+  expect json.encode(view_of(:out_of_steps))
+    == `{"action":"out_of_steps","message":"This recipe has no room for another step. Start a new mixture."}`
+}
