@@ -49,14 +49,18 @@ pub State is saved_state.Stored {
 
     by_teacher = palettes.all_changes(before.palettes, (_, _, _) => is_teacher)
       and targets.all_changes(before.targets, (_, _, _) => is_teacher)
-    tx.guard_rule("only a teacher sets palettes and targets", by_teacher)
+    kept_by_teacher = tx.keeps_rule("only a teacher sets palettes and targets", by_teacher)
+    proved require kept_by_teacher
 
     // Students' rows refer to a palette's paints and bands by position.
-    tx.guard_rule("a palette never changes", palettes.all_old_rows(before.palettes, _ => false))
+    same_palettes = palettes.all_old_rows(before.palettes, _ => false)
+    kept_same_palettes = tx.keeps_rule("a palette never changes", same_palettes)
+    proved require kept_same_palettes
 
     own_rows = kits.all_changes(before.kits, (key, _, row) => is_own(tx.user_id, key, row))
       and mixtures.all_changes(before.mixtures, (key, _, row) => is_own(tx.user_id, key, row))
-    tx.guard_rule("a student changes only her own rows", own_rows)
+    kept_own_rows = tx.keeps_rule("a student changes only her own rows", own_rows)
+    proved require kept_own_rows
 
     tx.guard_rule(
       "a student has at most 1,000 mixtures",

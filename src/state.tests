@@ -44,6 +44,8 @@ test "a student changes only her own rows" {
   expect not is_allowed("bo", state => state.kits.put(("bo", "zorn"), Private("ann", full_kit())))
   expect is_allowed("ann", state => state.mixtures.remove(("ann", "first")))
   expect not is_allowed("bo", state => state.mixtures.remove(("ann", "first")))
+  anns = Private("ann", mixture_of([1, 0, 0, 0]))
+  expect not is_allowed("bo", state => state.mixtures.put(("bo", "first"), anns))
 }
 
 test "a student has at most 1,000 mixtures" {
