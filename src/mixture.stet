@@ -56,6 +56,11 @@ pub fn Mixture.take_step(edit self, edit kit: Kit, keep_mg: Int?, counts: [DabCo
   claim succeeds == allows_step(old self, old kit, keep_mg, counts)
   claim if fails { identical(self, old self) and identical(kit, old kit) }
 
+  claim @palette == old @palette and @target == old @target
+  claim if succeeds {
+    @recipe.steps.size > 0 and @recipe.steps[..@recipe.steps.size - 1] == old @recipe.steps
+  }
+
   // Each dab that leaves the kit is in the recipe, at its weight.
   claim if succeeds {
     @recipe.steps.size == old @recipe.steps.size + 1

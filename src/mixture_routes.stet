@@ -75,6 +75,7 @@ fn start_mixture(caller: SignedIn<Text>, request: Request, new: NewMixture) -> R
       else fail error.conflict("first say which of this palette's paints you have", code: "no_kit")
     started = mixture.start(new.palette, target, edit kit, counts_in(palette, new.add))
     bench = Bench { id: tx.new_id(), palette, kit, mixture: started }
+    if state.mixtures.has(viewer.key(bench.id)) { panic("a new id is never in use") }
     save(edit state, viewer, bench)
     Created(view(bench)).respond()
   })

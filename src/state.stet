@@ -2,6 +2,7 @@
 import server/private_rows { Private }
 import server/saved_state { Tx }
 import server/store
+import ./access { Viewer }
 import ./kit { Kit }
 import ./mixture { Mixture }
 import ./palette { Palette }
@@ -38,6 +39,25 @@ fn is_own<T>(student: Str, key: (Text, Text), row: Private<T>?) -> Bool {
   key.0 == student and (row is none or row?.owner == student)
 }
 
+// Someone else's row counts as missing here, since another rule refuses any change to it.
+fn opened<T: Copy>(viewer: Viewer, row: Private<T>?) -> T? { viewer.open(try row) }
+
+// This doesn't call `is_matched`, or a mistake there would change the rule along with the routes.
+fn is_saved_recipe(row: Mixture?) -> Bool {
+  row is some(mixed)
+    and mixed.measurement is some(latest)
+    and latest.distance <= mixed.target.tolerance
+}
+
+fn keeps_its_past(old_row: Mixture?, new_row: Mixture?) -> Bool {
+  (some(was), some(now)) = (old_row, new_row) else return true
+  earlier = was.recipe.steps
+  now.palette == was.palette
+    and now.target == was.target
+    and now.recipe.steps.size >= earlier.size
+    and now.recipe.steps[..earlier.size] == earlier
+}
+
 pub State is saved_state.Stored {
   keeps_members = true
 
@@ -61,6 +81,22 @@ pub State is saved_state.Stored {
       and mixtures.all_changes(before.mixtures, (key, _, row) => is_own(tx.user_id, key, row))
     kept_own_rows = tx.keeps_rule("a student changes only her own rows", own_rows)
     proved require kept_own_rows
+
+    // A student may delete a mixture, but these two rules limit how it's edited.
+    viewer = access.writer_for(tx)
+    recipes_stay = mixtures.all_changes(before.mixtures, (_, was, now) => {
+      was is none or now is none or not is_saved_recipe(opened(viewer, was))
+    })
+
+    kept_recipes_stay = tx.keeps_rule("a saved recipe never changes", recipes_stay)
+    proved require kept_recipes_stay
+
+    only_grows = mixtures.all_changes(before.mixtures, (_, was, now) => {
+      keeps_its_past(opened(viewer, was), opened(viewer, now))
+    })
+
+    kept_only_grows = tx.keeps_rule("a mixture keeps its target and its earlier steps", only_grows)
+    proved require kept_only_grows
 
     tx.guard_rule(
       "a student has at most 1,000 mixtures",

@@ -1,6 +1,8 @@
 // These tests break each rule in `State.rules` on purpose. The routes never do, so nothing else
 // would notice if a rule were weakened or removed.
+import ./color { Color }
 import ./samples { flesh, full_kit, mixture_of, zorn }
+import ./dabs
 
 fn atelier() -> State {
   var state = State {}
@@ -16,12 +18,24 @@ fn atelier() -> State {
 
 // Returns whether the rules let this member make this edit.
 fn is_allowed(user_id: Str, make_edit: fn(edit State)) -> Bool {
-  before = atelier()
+  rule_broken(atelier(), user_id, make_edit) is none
+}
+
+fn rule_broken(before: State, user_id: Str, make_edit: fn(edit State)) -> Text? {
   role = if user_id == "teacher" { teacher_role } else { 0 }
   var after = copy before, tx = saved_state.fake_tx(user_id, Moment.epoch(), role)
   make_edit(edit after)
   saved_state.run_rules(before, after, edit tx)
-  tx.broken_rule is none
+  tx.broken_rule.map(rule => "{rule.text()}")
+}
+
+fn State.put_first(edit self, take mixed: Mixture) {
+  @mixtures.put(("ann", "first"), Private("ann", mixed))
+}
+
+fn measured(take mixed: Mixture, color: Color) -> Mixture {
+  mixed.measure(color, Moment.epoch())
+  mixed
 }
 
 test "only a teacher sets palettes and targets" {
@@ -46,6 +60,52 @@ test "a student changes only her own rows" {
   expect not is_allowed("bo", state => state.mixtures.remove(("ann", "first")))
   anns = Private("ann", mixture_of([1, 0, 0, 0]))
   expect not is_allowed("bo", state => state.mixtures.put(("bo", "first"), anns))
+}
+
+test "a saved recipe never changes, though it may be deleted" {
+  first = mixture_of([1, 0, 0, 0])
+  at_the_edge = measured(first, [0.34, 0.51, 0.808])
+  expect is_allowed("ann", state => state.put_first(at_the_edge))
+
+  var before = atelier()
+  before.put_first(at_the_edge)
+  for other in [
+    first,
+    measured(first, flesh().color),
+    measured(mixture_of([2, 0, 0, 0]), flesh().color),
+  ] {
+    expect rule_broken(before, "ann", state => state.put_first(other))
+      == "a saved recipe never changes"
+  }
+
+  expect rule_broken(before, "ann", state => state.mixtures.remove(("ann", "first"))) is none
+
+  // A measurement that just misses can still be corrected.
+  before.put_first(measured(first, [0.34, 0.51, 0.8085]))
+  expect rule_broken(before, "ann", state => state.put_first(at_the_edge)) is none
+}
+
+// A white dab and then these, aimed at this target.
+fn two_steps(palette: Str, target: Target, keep_mg: Int?, counts: [dabs.DabCount]) -> Mixture {
+  var kit = full_kit()
+  var mixed = mixture.start(palette, target, edit kit, [1, 0, 0, 0])
+  mixed.take_step(edit kit, keep_mg, counts)
+  mixed
+}
+
+test "a mixture keeps its target and its earlier steps" {
+  var before = atelier()
+  before.put_first(two_steps("zorn", flesh(), none, [0, 0, 1, 0]))
+  for other in [
+    mixture_of([1, 0, 0, 0]),
+    two_steps("zorn", flesh(), none, [0, 0, 2, 0]),
+    two_steps("zorn", flesh(), 100, [0, 0, 1, 0]),
+    two_steps("zorn", Target { ..flesh(), tolerance: 20 }, none, [0, 0, 1, 0]),
+    two_steps("other", flesh(), none, [0, 0, 1, 0]),
+  ] {
+    expect rule_broken(before, "ann", state => state.put_first(other))
+      == "a mixture keeps its target and its earlier steps"
+  }
 }
 
 test "a student has at most 1,000 mixtures" {
