@@ -34,6 +34,7 @@ pub fn Kit.use_up(edit self, counts: [DabCount]) {
   claim @tubes.size == counts.size
   claim every paint in 0..counts.size {
     @tubes[paint].count == (old @tubes)[paint].count - counts[paint]
+      and @tubes[paint].each_mg == (old @tubes)[paint].each_mg
   }
 
   for paint, count in counts { @tubes[paint].count -= count }

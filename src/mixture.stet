@@ -5,7 +5,7 @@ import server/store
 import ./color { Color, Distance }
 import ./dabs { DabCount }
 import ./kit { Kit }
-import ./recipe { Move, Recipe }
+import ./recipe { Move, Recipe, Step }
 import ./target { Target }
 
 pub const max_steps = 200
@@ -66,11 +66,17 @@ pub fn Mixture.take_step(edit self, edit kit: Kit, keep_mg: Int?, counts: [DabCo
     @recipe.steps.size == old @recipe.steps.size + 1
       and @recipe.steps.last() is some(step)
       and step.move.keep_mg == keep_mg
+      and step.move.dabs.size == kit.tubes.size == counts.size
       and every paint in 0..counts.size {
         step.move.dabs[paint].count == counts[paint]
           and step.move.dabs[paint].each_mg == (old kit).tubes[paint].each_mg
           and kit.tubes[paint].count == (old kit).tubes[paint].count - counts[paint]
+          and kit.tubes[paint].each_mg == (old kit).tubes[paint].each_mg
       }
+  }
+
+  claim if succeeds {
+    accounts_for(@recipe.steps[old @recipe.steps.size..], old kit, kit)
   }
 
   @check_unfinished()
@@ -93,6 +99,17 @@ pub fn Mixture.take_step(edit self, edit kit: Kit, keep_mg: Int?, counts: [DabCo
   @recipe.record(Move { keep_mg, dabs: kit.dabs(counts) })
   @measurement = none
   kit.use_up(counts)
+}
+
+// Each tube has lost exactly these steps' dabs, which were recorded at that tube's weight.
+pub fn accounts_for(steps: [Step], was: Kit, now: Kit) -> Bool {
+  now.tubes.size == was.tubes.size
+    and steps.all(step => step.move.dabs.size == was.tubes.size)
+    and every paint, tube in was.tubes {
+      tube.count - now.tubes[paint].count == steps.sum(step => Int(step.move.dabs[paint].count))
+        and now.tubes[paint].each_mg == tube.each_mg
+        and steps.all(step => step.move.dabs[paint].each_mg == tube.each_mg)
+    }
 }
 
 pub spec fn allows_step(mixed: Mixture, kit: Kit, keep_mg: Int?, counts: [DabCount]) -> Bool {

@@ -4,7 +4,7 @@ import server/saved_state { Tx }
 import server/store
 import ./access { Viewer }
 import ./kit { Kit }
-import ./mixture { Mixture }
+import ./mixture { accounts_for, Mixture }
 import ./palette { Palette }
 import ./target { Target }
 
@@ -58,6 +58,8 @@ fn keeps_its_past(old_row: Mixture?, new_row: Mixture?) -> Bool {
     and now.recipe.steps[..earlier.size] == earlier
 }
 
+fn step_count(row: Mixture?) -> Size { row?.recipe.steps.size else 0 }
+
 pub State is saved_state.Stored {
   keeps_members = true
 
@@ -97,6 +99,23 @@ pub State is saved_state.Stored {
 
     kept_only_grows = tx.keeps_rule("a mixture keeps its target and its earlier steps", only_grows)
     proved require kept_only_grows
+
+    // Only one mixture gains steps at a time, so two can't both account for the same dabs.
+    dabs_move = mixtures.all_changes(before.mixtures, (key, was, now) => {
+      mixed = opened(viewer, now) else return true
+      known = step_count(opened(viewer, was))
+      if mixed.recipe.steps.size <= known { return true }
+      kit_before = access.kit(before, viewer, mixed.palette) else return false
+      kit_after = access.kit(after, viewer, mixed.palette) else return false
+      accounts_for(mixed.recipe.steps[known..], kit_before, kit_after)
+        and mixtures.all_changes(before.mixtures, (other, other_was, other_now) => {
+          other == key
+            or step_count(opened(viewer, other_now)) <= step_count(opened(viewer, other_was))
+        })
+    })
+
+    kept_dabs_move = tx.keeps_rule("the dabs that enter a recipe leave her kit", dabs_move)
+    proved require kept_dabs_move
 
     tx.guard_rule(
       "a student has at most 1,000 mixtures",

@@ -2,7 +2,7 @@
 // would notice if a rule were weakened or removed.
 import ./color { Color }
 import ./samples { flesh, full_kit, mixture_of, zorn }
-import ./dabs
+import ./dabs { DabCount, Dabs }
 
 fn atelier() -> State {
   var state = State {}
@@ -86,7 +86,7 @@ test "a saved recipe never changes, though it may be deleted" {
 }
 
 // A white dab and then these, aimed at this target.
-fn two_steps(palette: Str, target: Target, keep_mg: Int?, counts: [dabs.DabCount]) -> Mixture {
+fn two_steps(palette: Str, target: Target, keep_mg: Int?, counts: [DabCount]) -> Mixture {
   var kit = full_kit()
   var mixed = mixture.start(palette, target, edit kit, [1, 0, 0, 0])
   mixed.take_step(edit kit, keep_mg, counts)
@@ -108,13 +108,83 @@ test "a mixture keeps its target and its earlier steps" {
   }
 }
 
-test "a student has at most 1,000 mixtures" {
+fn State.put_kit(edit self, take kit: Kit) { @kits.put(("ann", "zorn"), Private("ann", kit)) }
+
+// A full kit, less these dabs.
+fn kit_without(counts: [DabCount]) -> Kit {
+  var kit = full_kit()
+  kit.use_up(counts)
+  kit
+}
+
+test "the dabs that enter a recipe leave her kit" {
+  stepped = two_steps("zorn", flesh(), none, [0, 0, 2, 0])
+  right = kit_without([0, 0, 2, 0])
+  expect is_allowed("ann", state => {
+    state.put_first(stepped)
+    state.put_kit(right)
+  })
+
+  var heavier = copy right
+  heavier.tubes[2].each_mg = 51
+  for wrong in [
+    full_kit(),
+    kit_without([0, 0, 1, 0]),
+    kit_without([0, 0, 3, 0]),
+    kit_without([1, 0, 2, 0]),
+    heavier,
+  ] {
+    expect breaks_dabs_rule(atelier(), state => {
+      state.put_first(stepped)
+      state.put_kit(wrong)
+    })
+  }
+
+  // The recipe has dabs of 50 mg, but hers were heavier.
+  var before = atelier()
+  before.put_kit(Kit {
+    ..full_kit(),
+    tubes: heavier.tubes.map(tube => Dabs { ..tube, count: 500 }),
+  })
+
+  expect breaks_dabs_rule(before, state => {
+    state.put_first(stepped)
+    state.put_kit(heavier)
+  })
+
+  expect breaks_dabs_rule(atelier(), state => {
+    state.put_first(stepped)
+    state.kits.remove(("ann", "zorn"))
+  })
+}
+
+test "a new mixture's dabs leave her kit too, and can't be in two mixtures" {
   row = Private("ann", mixture_of([1, 0, 0, 0]))
-  expect is_allowed("ann", state => for i in 1..1_000 { state.mixtures.put(("ann", "{i}"), row) })
-  expect not is_allowed(
-    "ann",
-    state => for i in 0..1_000 { state.mixtures.put(("ann", "{i}"), row) },
-  )
+  expect breaks_dabs_rule(atelier(), state => state.mixtures.put(("ann", "second"), row))
+  expect breaks_dabs_rule(atelier(), state => {
+    state.start_another("second")
+    state.mixtures.put(("ann", "third"), row)
+  })
+}
+
+fn breaks_dabs_rule(before: State, make_edit: fn(edit State)) -> Bool {
+  rule_broken(before, "ann", make_edit) == "the dabs that enter a recipe leave her kit"
+}
+
+fn State.start_another(edit self, id: Str) {
+  @mixtures.put(("ann", id), Private("ann", mixture_of([1, 0, 0, 0])))
+  @put_kit(kit_without([1, 0, 0, 0]))
+}
+
+test "a student has at most 1,000 mixtures" {
+  var before = atelier()
+  row = Private("ann", mixture_of([1, 0, 0, 0]))
+  for i in 2..1_000 { before.mixtures.put(("ann", "{i}"), row) }
+  expect rule_broken(before, "ann", state => state.start_another("last")) is none
+
+  before.mixtures.put(("ann", "last"), row)
+  expect rule_broken(before, "ann", state => state.start_another("one more"))
+    == "You have 1,000 mixtures. Delete one to make room."
 }
 
 test "a removed member's rows are deleted, and nobody else's are" {
