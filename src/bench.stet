@@ -17,16 +17,19 @@ pub fn Bench.take_step(edit self, step: NamedStep) {
     }
   }
 
-  // What's written in the recipe is what was asked for.
-  claim if succeeds {
-    @mixture.recipe.steps.last() is some(recorded)
-      and recorded.move.keep_mg == step.keep_mg
-      and every at, paint in @palette.paints {
-        recorded.move.dabs[at].count == (step.add.get(paint.name) else 0)
-      }
-  }
+  claim if succeeds { @ends_with_step(step.keep_mg, step.add) }
 
   @mixture.take_step(edit @kit, step.keep_mg, counts_in(@palette, step.add))
+}
+
+// The recipe's last step keeps this much, and has just these dabs.
+pub spec fn Bench.ends_with_step(self, keep_mg: Int?, add: Map<Text, DabCount>) -> Bool {
+  @mixture.recipe.steps.last() is some(step)
+    and step.move.keep_mg == keep_mg
+    and step.move.dabs.size == @palette.paints.size
+    and every at, paint in @palette.paints {
+      step.move.dabs[at].count == (add.get(paint.name) else 0)
+    }
 }
 
 // Records the mixture's color, and revises the estimate of the student's paints.

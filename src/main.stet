@@ -28,10 +28,14 @@ import ./mixture_routes
 import ./palette_routes
 import ./recipe_routes
 import ./state { database, teacher_role }
+import ./kit
 
 // A student's row can only be read for her, once she's signed in or in a change that's made for
 // her.
 claim never uses private_rows.read_as except [access.viewer_for, access.writer_for]
+
+// Dabs only leave a kit for a step in the two functions that are proved to save that step.
+claim never uses kit.Kit.use_up except [mixture_routes.record_start, mixture_routes.record_step]
 
 fn add_routes(edit router: http.Router<Text>) {
   accounts.add_routes(edit router)

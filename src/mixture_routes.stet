@@ -43,6 +43,12 @@ fn save(edit state: State, viewer: Viewer, bench: Bench) {
   state.mixtures.put(viewer.key(bench.id), Private(viewer.student(), bench.mixture))
 }
 
+// Both the mixture and the kit are stored as they are on this bench.
+spec fn is_saved(state: State, viewer: Viewer, id: Str, bench: Bench) -> Bool {
+  identical(access.mixture(state, viewer, id), some(bench.mixture))
+    and identical(access.kit(state, viewer, bench.mixture.palette), some(bench.kit))
+}
+
 data MixtureView is Json {
   id: Text,
   palette: Text,
@@ -68,27 +74,47 @@ data NewMixture is Json { palette: Text, target: Text, add: Map<Text, DabCount> 
 
 fn start_mixture(caller: SignedIn<Text>, request: Request, new: NewMixture) -> Response {
   database.write(request, caller, (state, tx) => {
-    viewer = access.writer_for(tx)
-    palette = error.found(state.palettes.get(new.palette))
-    target = error.found(state.targets.get((new.palette, new.target)))
-    var kit = access.kit(state, viewer, new.palette)
-      else fail error.conflict("first say which of this palette's paints you have", code: "no_kit")
-    started = mixture.start(new.palette, target, edit kit, counts_in(palette, new.add))
-    bench = Bench { id: tx.new_id(), palette, kit, mixture: started }
-    if state.mixtures.has(viewer.key(bench.id)) { panic("a new id is never in use") }
-    save(edit state, viewer, bench)
-    Created(view(bench)).respond()
+    id = tx.new_id()
+    Created(view(record_start(edit state, access.writer_for(tx), id, new))).respond()
   })
+}
+
+fn record_start(edit state: State, viewer: Viewer, id: Str, new: NewMixture) -> Bench {
+  claim if succeeds {
+    is_saved(state, viewer, id, result) and result.mixture.recipe.steps.size == 1
+  }
+
+  claim if succeeds { result.ends_with_step(none, new.add) }
+
+  palette = error.found(state.palettes.get(new.palette))
+  target = error.found(state.targets.get((new.palette, new.target)))
+  var kit = access.kit(state, viewer, new.palette)
+    else fail error.conflict("first say which of this palette's paints you have", code: "no_kit")
+  started = mixture.start(new.palette, target, edit kit, counts_in(palette, new.add))
+  if state.mixtures.has(viewer.key(id)) { panic("a new id is never in use") }
+  bench = Bench { id, palette, kit, mixture: started }
+  save(edit state, viewer, bench)
+  bench
 }
 
 fn take_step(caller: SignedIn<Text>, request: Request, id: Str, step: NamedStep) -> Response {
   database.write(request, caller, (state, tx) => {
-    viewer = access.writer_for(tx)
-    var bench = open_bench(state, viewer, id)
-    bench.take_step(step)
-    save(edit state, viewer, bench)
-    Created(view(bench)).respond()
+    Created(view(record_step(edit state, access.writer_for(tx), id, step))).respond()
   })
+}
+
+fn record_step(edit state: State, viewer: Viewer, id: Str, step: NamedStep) -> Bench {
+  claim if succeeds {
+    is_saved(state, viewer, id, result)
+      and access.mixture(old state, viewer, id) is some(was)
+      and result.mixture.recipe.steps.size == was.recipe.steps.size + 1
+      and result.ends_with_step(step.keep_mg, step.add)
+  }
+
+  var bench = open_bench(state, viewer, id)
+  bench.take_step(step)
+  save(edit state, viewer, bench)
+  bench
 }
 
 data NewMeasurement is Json { color: Color }
