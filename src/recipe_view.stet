@@ -28,6 +28,15 @@ pub data RecipeView is Json {
 }
 
 pub fn recipe_view(palette: Palette, recipe: Recipe) -> RecipeView {
+  require palette.paints.size == recipe.held.size
+  claim result.weight_mg == milligrams(recipe.weight())
+  claim every at, paint in palette.paints {
+    result.paints.get(paint.name) == account_view(recipe, at)
+  }
+
+  claim result.steps.size == recipe.steps.size
+    and every at, step in recipe.steps { shows_step(palette, result.steps[at], step) }
+
   RecipeView {
     weight_mg: milligrams(recipe.weight()),
     paints: palette.by_name(paint => account_view(recipe, paint)),
@@ -37,6 +46,15 @@ pub fn recipe_view(palette: Palette, recipe: Recipe) -> RecipeView {
 
 // Returns none for a paint that was never used.
 fn account_view(recipe: Recipe, paint: Size) -> AccountView? {
+  require paint < recipe.held.size
+  claim if result is some(account) {
+    account.in_mixture_mg == milligrams(recipe.held[paint])
+      and account.set_aside_mg == milligrams(recipe.steps.sum(step => Int(step.set_aside[paint])))
+      and account.added_mg == account.set_aside_mg + account.in_mixture_mg
+  } else {
+    recipe.held[paint] == 0 and recipe.steps.sum(step => Int(step.set_aside[paint])) == 0
+  }
+
   added_mg = recipe.steps.sum(step => step.move.dabs[paint].mg())
   if added_mg == 0 { return none }
   AccountView {
@@ -46,7 +64,24 @@ fn account_view(recipe: Recipe, paint: Size) -> AccountView? {
   }
 }
 
+// Each paint's dabs and what was set aside of it are under its name, unless there were none.
+spec fn shows_step(palette: Palette, shown: StepView, step: Step) -> Bool {
+  shown.keep_mg == step.move.keep_mg
+    and step.move.dabs.size == palette.paints.size
+    and every at, paint in palette.paints {
+      (shown.set_aside_mg.get(paint.name) else 0) == Milligrams.units(step.set_aside[at])
+        and if shown.add.get(paint.name) is some(added) {
+          added.dabs == step.move.dabs[at].count and added.dab_mg == step.move.dabs[at].each_mg
+        } else {
+          step.move.dabs[at].count == 0
+        }
+    }
+}
+
 fn step_view(palette: Palette, step: Step) -> StepView {
+  require step.move.dabs.size == palette.paints.size
+  claim shows_step(palette, result, step)
+
   StepView {
     keep_mg: step.move.keep_mg,
     set_aside_mg: palette.by_name(paint => {
