@@ -350,6 +350,159 @@ test "advice follows the kit as another mixture uses it up" with scenarios {
   })
 }
 
+// Ann has a kit for each of two palettes, and Bo has one for the first.
+type Desk = ann | anns_other | bo
+type Few = Int where 0 <= it <= 4
+
+// Each action on a mixture is for the desk's newest or, with `is_oldest`, its oldest.
+data Pick { desk: Desk, is_oldest: Bool }
+
+type Action =
+  | restock(desk: Desk, dabs: Few, is_heavy: Bool)
+  | begin(desk: Desk, reds: Few)
+  | step(pick: Pick, keep_tens: Few, reds: Few)
+  | measure(pick: Pick, is_match: Bool)
+  | delete(pick: Pick)
+  | forget_strengths(desk: Desk)
+  | power_loss
+
+type Actions = List<Action> where it.size <= 20
+
+// `added` has each step's `add`, as it's sent.
+data ModelMixture {
+  id: Text,
+  added: List<Text> = [],
+  in_bowl_mg: Int = 0,
+  is_measured: Bool = false,
+  is_matched: Bool = false,
+}
+
+// What one student has done with one palette, of which she only uses the red.
+data ModelDesk {
+  student: TestClient,
+  lesson: Lesson,
+  dabs: Int = 0,
+  dab_mg: Int = 0,
+  mixtures: List<ModelMixture> = [],
+}
+
+fn ModelDesk.restock(edit self, dabs: Int, dab_mg: Int) {
+  red = json.object().put("dabs", dabs).put("dab_mg", dab_mg)
+  body = json.object().put("spoonful_mg", 10).object("tubes", json.object().object("red", red))
+  expect @student.put(@lesson.kit(), body.finish()).status() == 200
+  (@dabs, @dab_mg) = (dabs, dab_mg)
+}
+
+fn ModelDesk.add_reds(edit self, at: Size, reds: Int) {
+  @dabs -= reds
+  edit mixed = @mixtures[at]
+  mixed.added.push(
+    if reds == 0 { "\{}" } else { "\{\"red\":\{\"dabs\":{reds},\"dab_mg\":{@dab_mg}}}" }
+  )
+  mixed.in_bowl_mg += reds * @dab_mg
+  mixed.is_measured = false
+}
+
+fn ModelDesk.begin(edit self, reds: Int) {
+  reply = @lesson.start(@student, json.object().put("red", reds).finish())
+  expect reply.status() == if reds == 0 { 400 } else if reds > @dabs { 409 } else { 201 }
+  if reply.status() != 201 { return }
+  @mixtures.push(ModelMixture { id: reply.text_at("id") })
+  @add_reds(@mixtures.size - 1, reds)
+}
+
+// A `keep_mg` of 0 stands for keeping it all.
+fn ModelDesk.step(edit self, at: Size, keep_mg: Int, reds: Int) {
+  mixed = @mixtures[at]
+  var body = json.object().object("add", json.object().put("red", reds))
+  if keep_mg > 0 { body = body.put("keep_mg", keep_mg) }
+  status = @student.post("/mixtures/{mixed.id}/steps", body.finish()).status()
+  is_impossible = mixed.is_matched or keep_mg >= mixed.in_bowl_mg or reds > @dabs
+  expect status == if is_impossible { 409 } else if keep_mg + reds == 0 { 400 } else { 201 }
+  if status != 201 { return }
+  if keep_mg > 0 { @mixtures[at].in_bowl_mg = keep_mg }
+  @add_reds(at, reds)
+}
+
+fn ModelDesk.measure(edit self, at: Size, is_match: Bool) {
+  edit mixed = @mixtures[at]
+  color: List<F64> = if is_match { [0.34, 0.51, 0.77] } else { [0.03, 0.04, 0.57] }
+  expect measure(@student, "/mixtures/{mixed.id}", color).status()
+    == if mixed.is_matched { 409 } else { 201 }
+  mixed.is_measured = true
+  mixed.is_matched = mixed.is_matched or is_match
+}
+
+fn ModelDesk.expect_agreement(self) {
+  expect @student.get(@lesson.kit()).int_at("tubes.red.dabs") == @dabs
+  (listed, saved) = (@student.get("/mixtures"), @student.get("/recipes"))
+  for mixed in @mixtures {
+    shown = @student.get("/mixtures/{mixed.id}")
+    expect shown.json_at("recipe.weight_mg") == "{mixed.in_bowl_mg}.000"
+    expect shown.int_at("recipe.steps.size") == mixed.added.size
+    for at, added in mixed.added { expect shown.json_at("recipe.steps.{at}.add") == added }
+    expect shown.contains("measured_at") == mixed.is_measured
+    expect shown.json_at("is_matched") == "{mixed.is_matched}"
+    expect listed.contains(mixed.id) and saved.contains(mixed.id) == mixed.is_matched
+    expect @student.get("/recipes/{mixed.id}").status() == if mixed.is_matched { 200 } else { 404 }
+  }
+}
+
+fn Pick.position(self, desks: [ModelDesk]) -> Size? {
+  newest = try Size.of(desks[Int(@desk)].mixtures.size - 1)
+  if @is_oldest { 0 } else { newest }
+}
+
+test "the server agrees with a plain account of each kit and mixture" (actions: Actions)
+    with scenarios {
+  set_time_limit(120s)
+  with_server(() => {
+    (teacher, ann, bo) = (log_in("teacher"), sign_up("ann"), sign_up("bo"))
+    (first, second) = (set_lesson(teacher), set_lesson(teacher))
+    var desks = [(ann, first), (ann, second), (bo, first)].map(((student, lesson)) => ModelDesk {
+      student,
+      lesson,
+    })
+
+    for edit desk in desks {
+      desk.restock(8, 10)
+      desk.begin(2)
+    }
+
+    for action in actions {
+      match action {
+        :restock(desk, dabs, is_heavy) =>
+          desks[Int(desk)].restock(dabs, if is_heavy { 25 } else { 10 })
+        :begin(desk, reds) => desks[Int(desk)].begin(reds)
+        :step(pick, keep_tens, reds) => if pick.position(desks) is some(at) {
+          desks[Int(pick.desk)].step(at, 10 * keep_tens, reds)
+        }
+        :measure(pick, is_match) => if pick.position(desks) is some(at) {
+          desks[Int(pick.desk)].measure(at, is_match)
+        }
+        :delete(pick) => if pick.position(desks) is some(at) {
+          edit desk = desks[Int(pick.desk)]
+          gone = desk.mixtures.remove(at)
+          expect desk.student.delete("/mixtures/{gone.id}").status() == 204
+        }
+        :forget_strengths(desk) => {
+          ModelDesk { student, lesson, .. } = desks[Int(desk)]
+          expect student.delete("{lesson.kit()}/strengths").status() == 204
+        }
+        :power_loss => {
+          power_loss()
+          start([])
+        }
+      }
+
+      for desk in desks { desk.expect_agreement() }
+      expect ann.get("/mixtures").int_at("items.size")
+        == desks[0].mixtures.size + desks[1].mixtures.size
+      expect bo.get("/mixtures").int_at("items.size") == desks[2].mixtures.size
+    }
+  })
+}
+
 // Creates one student, and sends the requests that the generated tests couldn't make up.
 fn set_up_customer(name: Str) -> Customer {
   teacher = log_in("teacher")
