@@ -538,20 +538,32 @@ test "no sequence of requests breaks a rule" (seed: request_search.Seed) with sc
   request_search.run(with_server, seed, set_up_customer)
 }
 
-// This runs in two worlds, and Ann measures her mixture in only one. Then the others try every
+type Secret = measurement | kit | mixture | step
+
+// This runs in two worlds, and Ann makes her secret request in only one. Then the others try every
 // route, and the test fails if they're sent anything different.
-test "nobody else can tell what Ann has measured" with scenarios {
-  set_time_limit(120s)
+test "nobody else can tell what Ann has stocked, mixed or measured" with scenarios {
+  set_time_limit(5m)
+  secret = each(Secret.all)
   two_worlds.run(with_server, worlds => {
     (teacher, ann, bo) = (log_in("teacher"), sign_up("ann"), sign_up("bo"))
     lesson = set_lesson(teacher)
     mixture = lesson.begin(ann, `{"white":10,"red":1}`)
-    _ = lesson.begin(bo, `{"white":10,"red":1}`)
-    _ = worlds.secretly(
-      owner: ann,
-      outsiders: [bo, teacher, anonymous()],
-      () => measure(ann, mixture, flesh().color),
-    )
+    bos = lesson.begin(bo, `{"white":10,"red":1}`)
+
+    // A server's first idempotency key changes the random tokens that follow, so both worlds get
+    // one.
+    _ = add_red(ann, mixture, 1)
+    _ = worlds.secretly(owner: ann, outsiders: [bo, teacher, anonymous()], () => match secret {
+      :measurement => measure(ann, mixture, flesh().color)
+      :kit => ann.put(lesson.kit(), kit_json.replace("500", "7"))
+      :mixture => lesson.start(ann, `{"ochre":3}`)
+      :step => add_red(ann, mixture, 0)
+    })
+
+    // The test can't make up a color by itself.
+    for outsider in [bo, teacher, anonymous()] { _ = measure(outsider, mixture, flesh().color) }
+    _ = measure(bo, bos, [0.5, 0.5, 0.8])
   })
 }
 
