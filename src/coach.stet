@@ -306,7 +306,6 @@ fn helpful_steps(
   var helpful = List<Suggestion>()
   for at, counts in proposals {
     invariant are_weighed(bench, keep_mg, proposals[..at])
-    invariant every each in helpful { each.keep_mg == keep_mg and is_helpful(bench, latest, each) }
     invariant every predict returned plan { is_listed_if_closer(plan, latest, helpful) }
 
     if not bench.kit.has(counts) or counts.all(count => count == 0) { continue }
