@@ -142,9 +142,8 @@ fn suggestion_view(bench: Bench, suggestion: Suggestion) -> SuggestionView {
 }
 
 fn dabs_in_words(add: Map<Text, DabCount>) -> Text {
-  claim every name, count in add {
-    result.contains(count.with_noun("dab", "dabs") + " of " + name)
-  }
+  claim result
+    == add.entry_list().map(each => "{each.value.with_noun("dab")} of {each.key}").join(" and ")
 
   add.map((name, count) => "{count.with_noun("dab", "dabs")} of {name}").join(" and ")
 }

@@ -198,6 +198,30 @@ test "trying every combination of a small kit seldom beats advice that would mat
   expect beaten_by_either <= 40
 }
 
+// The claims on `advice` take `shortfall`'s word for what's worth its paint.
+test "a plan that misses, and wastes the mixture's own weight, has to gain 16%" {
+  bench = measured(full_kit(), flesh(), [10, 0, 0, 0])
+  latest = Measurement { color: flesh().color, distance: 10, measured_at: Moment.epoch() }
+  expect best_of(bench, latest, [plan_at(8.40, waste_mg: 2_000)]) is not none
+  expect best_of(bench, latest, [plan_at(8.41, waste_mg: 2_000)]) is none
+  expect best_of(bench, latest, [
+    plan_at(5, waste_mg: 2_000),
+    plan_at(5.5, waste_mg: 200),
+  ])?.waste_mg == 200
+}
+
+test "a match at the center is worth up to twice the waste of one at the edge" {
+  bench = measured(full_kit(), flesh(), [10, 0, 0, 0])
+  latest = bench.mixture.measurement else panic("it's been measured")
+  edge = plan_at(1, waste_mg: 500)
+  expect best_of(bench, latest, [edge, plan_at(0, waste_mg: 999)])?.distance == 0
+  expect best_of(bench, latest, [edge, plan_at(0, waste_mg: 1_001)])?.distance == 1
+}
+
+fn plan_at(distance: Distance, waste_mg: Int) -> Suggestion {
+  Suggestion { keep_mg: none, counts: [], color: [], distance, waste_mg }
+}
+
 test "with only paints that would make it worse, the student is stuck" {
   var kit = full_kit()
   kit.tubes[0].count = 5
