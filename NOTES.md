@@ -6,11 +6,12 @@ None.
 ## Rules that must always hold
 1. I'm only told to add whole dabs of paint that I have.
 2. Whatever I'm told to add is predicted to bring my color closer than I last measured it.
-3. My recipe accounts exactly for every addition and every portion set aside.
+3. My recipe accounts exactly for every addition and every portion set aside, and its dabs are the
+   ones that left my kit.
 4. Only a measurement of my mixture as it is now can confirm a match.
 5. I'm shown a restart and a way to carry on whenever the coach has found one of each that's worth
-   its paint, and each would match if any of its kind that was found would. Of those two, I'm told to
-   restart when that would match and wastes less, and never when carrying on would match with no
+   its paint, and each would match if any of its kind that was found would. Of those two, I'm told
+   to restart when that would match and wastes less, and never when carrying on would match with no
    more waste.
 6. I'm never told to carry on to a match when the coach has found a restart that wastes less and
    comes at least as close, nor the reverse.
@@ -30,8 +31,8 @@ None.
   one at its edge. If carrying on and restarting waste the same, she carries on.
 - If the plan that those rules pick is beaten by one of the other kind, the winner is advised, and
   the beaten plan is shown as the alternative.
-- If no plan would match, one that gets closer is offered only if the gain is worth its waste.
-  Otherwise she's told that she's stuck.
+- A plan that wouldn't match is shown only if its gain is worth its waste: one that wastes the
+  mixture's own weight has to get 16% closer. With no plan to show, she's told that she's stuck.
 - A strength scales both absorption and scattering, from 1/20 to 20 times the teacher's paint. Only
   the ratios between her paints mean anything.
 - Strengths are learned for each student and palette, from her latest 60 measurements of two or more

@@ -4,13 +4,18 @@
 // - A suggestion needs paint that the student lacks, isn't predicted to help, or restarts when
 //   carrying on is better. The claims on `coach.advice` rule those out.
 // - A student is told to carry on to a match when the coach has found a restart that wastes less
-//   and comes at least as close, or the reverse. The last claim on `coach.advice` rules that out.
+//   and comes at least as close, or the reverse. Or she's stuck, or has no alternative, when a
+//   worthwhile plan was found. The claims on `coach.advice` rule those out too.
+// - A reply misstates the advice, or suggests a step that would be refused. The claims in
+//   advice_view.stet rule those out.
 // - A student sets a palette or a target. `State.rules` refuses that, whichever route tries.
-// - Someone reads or changes another student's rows. The claim below and those in access.stet rule
-//   out reading, and `State.rules` refuses a change.
+// - Someone reads or changes another student's rows. The first claim below and those in access.stet
+//   rule out reading, and `State.rules` refuses a change.
 // - Paint goes missing from a recipe. The claims on `Recipe` and `Mixture.take_step` rule that out.
-// - A match is confirmed without a measurement, or a saved recipe changes. The claims on `Mixture`
-//   rule those out.
+// - A step is saved without its kit, or the reverse. `State.rules` refuses the first, and the
+//   second claim below rules out the other.
+// - A match is confirmed without a measurement. The claims on `Mixture` rule that out.
+// - A saved recipe changes, or a mixture's earlier steps do. `State.rules` refuses those.
 
 import cores
 import settings
