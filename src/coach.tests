@@ -136,6 +136,16 @@ test "a restart isn't advised when an addition was found that would match for ha
   expect other.keep_mg == 300 and other.waste_mg == 3_200
 }
 
+// The first search finds a restart for 6200 mg, and an addition for 6300 mg that comes to 1.64. The
+// closer look finds one for 6150 mg that comes to 1.62.
+test "a restart's saving isn't reckoned against an addition that a cheaper, closer one beats" {
+  var bench = first_lesson(2_000, [0.3833, 0.4493, 0.8143], 2, [17, 12, 2])
+  bench.measure([0.2886, 0.5154, 0.7293], Moment.epoch())
+  :suggest(best, some(other)) = advice(bench) else panic("no choice")
+  carry_on = if best.keep_mg is none { best } else { other }
+  expect carry_on.waste_mg <= 6_150 or carry_on.distance < 1.62
+}
+
 test "the first lesson adds red, and restarts when that overshoots" {
   var bench = first_lesson(2_000, flesh().color, 1, [40, 16, 0])
   first = bench.match_advised([0.395, 0.662, 0.778])
