@@ -71,6 +71,14 @@ pub fn advice(bench: Bench) -> Advice {
     }
   }
 
+  // Nor is a match shown when one of its own kind was found that wastes less and comes as close. So
+  // neither kind wins by being weighed against a needlessly wasteful plan.
+  claim every predict returned plan {
+    if result is :suggest(best, alternative) {
+      not outdoes(bench, plan, best) and not outdoes(bench, plan, alternative)
+    }
+  }
+
   // She's only shown plans that are worth their paint, and is never stuck if one was found. If one
   // would match, the advice would too.
   claim if result is :suggest(best, alternative) {
@@ -240,6 +248,15 @@ spec fn is_worthwhile(bench: Bench, plan: Suggestion) -> Bool {
     and plan.distance < latest.distance
     and (plan.distance <= bench.mixture.target.tolerance
       or shortfall(bench, plan) < F64(latest.distance))
+}
+
+// The plan that's shown would match, but this one is of its kind, wastes less and is as close.
+spec fn outdoes(bench: Bench, plan: Suggestion, shown: Suggestion?) -> Bool {
+  shown is some(it)
+    and it.distance <= bench.mixture.target.tolerance
+    and (plan.keep_mg is none) == (it.keep_mg is none)
+    and plan.waste_mg < it.waste_mg
+    and plan.distance <= it.distance
 }
 
 // A plan of this one's kind is shown if this one is worth its paint, and would match if this would.
