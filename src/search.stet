@@ -53,14 +53,20 @@ pub fn Search.proposals(self) -> List<List<DabCount>> {
 }
 
 // A closer look at the nearest colors that this much paint can give, since `proposals` takes long
-// strides. Rounding to whole dabs may overshoot the limit, so it tries a little less paint too.
+// strides. Rounding to whole dabs may overshoot the limit, so it tries a little less paint too, and
+// a dab fewer of each paint where it does.
 pub fn Search.proposals_near(self, limit_mg: Int) -> List<List<DabCount>> {
   if limit_mg <= 0 { return [] }
   var found = Set<List<DabCount>>(), fractional = List.filled(@kit.tubes.size, 0.0)
   for share in shares_of_limit {
     weight = share * F64(limit_mg)
     fractional = @best_between(fractional, @stock(), lightest_mg: 0.0, heaviest_mg: weight)
-    found.add(as_dabs(@rounded(fractional, weight)))
+    whole = @rounded(fractional, weight)
+    found.add(as_dabs(whole))
+    if @weight_of(whole) <= F64(limit_mg) { continue }
+    for paint, count in whole {
+      if count > 0.0 { found.add(as_dabs(with_count(whole, paint, count - 1.0))) }
+    }
   }
 
   found.keys()

@@ -56,3 +56,10 @@ test "a closer look finds the nearest color for its weight, and nothing if it ha
   expect finder.proposals_near(weight_of([19, 7, 0, 0])).has([19, 7, 0, 0])
   expect finder.proposals_near(each(0, -1)).is_empty()
 }
+
+test "where whole dabs overshoot its weight, a closer look also tries a dab fewer of each paint" {
+  target = Target { name: "goal", color: blend_of([29, 8, 3, 0]).color() }
+  finder = Search(zorn(), full_kit(), blend_of([10, 1, 3, 0]), target)
+  proposals = finder.proposals_near(weight_of([19, 7, 0, 0]) - 1)
+  expect proposals.has([18, 7, 0, 0]) and proposals.has([19, 6, 0, 0])
+}
