@@ -14,7 +14,8 @@ None.
    to restart when that would match and wastes less, and never when carrying on would match with no
    more waste.
 6. I'm never told to carry on to a match when the coach has found a restart that wastes less and
-   comes at least as close, nor the reverse.
+   comes at least as close, nor the reverse. Nor am I shown a match when it has found one of the same
+   kind that wastes less and comes at least as close.
 7. What I've recorded is never lost or counted twice, and a saved recipe never changes.
 8. Nobody else sees or changes my paints and mixtures, and only a teacher sets palettes and targets.
 
@@ -31,6 +32,8 @@ None.
   one at its edge. If carrying on and restarting waste the same, she carries on.
 - If the plan that those rules pick is beaten by one of the other kind, the winner is advised, and
   the beaten plan is shown as the alternative.
+- Before it advises a match, the coach looks again for plans of the other kind that waste a little
+  less. Such a plan displaces one that would match only by beating it.
 - A plan that wouldn't match is shown only if its gain is worth its waste: one that wastes the
   mixture's own weight has to get 16% closer. With no plan to show, she's told that she's stuck.
 - A strength scales both absorption and scattering, from 1/20 to 20 times the teacher's paint. Only

@@ -13,7 +13,7 @@ pub data Suggestion {
   color: Color,
   distance: Distance,
   waste_mg: Int,
-}
+} where 0 <= distance <= 100, waste_mg >= 0
 
 // `stuck` means that nothing in the kit was found to help enough. A suggestion comes with the one
 // that it was weighed against, if any: a restart beside carrying on, or the reverse.
@@ -118,14 +118,77 @@ pub fn advice(bench: Bench) -> Advice {
 
   if not bench.mixture.target.accepts(best.distance) { return :suggest(best, alternative) }
 
+  var found = carry_ons + restarts
+  prove is_fair_pair(bench, best, alternative, found)
+  (first, second) = after_closer_look(bench, latest, best, alternative, edit found)
+  prove every predict returned plan { is_listed_if_closer(plan, latest, found) }
+  if first.is_restart() == best.is_restart() { return :suggest(first, second) }
+
+  // The advice is now of the other kind, so it hasn't had a closer look of its own.
+  (winner, loser) = after_closer_look(bench, latest, first, second, edit found)
+  prove every predict returned plan { is_listed_if_closer(plan, latest, found) }
+  :suggest(winner, loser)
+}
+
+// Searches the other kind again, adds its plans to those that were found, and chooses afresh.
+fn after_closer_look(
+  bench: Bench,
+  latest: Measurement,
+  best: Suggestion,
+  alternative: Suggestion?,
+  edit found: List<Suggestion>,
+) -> (Suggestion, Suggestion?) {
+  proved require identical(bench.mixture.measurement, some(latest))
+  proved require is_fair_pair(bench, best, alternative, found)
+  claim is_fair_pair(bench, result.0, result.1, found)
+  claim every each in found {
+    each.is_restart() == result.0.is_restart() or not each.beats(result.0)
+  }
+
+  claim found.size >= (old found).size and identical(found[..(old found).size], old found)
+  claim every predict returned plan { is_listed_if_closer(plan, latest, found) }
+
   // If a step of the other kind beats this one, it most likely wastes only a little less.
   other_keep_mg: Int? = if best.is_restart() { none } else { bench.kit.spoonful_mg }
   challengers = helpful_steps(bench, latest, other_keep_mg, near_waste_mg: best.waste_mg - 1)
+  found += challengers
+  (first, second) = ranked(bench, best, stronger_rival(bench, latest, alternative, challengers))
+  prove is_fair_pair(bench, first, second, found)
+  unbeaten(bench, first, second, found)
+}
 
-  // That closer look may also find the other kind's first match, which has to be weighed too.
-  (first, second) =
-    ranked(bench, best, stronger_rival(bench, alternative, best_of(bench, latest, challengers)))
-  unbeaten(bench, first, second, carry_ons + restarts + challengers)
+// Advice that would match, and its alternative, do justice to all the plans that have been found.
+spec fn is_fair_pair(
+  bench: Bench,
+  best: Suggestion,
+  alternative: Suggestion?,
+  found: [Suggestion],
+) -> Bool {
+  tolerance = bench.mixture.target.tolerance
+  is_ranked = if alternative is some(other) {
+    is_among(other, found)
+      and is_worthwhile(bench, other)
+      and other.is_restart() != best.is_restart()
+      and (other.distance > tolerance
+        or best.waste_mg < other.waste_mg
+        or (best.waste_mg == other.waste_mg and other.is_restart()))
+  } else {
+    true
+  }
+
+  best.distance <= tolerance
+    and is_among(best, found)
+    and is_ranked
+    and are_thrifty(bench, best, alternative, found)
+    and every each in found {
+      is_sound(bench, each)
+        and (each.is_restart() == best.is_restart()
+          or if alternative is some(other) {
+            each.distance > tolerance or other.distance <= tolerance
+          } else {
+            not is_worthwhile(bench, each)
+          })
+    }
 }
 
 // Puts the plan to advise first. The two are of different kinds.
@@ -135,17 +198,21 @@ fn ranked(bench: Bench, plan: Suggestion, rival: Suggestion?) -> (Suggestion, Su
   if prefers_restart(bench, restart, carry_on) { (restart, carry_on) } else { (carry_on, restart) }
 }
 
-// The first search's plan stays unless it wouldn't match, and the closer look's would.
-fn stronger_rival(bench: Bench, first: Suggestion?, closer: Suggestion?) -> Suggestion? {
-  known = first else return closer
+// A known plan gives way to a match from the closer look that beats it, or to any match if it
+// wouldn't match itself.
+fn stronger_rival(
+  bench: Bench,
+  latest: Measurement,
+  rival: Suggestion?,
+  closer: [Suggestion],
+) -> Suggestion? {
+  known = rival else return best_of(bench, latest, closer)
   target = bench.mixture.target
-  if closer is some(found)
-      and target.accepts(found.distance)
-      and not target.accepts(known.distance) {
-    found
-  } else {
-    known
-  }
+  stronger = closer.filter(each => {
+    target.accepts(each.distance) and (each.beats(known) or not target.accepts(known.distance))
+  })
+
+  best_of(bench, latest, stronger) else known
 }
 
 // The best step of a kind may spend paint on nearing the center of the tolerance, and so lose on
@@ -156,20 +223,41 @@ fn unbeaten(
   take best: Suggestion,
   take alternative: Suggestion?,
   found: [Suggestion],
-) -> Advice {
-  claim result is :suggest(winner, _) and every each in found {
-    each.is_restart() == winner.is_restart() or not each.beats(winner)
+) -> (Suggestion, Suggestion?) {
+  claim every each in found {
+    each.is_restart() == result.0.is_restart() or not each.beats(result.0)
   }
 
-  claim result is :suggest(winner, loser)
-    and stands_or_is_beaten(winner, loser, old best, old alternative, found)
+  claim stands_or_is_beaten(result.0, result.1, old best, old alternative, found)
+  claim if are_thrifty(bench, old best, old alternative, found) {
+    are_thrifty(bench, result.0, result.1, found)
+  }
 
   loop {
+    invariant if are_thrifty(bench, old best, old alternative, found) {
+      are_thrifty(bench, best, alternative, found)
+    }
+
     rivals = found.filter(each => each.is_restart() != best.is_restart() and each.beats(best))
-    better =
-      rivals.min_by(each => cost_of_match(bench, each)) else return :suggest(best, alternative)
+    better = rivals.min_by(each => cost_of_match(bench, each)) else return (best, alternative)
+    prove every each in found { not outdoes(bench, each, better) } by {
+      beating_costs_less(bench, each, better)
+    }
+
     alternative = best
     best = better
+  }
+}
+
+// Neither plan is outdone by one that was found.
+spec fn are_thrifty(
+  bench: Bench,
+  best: Suggestion,
+  alternative: Suggestion?,
+  found: [Suggestion],
+) -> Bool {
+  every each in found {
+    not outdoes(bench, each, best) and not outdoes(bench, each, alternative)
   }
 }
 
@@ -365,6 +453,16 @@ fn best_of(bench: Bench, latest: Measurement, helpful: [Suggestion]) -> Suggesti
     }
   }
 
+  claim every each in helpful { not outdoes(bench, each, result) }
+
+  prove every each in helpful {
+    every other in helpful {
+      if each.beats(other) { cost_of_match(bench, each) < cost_of_match(bench, other) }
+    }
+  } by {
+    beating_costs_less(bench, each, other)
+  }
+
   matching = helpful.filter(each => bench.mixture.target.accepts(each.distance))
   if matching.min_by(each => cost_of_match(bench, each)) is some(cheapest) { return cheapest }
   worthwhile = helpful.filter(each => shortfall(bench, each) < F64(latest.distance))
@@ -386,10 +484,14 @@ fn predict(bench: Bench, latest: Measurement, keep_mg: Int?, counts: [DabCount])
 }
 
 // A match at the edge of the tolerance often measures as a miss, so one at the center is worth up
-// to twice the paint.
-fn cost_of_match(bench: Bench, suggestion: Suggestion) -> F64 {
-  F64(suggestion.waste_mg)
-    * (1.0 + (F64(suggestion.distance) / F64(bench.mixture.target.tolerance)).powi(2))
+// to twice the paint. This is exact, so a plan always costs less than one that it beats.
+fn cost_of_match(bench: Bench, suggestion: Suggestion) -> i128 {
+  (edge, miss) = (i128(bench.mixture.target.tolerance.units), i128(suggestion.distance.units))
+  suggestion.waste_mg * (edge * edge + miss * miss)
+}
+
+proof fn beating_costs_less(bench: Bench, plan: Suggestion, other: Suggestion) {
+  claim if plan.beats(other) { cost_of_match(bench, plan) < cost_of_match(bench, other) }
 }
 
 // The distance that a step leaves, marked up for its waste, so that a color that's out of reach

@@ -186,6 +186,13 @@ fn drawn_lesson(edit rng: random.Rng) -> Bench {
   bench
 }
 
+// The first choice is a restart, and the closer look turns that into an addition.
+test "advice that the closer look changes gets a closer look of its own" {
+  var bench = first_lesson(2_000, [0.4567, 0.6908, 0.8064], 2, [9, 1, 4])
+  best = bench.match_advised([0.36093, 0.41707, 0.81002])
+  expect not bench.can_beat(best, if best.keep_mg is none { 2_000 } else { none })
+}
+
 // README.md quotes these counts, and those for 10,000 mixtures, which take over a minute.
 test "trying every combination of a small kit seldom beats advice that would match" {
   set_time_limit(5m)
@@ -205,7 +212,7 @@ test "trying every combination of a small kit seldom beats advice that would mat
   }
 
   expect beaten_by_other_kind == 0
-  expect beaten_by_either <= 40
+  expect beaten_by_either <= 39
 }
 
 // The claims on `advice` take `shortfall`'s word for what's worth its paint.

@@ -5,7 +5,8 @@
 //   carrying on is better. The claims on `coach.advice` rule those out.
 // - A student is told to carry on to a match when the coach has found a restart that wastes less
 //   and comes at least as close, or the reverse. Or she's stuck, or has no alternative, when a
-//   worthwhile plan was found. The claims on `coach.advice` rule those out too.
+//   worthwhile plan was found. Or she's shown a match that one of its own kind beats. The claims on
+//   `coach.advice` rule those out too.
 // - A reply misstates the advice, or suggests a step that would be refused. The claims in
 //   advice_view.stet rule those out.
 // - A student sets a palette or a target. `State.rules` refuses that, whichever route tries.
