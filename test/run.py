@@ -106,6 +106,25 @@ def fill_a_mixture(teacher, student, palette, rng):
     return call(student, "GET", path)
 
 
+def measure_with_tiny_coefficients(teacher, student, rng):
+    """Each paint only absorbs or only scatters in each band, and has 5e-324 in place of 0."""
+    palette = largest_palette()
+    for paint in palette["paints"][1:]:
+        for band, absorption in enumerate(paint["absorption"]):
+            paint["scattering" if absorption > 0.1 else "absorption"][band] = 5e-324
+    palette = call(teacher, "POST", "/palettes", palette)
+    names = [paint["name"] for paint in palette["paints"]]
+    noise = lambda: [rng.random() for _ in range(BANDS)]
+    target = call(teacher, "POST", f"/palettes/{palette['id']}/targets", {"name": "noise", "color": noise(), "tolerance": 0.1})
+    tubes = {name: {"dabs": 10_000, "dab_mg": 10_000} for name in names}
+    tubes[names[1]]["dab_mg"] = 1
+    call(student, "PUT", f"/kits/{palette['id']}", {"spoonful_mg": 1_000, "tubes": tubes})
+    mixture = call(student, "POST", "/mixtures", {"palette": palette["id"], "target": target["id"], "add": dict.fromkeys(names, 1)})
+    color = noise()
+    reply = call(student, "POST", f"/mixtures/{mixture['id']}/measurements", {"color": color})
+    assert reply["measurement"]["color"] == color and "suggestion" in reply["advice"]
+
+
 server = start()
 try:
     teacher, ann = sign_in("/login", "teacher"), sign_in("/join", "ann")
@@ -125,6 +144,8 @@ try:
     assert [call(ann, "GET", f"/recipes/{recipe['id']}") for recipe in recipes] == recipes
     assert call(ann, "GET", f"/mixtures/{longest['id']}") == longest
     call(ann, "DELETE", f"/mixtures/{longest['id']}")
+    for seed in range(8):
+        measure_with_tiny_coefficients(teacher, ann, random.Random(seed))
     for route, seconds in slowest.items():
         print(f"{route}: at most {seconds * 1000:.0f} ms")
 
