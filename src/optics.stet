@@ -20,8 +20,8 @@ pub fn Blend.plus(self, palette: Palette, amounts: [F64]) -> Blend {
     amount = amounts[position]
     if amount == 0.0 { continue }
     for band in 0..palette.bands.size {
-      sum.absorption[band] += amount * paint.absorption[band]
-      sum.scattering[band] += amount * paint.scattering[band]
+      sum.absorption[band] += amount * unless_tiny(paint.absorption[band])
+      sum.scattering[band] += amount * unless_tiny(paint.scattering[band])
     }
   }
 
@@ -43,10 +43,16 @@ pub fn Blend.with_color(self, measured: [Reflectance]) -> Blend {
     // Absorption is to scattering as (1 - R)² is to 2R, and those add up to 1 + R².
     scale = (@absorption[band] + @scattering[band]) / (1.0 + shade * shade)
     corrected.absorption[band] = scale * (1.0 - shade).powi(2)
-    corrected.scattering[band] = scale * 2.0 * shade
+    corrected.scattering[band] = scale * 2.0 * unless_tiny(shade)
   }
 
   corrected
+}
+
+// A value this small changes no color that can be measured. But as it nears an underflow, it makes
+// the processor so slow that a request can run out of time.
+fn unless_tiny(value: F64) -> F64 {
+  if value < 1e-30 { 0.0 } else { value }
 }
 
 // This is the usual 1 + K/S - √((K/S)² + 2K/S), in a form that's accurate for dark paints and
