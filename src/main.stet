@@ -14,7 +14,7 @@
 //   rule out reading, and `State.rules` refuses a change.
 // - Paint goes missing from a recipe. The claims on `Recipe` and `Mixture.take_step` rule that out.
 // - A step is saved without its kit, or the reverse. `State.rules` refuses the first, and the
-//   second claim below rules out the other.
+//   second claim below rules out the other. Only tests stop a route from editing `tubes` itself.
 // - A match is confirmed without a measurement. The claims on `Mixture` rule that out.
 // - A saved recipe changes, or a mixture's earlier steps do. `State.rules` refuses those.
 

@@ -271,6 +271,21 @@ test "a student's measurements revise her own strengths, until she has them forg
   })
 }
 
+// No claim covers this, since a stored rule can't tell a lost dab from a restock.
+test "measuring, forgetting strengths and deleting a mixture leave every tube as it was"
+    with scenarios {
+  with_server(() => {
+    (lesson, ann) = (set_lesson(log_in("teacher")), sign_up("ann"))
+    mixture = lesson.begin(ann, `{"white":10,"ochre":3,"red":2,"black":1}`)
+    before = ann.get(lesson.kit()).body
+    expect measure(ann, mixture, [0.3, 0.4, 0.6]).status() == 201
+    expect ann.delete("{lesson.kit()}/strengths").status() == 204
+    expect measure(ann, mixture, flesh().color).status() == 201
+    expect ann.delete(mixture).status() == 204
+    expect ann.get(lesson.kit()).body == before
+  })
+}
+
 fn strength(student: TestClient, lesson: Lesson, paint: Str) -> F64 {
   json.decode<F64>(student.get(lesson.kit()).json_at("tubes.{paint}.strength"))
 }
