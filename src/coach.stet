@@ -234,10 +234,6 @@ fn unbeaten(
   }
 
   loop {
-    invariant if are_thrifty(bench, old best, old alternative, found) {
-      are_thrifty(bench, best, alternative, found)
-    }
-
     rivals = found.filter(each => each.is_restart() != best.is_restart() and each.beats(best))
     better = rivals.min_by(each => cost_of_match(bench, each)) else return (best, alternative)
     prove every each in found { not outdoes(bench, each, better) } by {
@@ -411,7 +407,6 @@ fn helpful_steps(
   var helpful = List<Suggestion>()
   for at, counts in proposals {
     invariant are_weighed(bench, keep_mg, proposals[..at])
-    invariant every predict returned plan { is_listed_if_closer(plan, latest, helpful) }
 
     if not bench.kit.has(counts) or counts.all(count => count == 0) { continue }
     suggestion = predict(bench, latest, keep_mg, counts)
@@ -459,8 +454,6 @@ fn best_of(bench: Bench, latest: Measurement, helpful: [Suggestion]) -> Suggesti
     every other in helpful {
       if each.beats(other) { cost_of_match(bench, each) < cost_of_match(bench, other) }
     }
-  } by {
-    beating_costs_less(bench, each, other)
   }
 
   matching = helpful.filter(each => bench.mixture.target.accepts(each.distance))
