@@ -239,6 +239,49 @@ fn plan_at(distance: Distance, waste_mg: Int) -> Suggestion {
   Suggestion { keep_mg: none, counts: [], color: [], distance, waste_mg }
 }
 
+// The advice for a new student of the first lesson, once she's measured her first dabs.
+fn first_advice(goal: Color, tolerance: Tolerance, counts: [DabCount], measured: Color) -> Advice {
+  var bench = first_lesson(2_000, goal, tolerance, counts)
+  bench.measure(measured, Moment.epoch())
+  advice(bench)
+}
+
+test "she's stuck at 4.71 when nothing comes closer than 4.26" {
+  expect first_advice([0.27, 0.59, 0.57], 1, [15, 12, 0], [0.2906, 0.5779, 0.7225]) is :stuck
+}
+
+test "exactly the least gain is enough, as from 2.95 to 2.45" {
+  given = first_advice([0.15, 0.3, 0.55], 2, [6, 11, 5], [0.1546, 0.3089, 0.6414])
+  :suggest(best, _) = given else panic("no suggestion")
+  expect best.keep_mg is none and best.counts == [0, 4, 0] and best.distance == 2.45
+}
+
+test "a plan that would match needs no least gain, as from 1.15 to 0.93" {
+  given = first_advice([0.2, 0.39, 0.7], 1, [6, 7, 2], [0.2121, 0.4068, 0.683])
+  :suggest(best, _) = given else panic("no suggestion")
+  expect best.keep_mg is none and best.counts == [0, 1, 0] and best.distance == 0.93
+}
+
+test "with a tolerance of 0.2, going from 2.07 to 1.86 is enough" {
+  given = first_advice([0.59, 0.58, 0.95], 0.2, [16, 0, 2], [0.5991, 0.6198, 0.8814])
+  :suggest(best, _) = given else panic("no suggestion")
+  expect best.keep_mg is none and best.counts == [4, 0, 1] and best.distance == 1.86
+}
+
+test "at 3.34, a plan that only comes to 2.88 doesn't hide one that gains enough" {
+  given = first_advice([0.37, 0.51, 0.91], 1, [29, 10, 5], [0.362, 0.5236, 0.7789])
+  :suggest(best, alternative) = given else panic("no suggestion")
+  expect best.distance <= 2.84
+  if alternative is some(other) { expect other.distance <= 2.84 }
+}
+
+test "at 1.91, a restart that only comes to 1.43 isn't shown as the alternative" {
+  given = first_advice([0.46, 0.6, 0.88], 1, [39, 6, 6], [0.449, 0.5627, 0.8226])
+  :suggest(best, alternative) = given else panic("no suggestion")
+  expect best.keep_mg is none and best.counts == [7, 0, 0] and best.distance == 1.40
+  if alternative is some(other) { expect other.distance <= 1.41 }
+}
+
 test "with only paints that would make it worse, the student is stuck" {
   var kit = full_kit()
   kit.tubes[0].count = 5

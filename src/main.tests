@@ -8,7 +8,7 @@ import server/scenarios {
 }
 import server/two_worlds
 import ./optics { Blend }
-import ./samples { flesh, zorn }
+import ./samples { earths, flesh, zorn }
 
 fn with_server(scene: fn()) {
   settings = ["TEACHER_NAME=teacher", "TEACHER_PASSWORD=teacher password"]
@@ -362,6 +362,36 @@ test "advice follows the kit as another mixture uses it up" with scenarios {
 
     _ = lesson.start(ann, `{"ochre":500,"black":500}`)
     expect ann.get("{mixture}/advice").text_at("action") == "stuck"
+  })
+}
+
+test "she's told that she's stuck once no step gains enough to see, but may still take one"
+    with scenarios {
+  with_server(() => {
+    (teacher, ann) = (log_in("teacher"), sign_up("ann"))
+    palette = teacher.post("/palettes", json.encode(earths())).text_at("id")
+    out_of_reach = `{"name":"lemon","color":[0.3,0.65,0.7],"tolerance":1}`
+    target = teacher.post("/palettes/{palette}/targets", out_of_reach).text_at("id")
+    lesson = Lesson { palette, target }
+    _ = ann.put(lesson.kit(), """
+      \{"spoonful_mg": 2000, "tubes": \{"white": \{"dabs": 200, "dab_mg": 200},
+        "ochre": \{"dabs": 100, "dab_mg": 100}, "red": \{"dabs": 100, "dab_mg": 50}}}
+      """)
+    mixture = "/mixtures/" + lesson.start(ann, `{"white":10,"ochre":4,"red":2}`).text_at("id")
+
+    first = measure(ann, mixture, [0.34, 0.5, 0.77])
+    restart = `{"keep_mg":2000,"add":{"white":46,"ochre":32}}`
+    expect first.json_at("measurement.distance") == "5.57"
+    expect first.text_at("advice.action") == "restart"
+    expect first.json_at("advice.suggestion.step") == restart
+    expect ann.post("{mixture}/steps", restart).status() == 201
+
+    second = measure(ann, mixture, [0.31, 0.58, 0.74])
+    expect second.json_at("measurement.distance") == "2.49"
+    expect second.text_at("advice.action") == "stuck"
+    expect not second.contains("suggestion") and not second.contains("alternative")
+    expect ann.get("{mixture}/advice").body == second.json_at("advice")
+    expect ann.post("{mixture}/steps", `{"add":{"white":2}}`).status() == 201
   })
 }
 
