@@ -36,6 +36,12 @@ pub fn advice(bench: Bench) -> Advice {
     is_sound(bench, best) and if alternative is some(other) { is_sound(bench, other) }
   }
 
+  // She's never shown a plan that would miss and gain too little to see, however cheap it is.
+  claim if result is :suggest(best, alternative) {
+    makes_a_difference(bench, best)
+      and if alternative is some(other) { makes_a_difference(bench, other) }
+  }
+
   // She can record either plan as her next step.
   claim if result is :suggest(best, alternative) {
     is_allowed(bench, best) and if alternative is some(other) { is_allowed(bench, other) }
@@ -324,6 +330,13 @@ spec fn has_true_color(bench: Bench, latest: Measurement, suggestion: Suggestion
   Suggestion { keep_mg, counts, .. } = suggestion
   (keep_mg is none or keep_mg is some(mg) and bench.mixture.recipe.can_keep(mg))
     and identical(suggestion.color, bench.predicted_color(latest, keep_mg, counts))
+}
+
+// It would match, or it gains at least 0.5 or half the tolerance on her last measurement.
+spec fn makes_a_difference(bench: Bench, plan: Suggestion) -> Bool {
+  latest = bench.mixture.measurement else return false
+  (gain, tolerance) = (latest.distance - plan.distance, bench.mixture.target.tolerance)
+  plan.distance <= tolerance or gain >= 0.5 or gain + gain >= tolerance
 }
 
 // It would match, or it gets closer by enough to be worth its waste.
