@@ -11,16 +11,13 @@ The examples use the palette and tubes of README.md's first lesson, with dabs as
 2. Should the coach plan more than one step ahead? Today it doesn't. With 0, 10, 20 and a target of
    [0.7, 0.75, 0.88], she's told to add all 200 of her white, which isn't expected to match, and is
    then stuck. Adding 60, keeping a spoonful and adding 60 more would have matched.
-3. Should a step that won't match have to gain enough to be seen? Today 0.01 will do, if it's cheap.
-   With 10, 4, 2, a target of [0.3, 0.65, 0.7] that's out of reach, and measurements to two places,
-   she's led through 35 steps before she's told that she's stuck. A least gain would stop that, but
-   would also stop some small steps that lead to a match.
-4. Should anyone who can reach the service be able to join? Today they can. One account can fill
+3. Should anyone who can reach the service be able to join? Today they can. One account can fill
    about 100 MB in five minutes, so enough accounts could leave no room for the students' work.
 
 ## Rules that must always hold
 1. I'm only told to add whole dabs of paint that I have.
-2. Whatever I'm told to add is predicted to bring my color closer than I last measured it.
+2. Every plan that I'm shown is predicted to bring my color closer than I last measured it, and
+   either to match or to make the least gain. That's 0.5, or half the tolerance if that's smaller.
 3. My recipe accounts exactly for every addition and every portion set aside, and its dabs are the
    ones that left my kit.
 4. Only a measurement of my mixture as it is now can confirm a match.
@@ -31,8 +28,10 @@ The examples use the palette and tubes of README.md's first lesson, with dabs as
 6. I'm never told to carry on to a match when the coach has found a restart that wastes less and
    comes at least as close, nor the reverse. Nor am I shown a match when it has found one of the same
    kind that wastes less and comes at least as close.
-7. What I've recorded is never lost or counted twice, and a saved recipe never changes.
-8. Nobody else sees or changes my paints and mixtures, and only a teacher sets palettes and targets.
+7. I'm never told that I'm stuck when the coach has found a plan that would match, or one that makes
+   the least gain and is worth its waste.
+8. What I've recorded is never lost or counted twice, and a saved recipe never changes.
+9. Nobody else sees or changes my paints and mixtures, and only a teacher sets palettes and targets.
 
 ## Other rules
 - Waste is the paint that a correction costs: the new paint that goes in, plus the paint that's set
@@ -49,8 +48,9 @@ The examples use the palette and tubes of README.md's first lesson, with dabs as
   the beaten plan is shown as the alternative.
 - Before it advises a match, the coach looks again for plans of the other kind that waste a little
   less. Such a plan displaces one that would match only by beating it.
-- A plan that wouldn't match is shown only if its gain is worth its waste: one that wastes the
-  mixture's own weight has to get 16% closer. With no plan to show, she's told that she's stuck.
+- A plan that wouldn't match is worth its paint only if it makes the least gain, and its gain is also
+  worth its waste: one that wastes the mixture's own weight has to get 16% closer. With no plan to
+  show, she's told that she's stuck.
 - A strength scales both absorption and scattering, from 1/20 to 20 times the teacher's paint. Only
   the ratios between her paints mean anything.
 - Strengths are learned for each student and palette, from her latest 60 measurements of two or more

@@ -339,10 +339,11 @@ spec fn makes_a_difference(bench: Bench, plan: Suggestion) -> Bool {
   plan.distance <= tolerance or gain >= 0.5 or gain + gain >= tolerance
 }
 
-// It would match, or it gets closer by enough to be worth its waste.
+// It would match, or it makes the least gain and gets closer by enough to be worth its waste.
 spec fn is_worthwhile(bench: Bench, plan: Suggestion) -> Bool {
   bench.mixture.measurement is some(latest)
     and plan.distance < latest.distance
+    and makes_a_difference(bench, plan)
     and (plan.distance <= bench.mixture.target.tolerance
       or shortfall(bench, plan) < F64(latest.distance))
 }
@@ -449,14 +450,13 @@ spec fn is_among(plan: Suggestion, plans: [Suggestion]) -> Bool {
 fn best_of(bench: Bench, latest: Measurement, helpful: [Suggestion]) -> Suggestion? {
   claim if result is some(chosen) { is_among(chosen, helpful) }
   claim if result is some(chosen) {
-    chosen.distance <= bench.mixture.target.tolerance
-      or shortfall(bench, chosen) < F64(latest.distance)
+    chosen.distance <= bench.mixture.target.tolerance or gains_enough(bench, latest, chosen)
   }
 
   claim every each in helpful {
     if each.distance <= bench.mixture.target.tolerance {
       result is some(chosen) and chosen.distance <= bench.mixture.target.tolerance
-    } else if shortfall(bench, each) < F64(latest.distance) {
+    } else if gains_enough(bench, latest, each) {
       result is not none
     }
   }
@@ -471,8 +471,14 @@ fn best_of(bench: Bench, latest: Measurement, helpful: [Suggestion]) -> Suggesti
 
   matching = helpful.filter(each => bench.mixture.target.accepts(each.distance))
   if matching.min_by(each => cost_of_match(bench, each)) is some(cheapest) { return cheapest }
-  worthwhile = helpful.filter(each => shortfall(bench, each) < F64(latest.distance))
+  worthwhile = helpful.filter(each => gains_enough(bench, latest, each))
   worthwhile.min_by(each => shortfall(bench, each))
+}
+
+// Whether a plan that wouldn't match is worth its paint.
+fn gains_enough(bench: Bench, latest: Measurement, plan: Suggestion) -> Bool {
+  latest.distance - plan.distance >= bench.mixture.target.least_gain()
+    and shortfall(bench, plan) < F64(latest.distance)
 }
 
 fn predict(bench: Bench, latest: Measurement, keep_mg: Int?, counts: [DabCount]) -> Suggestion {

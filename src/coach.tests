@@ -227,6 +227,26 @@ test "a plan that misses, and wastes the mixture's own weight, has to gain 16%" 
   ])?.waste_mg == 200
 }
 
+test "a plan that misses has to gain 0.5, or half the tolerance if that's less" {
+  tolerances: [(Tolerance, Distance); 7] = [
+    (0.1, 0.05),
+    (0.11, 0.06),
+    (0.25, 0.13),
+    (0.98, 0.49),
+    (0.99, 0.5),
+    (1.01, 0.5),
+    (20, 0.5),
+  ]
+  for (tolerance, least_gain) in tolerances {
+    bench = measured(full_kit(), Target { ..flesh(), tolerance }, [10, 0, 0, 0])
+    latest = Measurement { color: flesh().color, distance: 30, measured_at: Moment.epoch() }
+    enough = plan_at(30 - least_gain, waste_mg: 10)
+    cheaper_but_short = plan_at(enough.distance + 0.01, waste_mg: 1)
+    expect best_of(bench, latest, [cheaper_but_short]) is none
+    expect best_of(bench, latest, [cheaper_but_short, enough])?.waste_mg == 10
+  }
+}
+
 test "a match at the center is worth up to twice the waste of one at the edge" {
   bench = measured(full_kit(), flesh(), [10, 0, 0, 0])
   latest = bench.mixture.measurement else panic("it's been measured")

@@ -3,6 +3,8 @@
 // What must never happen, and what stops it:
 // - A suggestion needs paint that the student lacks, isn't predicted to help, or restarts when
 //   carrying on is better. The claims on `coach.advice` rule those out.
+// - A student is shown a plan that would miss, and gain too little to see. A claim on
+//   `coach.advice` holds each such plan to the least gain.
 // - A student is told to carry on to a match when the coach has found a restart that wastes less
 //   and comes at least as close, or the reverse. Or she's stuck, or has no alternative, when a
 //   worthwhile plan was found. Or she's shown a match that one of its own kind beats. The claims on
