@@ -1,18 +1,7 @@
 # Notes
 
 ## Open questions about the spec
-The examples use the palette and tubes of README.md's first lesson, with dabs as white, ochre, red.
-1. Should "restarting wastes less" mean less than every way of carrying on that would match? Today
-   it means less than the one that's shown, which may spend paint to land nearer the center. With
-   17, 12, 2 measured as [0.2886, 0.5154, 0.7293], and a target of [0.3833, 0.4493, 0.8143] within
-   2, she's told that a restart (6000 mg, 1.24) wastes 150 mg less. Adding 24, 0, 9 would match too
-   (5250 mg, 1.89). About half of the restarts that would match are like this. The alternative is to
-   compare each kind's cheapest match, which saves paint but would miss more often.
-2. Should the coach plan more than one step ahead? Today it doesn't. With 0, 10, 20 and a target of
-   [0.7, 0.75, 0.88], she's told to add all 200 of her white, which isn't expected to match, and is
-   then stuck. Adding 60, keeping a spoonful and adding 60 more would have matched.
-3. Should anyone who can reach the service be able to join? Today they can. One account can fill
-   about 100 MB in five minutes, so enough accounts could leave no room for the students' work.
+None.
 
 ## Rules that must always hold
 1. I'm only told to add whole dabs of paint that I have.
