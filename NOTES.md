@@ -7,8 +7,8 @@ None.
 1. I'm only told to add whole dabs of paint that I have.
 2. Every plan that I'm shown is predicted to bring my color closer than I last measured it, and
    either to match or to make the least gain. That's 0.5, or half the tolerance if that's smaller.
-3. My recipe accounts exactly for every addition and every portion set aside, and its dabs are the
-   ones that left my kit.
+3. My recipe accounts exactly for every addition and every portion set aside, a clean start's too,
+   and its dabs are the ones that left my kit.
 4. Only a measurement of my mixture as it is now can confirm a match.
 5. I'm shown a restart and a way to carry on whenever the coach has found one of each that's worth
    its paint, and each would match if any of its kind that was found would. Of those two, I'm told
@@ -21,10 +21,18 @@ None.
    the least gain and is worth its waste.
 8. What I've recorded is never lost or counted twice, and a saved recipe never changes.
 9. Nobody else sees or changes my paints and mixtures, and only a teacher sets palettes and targets.
+10. If the coach has found a full plan, one that would match and leave me the amount that I need,
+    every plan that I'm shown is full. Rules 5 and 6 then apply among the full plans. If it hasn't, I
+    get the advice that I'd get with no amount.
+11. Whenever a plan or a match leaves me short, I'm told exactly how short.
+12. Once my mixture has had two clean starts, advised or not, I'm shown no other.
 
 ## Other rules
 - Waste is the paint that a correction costs: the new paint that goes in, plus the paint that's set
-  aside. There's no amount that a student has to end up with.
+  aside. Paint beyond the amount that she needs counts like any other.
+- A mixture's amount is fixed when it begins. A `need_mg` of null is refused, like any other value
+  that isn't a whole number from 1 to 1,000,000.
+- Only a full plan restarts from several spoonfuls, or from none. Any other restart keeps one.
 - One suggestion may name several paints.
 - A teacher can't see a student's work.
 - A mixture begins with the student's own first dabs. Advice needs a measurement since the last step,
