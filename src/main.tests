@@ -157,6 +157,9 @@ test "a step that couldn't have been made is refused, and changes nothing" with 
       (`{"add":{"red":-1}}`, 400),
       (`{"add":{"umber":1}}`, 400),
       (`{"keep_mg":0}`, 400),
+      (`{"keep_mg":0,"add":{"red":0}}`, 400),
+      (`{"keep_mg":-1,"add":{"red":1}}`, 400),
+      (`{"keep_mg":0,"add":{"white":491}}`, 409),
       (`{"keep_mg":2000}`, 409),
       (`{"keep_mg":100,"add":{"red":1,"white":491}}`, 409),
     ] {
@@ -164,6 +167,27 @@ test "a step that couldn't have been made is refused, and changes nothing" with 
     }
 
     expect (ann.get(mixture).body, ann.get(lesson.kit()).body) == before
+  })
+}
+
+test "a clean start sets everything aside, and keeps the recipe and what's been learned"
+    with scenarios {
+  with_server(() => {
+    (lesson, ann) = (set_lesson(log_in("teacher")), sign_up("ann"))
+    mixture = lesson.begin(ann, `{"white":10,"black":5}`)
+    _ = measure(ann, mixture, [0.37, 0.37, 0.36])
+    learned = strength(ann, lesson, "black")
+
+    clean = ann.post("{mixture}/steps", `{"keep_mg":0,"add":{"white":1}}`)
+    expect clean.status() == 201 and clean.json_at("recipe.weight_mg") == "200.000"
+    expect clean.int_at("recipe.steps.1.keep_mg") == 0
+    expect clean.json_at("recipe.steps.1.set_aside_mg") == `{"white":2000.000,"black":100.000}`
+    expect clean.json_at("recipe.paints.black")
+      == `{"added_mg":100.000,"set_aside_mg":100.000,"in_mixture_mg":0.000}`
+
+    expect ann.get("{mixture}/advice").text_at("action") == "measure"
+    _ = measure(ann, mixture, [0.87, 0.9, 0.9])
+    expect learned > 1.0 and strength(ann, lesson, "black") == learned
   })
 }
 
@@ -405,7 +429,7 @@ data Pick { desk: Desk, is_oldest: Bool }
 type Action =
   | restock(desk: Desk, dabs: Few, is_heavy: Bool)
   | begin(desk: Desk, reds: Few)
-  | step(pick: Pick, keep_tens: Few, reds: Few)
+  | step(pick: Pick, keep_tens: Few?, reds: Few)
   | measure(pick: Pick, is_match: Bool)
   | delete(pick: Pick)
   | forget_strengths(desk: Desk)
@@ -456,16 +480,17 @@ fn ModelDesk.begin(edit self, reds: Int) {
   @add_reds(@mixtures.size - 1, reds)
 }
 
-// A `keep_mg` of 0 stands for keeping it all.
-fn ModelDesk.step(edit self, at: Size, keep_mg: Int, reds: Int) {
+fn ModelDesk.step(edit self, at: Size, keep_mg: Int?, reds: Int) {
   mixed = @mixtures[at]
   var body = json.object().object("add", json.object().put("red", reds))
-  if keep_mg > 0 { body = body.put("keep_mg", keep_mg) }
+  if keep_mg is some(mg) { body = body.put("keep_mg", mg) }
   status = @student.post("/mixtures/{mixed.id}/steps", body.finish()).status()
-  is_impossible = mixed.is_matched or keep_mg >= mixed.in_bowl_mg or reds > @dabs
-  expect status == if is_impossible { 409 } else if keep_mg + reds == 0 { 400 } else { 201 }
+  is_impossible =
+    mixed.is_matched or (keep_mg is some(mg) and mg >= mixed.in_bowl_mg) or reds > @dabs
+  lacks_a_dab = reds == 0 and (keep_mg is none or keep_mg == 0)
+  expect status == if is_impossible { 409 } else if lacks_a_dab { 400 } else { 201 }
   if status != 201 { return }
-  if keep_mg > 0 { @mixtures[at].in_bowl_mg = keep_mg }
+  if keep_mg is some(mg) { @mixtures[at].in_bowl_mg = mg }
   @add_reds(at, reds)
 }
 
@@ -520,7 +545,7 @@ test "the server agrees with a plain account of each kit and mixture" (actions: 
           desks[Int(desk)].restock(dabs, if is_heavy { 25 } else { 10 })
         :begin(desk, reds) => desks[Int(desk)].begin(reds)
         :step(pick, keep_tens, reds) => if pick.position(desks) is some(at) {
-          desks[Int(pick.desk)].step(at, 10 * keep_tens, reds)
+          desks[Int(pick.desk)].step(at, keep_tens.map(tens => 10 * tens), reds)
         }
         :measure(pick, is_match) => if pick.position(desks) is some(at) {
           desks[Int(pick.desk)].measure(at, is_match)

@@ -88,7 +88,8 @@ pub fn Mixture.take_step(edit self, edit kit: Kit, keep_mg: Int?, counts: [DabCo
     fail error.conflict("keep_mg must be less than the mixture weighs", code: "nothing_set_aside")
   }
 
-  if keep_mg is none and counts.all(count => count == 0) {
+  // Without a dab, keeping it all would change nothing, and a clean start would leave nothing.
+  if keep_mg is none | some(0) and counts.all(count => count == 0) {
     fail error.with_field(error.bad_request("needs at least one dab"), "add")
   }
 
@@ -113,10 +114,11 @@ pub fn accounts_for(steps: [Step], was: Kit, now: Kit) -> Bool {
 }
 
 pub spec fn allows_step(mixed: Mixture, kit: Kit, keep_mg: Int?, counts: [DabCount]) -> Bool {
+  adds_a_dab = counts.any(count => count > 0)
   does_something = if keep_mg is some(mg) {
-    0 < mg * 1_000 < mixed.recipe.held.sum()
+    0 <= mg * 1_000 < mixed.recipe.held.sum() and (mg > 0 or adds_a_dab)
   } else {
-    counts.any(count => count > 0)
+    adds_a_dab
   }
 
   does_something

@@ -4,7 +4,7 @@ import json { Json }
 import ./dabs { DabCount }
 import ./palette { names_differ, Palette }
 
-pub type KeptWeight = Int where it >= 1, "must be at least 1"
+pub type KeptWeight = Int where it >= 0, "must be at least 0"
 
 pub data NamedStep is Json { keep_mg: KeptWeight? = none, add: Map<Text, DabCount> = Map() }
 

@@ -36,8 +36,8 @@ pub fn Recipe.new(paint_count: Size) -> Recipe {
 
 pub fn Recipe.weight(self) -> Int { @held.sum() }
 
-// Whether keeping this much would leave some paint, and set some aside.
-pub fn Recipe.can_keep(self, keep_mg: Int) -> Bool { 0 < keep_mg < @weight().ceil_div(1_000) }
+// Whether keeping this much would set some paint aside. Keeping none is a clean start.
+pub fn Recipe.can_keep(self, keep_mg: Int) -> Bool { 0 <= keep_mg < @weight().ceil_div(1_000) }
 
 // How much of each paint is left once all but `keep_mg` has been set aside.
 pub fn Recipe.portion(self, keep_mg: Int?) -> List<Micrograms> {
@@ -59,7 +59,7 @@ pub spec fn is_portion(part: [Micrograms], whole: [Micrograms], weight: Int) -> 
 
 // What one paint loses by rounding down is carried to the next, so the total is exact.
 fn scaled_down(amounts: [Micrograms], weight: Int) -> List<Micrograms> {
-  require 0 < weight < amounts.sum()
+  require 0 <= weight < amounts.sum()
   claim is_portion(result, amounts, weight)
   claim every paint in 0..amounts.size { result[paint] <= amounts[paint] }
 

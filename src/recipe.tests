@@ -13,12 +13,21 @@ test "a spoonful takes its share of each paint, and the rest is set aside" {
   expect recipe.steps[1].set_aside == [1_333_334, 666_666, 0]
 }
 
-test "a portion is more than nothing and less than everything" {
+test "a clean start sets aside all of each paint" {
+  var recipe = Recipe(3)
+  recipe.record(Move { dabs: dabs_of([20, 10, 0], 100) })
+  recipe.record(Move { keep_mg: 1_000, dabs: dabs_of([0, 0, 0], 100) })
+  recipe.record(Move { keep_mg: 0, dabs: dabs_of([1, 0, 2], 50) })
+  expect recipe.held == [50_000, 0, 100_000]
+  expect recipe.steps[2].set_aside == [666_666, 333_334, 0]
+}
+
+test "a portion may be nothing, and is less than everything" {
   var recipe = Recipe(1)
-  expect not recipe.can_keep(1)
+  expect not recipe.can_keep(each(0, 1))
   recipe.record(Move { dabs: dabs_of([3], 100) })
-  expect recipe.can_keep(1) and recipe.can_keep(299)
-  expect not recipe.can_keep(each(Int.min_value(), 0, 300, Int.max_value()))
+  expect recipe.can_keep(0) and recipe.can_keep(1) and recipe.can_keep(299)
+  expect not recipe.can_keep(each(Int.min_value(), -1, 300, Int.max_value()))
 }
 
 test "the heaviest mixture can be divided" {
@@ -34,7 +43,7 @@ test "the weights agree with a kitchen scale" (attempts: List<Attempt>) {
   var recipe = Recipe(3), in_bowl_mg = 0, set_aside_mg = 0
   for attempt in attempts {
     var move = Move { dabs: dabs_of(attempt.counts, attempt.each_mg) }
-    if 0 < attempt.keep_mg < in_bowl_mg {
+    if attempt.keep_mg < in_bowl_mg {
       move.keep_mg = attempt.keep_mg
       set_aside_mg += in_bowl_mg - attempt.keep_mg
       in_bowl_mg = attempt.keep_mg
