@@ -18,7 +18,7 @@
 // - A step is saved without its kit, or the reverse. `State.rules` refuses the first, and the
 //   second claim below rules out the other. Only tests stop a route from editing `tubes` itself.
 // - A match is confirmed without a measurement. The claims on `Mixture` rule that out.
-// - A saved recipe changes, or a mixture's earlier steps do. `State.rules` refuses those.
+// - A saved recipe changes, or a mixture's amount or earlier steps do. `State.rules` refuses those.
 
 import cores
 import settings

@@ -7,8 +7,10 @@ import server/scenarios {
   Reply, TestClient, anonymous, as_user, day, kill, power_loss, start, wait,
 }
 import server/two_worlds
+import ./color { Color }
 import ./optics { Blend }
 import ./samples { earths, flesh, zorn }
+import ./target { Target }
 
 fn with_server(scene: fn()) {
   settings = ["TEACHER_NAME=teacher", "TEACHER_PASSWORD=teacher password"]
@@ -419,6 +421,79 @@ test "she's told that she's stuck once no step gains enough to see, but may stil
   })
 }
 
+// A target in the palette of README.md's first lesson, for a student who's given that lesson's kit.
+fn first_lesson(student: TestClient, color: Color) -> Lesson {
+  teacher = log_in("teacher")
+  palette = teacher.post("/palettes", json.encode(earths())).text_at("id")
+  goal = json.encode(Target { name: "goal", color })
+  lesson = Lesson {
+    palette,
+    target: teacher.post("/palettes/{palette}/targets", goal).text_at("id"),
+  }
+
+  _ = student.put(lesson.kit(), """
+    \{"spoonful_mg": 2000, "tubes": \{"white": \{"dabs": 200, "dab_mg": 200},
+      "ochre": \{"dabs": 100, "dab_mg": 100}, "red": \{"dabs": 100, "dab_mg": 50}}}
+    """)
+  lesson
+}
+
+// `need_mg` is sent as it's written.
+fn Lesson.start_needing(self, student: TestClient, need_mg: Str, add: Str) -> Reply {
+  @start(student, "{add},\"need_mg\":{need_mg}")
+}
+
+test "an amount that isn't a whole number from 1 to 1,000,000 is refused" with scenarios {
+  with_server(() => {
+    ann = sign_up("ann")
+    lesson = first_lesson(ann, flesh().color)
+    before = ann.get(lesson.kit()).body
+    for need_mg in ["0", "2.5", "1000001", "-1", `"5000"`, "true", "null"] {
+      expect lesson.start_needing(ann, need_mg, `{"white":1}`).status() == 400
+    }
+
+    expect ann.get(lesson.kit()).body == before and ann.get("/mixtures").int_at("items.size") == 0
+    expect lesson.start_needing(ann, "1", `{"white":1}`).int_at("short_mg") == 0
+    expect lesson.start_needing(ann, "1000000", `{"white":1}`).int_at("short_mg") == 999_800
+  })
+}
+
+test "a mixture and its saved recipe show her amount, and how short she is" with scenarios {
+  with_server(() => {
+    ann = sign_up("ann")
+    lesson = first_lesson(ann, flesh().color)
+    started = lesson.start_needing(ann, "10000", `{"white":10,"ochre":4}`)
+    expect started.int_at("need_mg") == 10_000 and started.int_at("short_mg") == 7_600
+
+    mixture = "/mixtures/" + started.text_at("id")
+    expect ann.post("{mixture}/steps", `{"add":{"white":39}}`).int_at("short_mg") == 0
+    expect ann.post("{mixture}/steps", `{"keep_mg":9999}`).int_at("short_mg") == 1
+    expect measure(ann, mixture, flesh().color).json_at("is_matched") == "true"
+
+    power_loss()
+    start([])
+    for shown in [ann.get(mixture), ann.get(mixture.replace("mixtures", "recipes"))] {
+      expect shown.int_at("need_mg") == 10_000 and shown.int_at("short_mg") == 1
+    }
+  })
+}
+
+test "with no amount, no reply speaks of one" with scenarios {
+  with_server(() => {
+    (lesson, ann) = (set_lesson(log_in("teacher")), sign_up("ann"))
+    mixture = lesson.begin(ann, `{"white":40,"ochre":16}`)
+    for reply in [
+      measure(ann, mixture, [0.3954, 0.6619, 0.7784]),
+      measure(ann, mixture, flesh().color),
+      ann.get(mixture.replace("mixtures", "recipes")),
+    ] {
+      expect reply.contains("weight_mg")
+        and not reply.contains("need")
+        and not reply.contains("short")
+    }
+  })
+}
+
 // Ann has a kit for each of two palettes, and Bo has one for the first.
 type Desk = ann | anns_other | bo
 type Few = Int where 0 <= it <= 4
@@ -581,6 +656,7 @@ fn set_up_customer(name: Str) -> Customer {
   mixture = lesson.begin(student, `{"white":20}`)
   _ = student.post("{mixture}/steps", `{"keep_mg":3000,"add":{"ochre":2}}`)
   _ = measure(student, mixture, [0.5, 0.7, 0.8])
+  _ = lesson.start_needing(student, "5000", `{"white":5}`)
   _ = measure(student, lesson.begin(student, `{"white":10,"ochre":4,"red":2}`), flesh().color)
   Customer {
     people: [student],

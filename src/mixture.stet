@@ -10,6 +10,9 @@ import ./target { Target }
 
 pub const max_steps = 200
 
+// How much paint a student needs, in milligrams.
+pub type Need = Int where 1 <= it <= 1_000_000, "must be from 1 to 1000000"
+
 // `distance` is from the target.
 pub data Measurement is Json { color: Color, distance: Distance, measured_at: Moment }
 
@@ -20,6 +23,7 @@ pub type Mixture {
   pub readonly target: Target,
   pub readonly recipe: Recipe,
   pub readonly measurement: Measurement? = none,
+  pub readonly need_mg: Need? = none,
 }
   // Only a measurement can confirm a match.
   claim every method except [measure] {
@@ -41,11 +45,31 @@ pub fn Mixture.confirmation(self) -> Measurement? {
 
 pub fn Mixture.is_matched(self) -> Bool { @confirmation() is not none }
 
-// A mixture begins with the student's own first guess, so there's always a color to measure.
-pub fn start(palette: Str, target: Target, edit kit: Kit, counts: [DabCount]) -> Mixture {
-  claim if succeeds { result.measurement is none }
+// How much more paint she needs than the mixture holds, or none if it has no amount.
+pub fn Mixture.short_mg(self) -> Int? { @short_mg_at(@recipe.weight() / 1_000) }
 
-  var mixture = Mixture { palette, target, recipe: Recipe(kit.tubes.size) }
+// The same, if the mixture came to weigh this much.
+pub fn Mixture.short_mg_at(self, weight_mg: Int) -> Int? { max((try @need_mg) - weight_mg, 0) }
+
+// What she's told is exactly the amount less this weight, or 0 if it's enough. With no amount,
+// she's told nothing.
+pub spec fn Mixture.is_short_by(self, told_mg: Int?, micrograms: Int) -> Bool {
+  need_mg = @need_mg else return told_mg is none
+  missing = need_mg * 1_000 - micrograms
+  told_mg is some(mg) and mg * 1_000 == if missing > 0 { missing } else { 0 }
+}
+
+// A mixture begins with the student's own first guess, so there's always a color to measure.
+pub fn start(
+  palette: Str,
+  target: Target,
+  edit kit: Kit,
+  counts: [DabCount],
+  need_mg: Need? = none,
+) -> Mixture {
+  claim if succeeds { result.measurement is none and result.need_mg == need_mg }
+
+  var mixture = Mixture { palette, target, recipe: Recipe(kit.tubes.size), need_mg }
   mixture.take_step(edit kit, keep_mg: none, counts: counts)
   mixture
 }
@@ -56,7 +80,7 @@ pub fn Mixture.take_step(edit self, edit kit: Kit, keep_mg: Int?, counts: [DabCo
   claim succeeds == allows_step(old self, old kit, keep_mg, counts)
   claim if fails { identical(self, old self) and identical(kit, old kit) }
 
-  claim @palette == old @palette and @target == old @target
+  claim @palette == old @palette and @target == old @target and @need_mg == old @need_mg
   claim if succeeds {
     @recipe.steps.size > 0 and @recipe.steps[..@recipe.steps.size - 1] == old @recipe.steps
   }

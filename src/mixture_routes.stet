@@ -10,7 +10,7 @@ import ./advice_view { advice_for, AdviceView }
 import ./bench { Bench }
 import ./color { Color }
 import ./dabs { DabCount }
-import ./mixture { Measurement }
+import ./mixture { Measurement, Need }
 import ./named_step { counts_in, NamedStep }
 import ./paging { Listing, Wanted }
 import ./recipe_view { recipe_view, RecipeView }
@@ -53,6 +53,8 @@ data MixtureView is Json {
   id: Text,
   palette: Text,
   target: Target,
+  need_mg: Int? = none,
+  short_mg: Int? = none,
   is_matched: Bool,
   measurement: Measurement?,
   recipe: RecipeView,
@@ -60,17 +62,23 @@ data MixtureView is Json {
 }
 
 fn view(bench: Bench) -> MixtureView {
+  claim result.need_mg == bench.mixture.need_mg
+  claim bench.mixture.is_short_by(result.short_mg, bench.mixture.recipe.held.sum())
+
   MixtureView {
     id: bench.id,
     palette: bench.mixture.palette,
     target: bench.mixture.target,
+    need_mg: bench.mixture.need_mg,
+    short_mg: bench.mixture.short_mg(),
     is_matched: bench.mixture.is_matched(),
     measurement: bench.mixture.measurement,
     recipe: recipe_view(bench.palette, bench.mixture.recipe),
   }
 }
 
-data NewMixture is Json { palette: Text, target: Text, add: Map<Text, DabCount> }
+data NewMixture { palette: Text, target: Text, add: Map<Text, DabCount>, need_mg: Need? = none }
+NewMixture is Json { null_is_none = false }
 
 fn start_mixture(caller: SignedIn<Text>, request: Request, new: NewMixture) -> Response {
   database.write(request, caller, (state, tx) => {
@@ -84,13 +92,15 @@ fn record_start(edit state: State, viewer: Viewer, id: Str, new: NewMixture) -> 
     is_saved(state, viewer, id, result) and result.mixture.recipe.steps.size == 1
   }
 
-  claim if succeeds { result.ends_with_step(none, new.add) }
+  claim if succeeds {
+    result.ends_with_step(none, new.add) and result.mixture.need_mg == new.need_mg
+  }
 
   palette = error.found(state.palettes.get(new.palette))
   target = error.found(state.targets.get((new.palette, new.target)))
   var kit = access.kit(state, viewer, new.palette)
     else fail error.conflict("first say which of this palette's paints you have", code: "no_kit")
-  started = mixture.start(new.palette, target, edit kit, counts_in(palette, new.add))
+  started = mixture.start(new.palette, target, edit kit, counts_in(palette, new.add), new.need_mg)
   if state.mixtures.has(viewer.key(id)) { panic("a new id is never in use") }
   bench = Bench { id, palette, kit, mixture: started }
   save(edit state, viewer, bench)

@@ -6,6 +6,7 @@ import server/verbs { Verbs }
 import ./access
 import ./mixture { Measurement, Mixture }
 import ./paging { Listing, Wanted }
+import ./palette { Palette }
 import ./recipe_view { recipe_view, RecipeView }
 import ./state { database }
 import ./target { Target }
@@ -35,6 +36,8 @@ data SavedRecipe is Json {
   id: Text,
   palette: Text,
   target: Target,
+  need_mg: Int? = none,
+  short_mg: Int? = none,
   confirmed_by: Measurement,
   recipe: RecipeView,
 }
@@ -42,12 +45,22 @@ data SavedRecipe is Json {
 fn show_recipe(caller: SignedIn<Text>, request: Request, id: Str) -> SavedRecipe {
   database.read(request, state => {
     found = error.found(access.mixture(state, access.viewer_for(caller), id))
-    SavedRecipe {
-      id,
-      palette: found.palette,
-      target: found.target,
-      confirmed_by: error.found(found.confirmation()),
-      recipe: recipe_view(state.palette_of(found), found.recipe),
-    }
+    saved_recipe(id, state.palette_of(found), found)
   })
+}
+
+fn saved_recipe(id: Str, palette: Palette, mixed: Mixture) -> SavedRecipe {
+  claim if succeeds {
+    result.need_mg == mixed.need_mg and mixed.is_short_by(result.short_mg, mixed.recipe.held.sum())
+  }
+
+  SavedRecipe {
+    id,
+    palette: mixed.palette,
+    target: mixed.target,
+    need_mg: mixed.need_mg,
+    short_mg: mixed.short_mg(),
+    confirmed_by: error.found(mixed.confirmation()),
+    recipe: recipe_view(palette, mixed.recipe),
+  }
 }

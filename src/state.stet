@@ -54,6 +54,7 @@ fn keeps_its_past(old_row: Mixture?, new_row: Mixture?) -> Bool {
   earlier = was.recipe.steps
   now.palette == was.palette
     and now.target == was.target
+    and now.need_mg == was.need_mg
     and now.recipe.steps.size >= earlier.size
     and now.recipe.steps[..earlier.size] == earlier
 }
@@ -97,7 +98,7 @@ pub State is saved_state.Stored {
       keeps_its_past(opened(viewer, was), opened(viewer, now))
     })
 
-    kept_only_grows = tx.keeps_rule("a mixture keeps its target and its earlier steps", only_grows)
+    kept_only_grows = tx.keeps_rule("a mixture keeps its target, amount and steps", only_grows)
     proved require kept_only_grows
 
     // Only one mixture gains steps at a time, so two can't both account for the same dabs.

@@ -93,7 +93,7 @@ fn two_steps(palette: Str, target: Target, keep_mg: Int?, counts: [DabCount]) ->
   mixed
 }
 
-test "a mixture keeps its target and its earlier steps" {
+test "a mixture keeps its target, amount and steps" {
   var before = atelier()
   before.put_first(two_steps("zorn", flesh(), none, [0, 0, 1, 0]))
   for other in [
@@ -104,8 +104,21 @@ test "a mixture keeps its target and its earlier steps" {
     two_steps("other", flesh(), none, [0, 0, 1, 0]),
   ] {
     expect rule_broken(before, "ann", state => state.put_first(other))
-      == "a mixture keeps its target and its earlier steps"
+      == "a mixture keeps its target, amount and steps"
   }
+}
+
+fn needing(need_mg: mixture.Need?) -> Mixture {
+  var kit = full_kit()
+  mixture.start("zorn", flesh(), edit kit, [1, 0, 0, 0], need_mg)
+}
+
+test "a mixture's amount can't be changed, dropped or given later" {
+  (was, now) = (each(none, some(500)), each(none, some(500), some(501)))
+  var before = atelier()
+  before.put_first(needing(was))
+  expect (rule_broken(before, "ann", state => state.put_first(needing(now))) is none)
+    == (now == was)
 }
 
 fn State.put_kit(edit self, take kit: Kit) { @kits.put(("ann", "zorn"), Private("ann", kit)) }
