@@ -7,13 +7,14 @@ import ./dabs { DabCount }
 import ./named_step { dabs_by_name, KeptWeight, NamedStep, names_dabs }
 import ./mixture
 
-// `step` is the body to post as the next step.
+// `step` is the body to post as the next step, and `short_mg` is for the mixture after it.
 pub data SuggestionView is Json {
   step: NamedStep,
   predicted_color: Color,
   predicted_distance: Distance,
   is_predicted_to_match: Bool,
   waste_mg: Int,
+  short_mg: Int? = none,
 }
 
 pub type Action = measure | add | restart | matched | stuck | out_of_steps
@@ -72,18 +73,28 @@ fn advice_view(bench: Bench, advice: Advice) -> AdviceView {
         + "Add "
         + dabs_in_words(best.step.add)
         + ", then measure again."
-        + if best.is_predicted_to_match {
+        + (if best.is_predicted_to_match {
           ""
         } else {
           " That should come closer, but isn't expected to match."
-        }
+        })
+        + short_words(" That would leave you ", best.short_mg)
   }
 
-  claim (result.message == "It's a match, and the recipe is saved.") == (advice is :matched)
+  claim result.message.starts_with("It's a match") == (advice is :matched)
+  claim if advice is :matched {
+    result.message
+      == "It's a match, and the recipe is saved."
+        + short_words(" You're ", bench.mixture.short_mg())
+  }
 
   match advice {
     :measure => AdviceView { action: :measure, message: "Mix well, and measure the color." }
-    :matched => AdviceView { action: :matched, message: "It's a match, and the recipe is saved." }
+    :matched => {
+      var message = "It's a match, and the recipe is saved."
+      if bench.mixture.short_mg() is some(mg) and mg > 0 { message.add(" You're {mg} mg short.") }
+      AdviceView { action: :matched, message }
+    }
     :stuck => AdviceView {
       action: :stuck,
       message: "Nothing in your kit seems to help enough. Restock it, or start a new mixture.",
@@ -115,6 +126,12 @@ spec fn shows(bench: Bench, shown: SuggestionView?, suggestion: Suggestion?) -> 
     and view.predicted_distance == plan.distance
     and view.is_predicted_to_match == (plan.distance <= bench.mixture.target.tolerance)
     and view.waste_mg == plan.waste_mg
+    and bench.mixture.is_short_by(view.short_mg, plan.weight_mg * 1_000)
+}
+
+// What ends a message if she's short.
+spec fn short_words(opening: [u8], short_mg: Int?) -> [u8] {
+  if short_mg is some(mg) and mg > 0 { opening + signed_decimal(mg) + " mg short." } else { [] }
 }
 
 // What comes before the dabs. It only speaks of a saving if there's one, and then it's exact.
@@ -138,6 +155,7 @@ fn suggestion_view(bench: Bench, suggestion: Suggestion) -> SuggestionView {
     predicted_distance: suggestion.distance,
     is_predicted_to_match: bench.mixture.target.accepts(suggestion.distance),
     waste_mg: suggestion.waste_mg,
+    short_mg: bench.mixture.short_mg_at(suggestion.weight_mg),
   }
 }
 
@@ -164,5 +182,6 @@ fn instructions(best: SuggestionView, alternative: SuggestionView?) -> Text {
     text.add(" That should come closer, but isn't expected to match.")
   }
 
+  if best.short_mg is some(mg) and mg > 0 { text.add(" That would leave you {mg} mg short.") }
   text
 }

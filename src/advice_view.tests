@@ -1,12 +1,14 @@
-import ./samples { flesh, full_kit, mixture_of, zorn }
+import ./samples { flesh, full_kit, zorn }
 
 fn plan(keep_mg: Int?, counts: [DabCount], distance: Distance, waste_mg: Int) -> Suggestion {
-  Suggestion { keep_mg, counts, color: flesh().color, distance, waste_mg }
+  Suggestion { keep_mg, counts, color: flesh().color, distance, waste_mg, weight_mg: 9_000 }
 }
 
-fn view_of(advice: Advice) -> AdviceView {
-  bench = Bench { id: "m", palette: zorn(), kit: full_kit(), mixture: mixture_of([40, 0, 0, 0]) }
-  advice_view(bench, advice)
+// The mixture weighs 8000 mg.
+fn view_of(advice: Advice, need_mg: mixture.Need? = none) -> AdviceView {
+  var kit = full_kit()
+  started = mixture.start("zorn", flesh(), edit kit, [40, 0, 0, 0], need_mg)
+  advice_view(Bench { id: "m", palette: zorn(), kit, mixture: started }, advice)
 }
 
 test "a restart at the very edge of the tolerance is sent with its saving" {
@@ -34,4 +36,16 @@ test "a restart that saves nothing only says that it gets closer" {
 test "a full recipe is sent with no plan" {
   expect json.encode(view_of(:out_of_steps))
     == `{"action":"out_of_steps","message":"This recipe has no room for another step. Start a new mixture."}`
+}
+
+test "a message says that she's short just when she is, by as little as 1 mg" {
+  missing = Advice.suggest(plan(none, [5, 0, 0, 0], distance: 3, waste_mg: 1_000), none)
+  expect view_of(missing, 9_000).message == view_of(missing).message
+  expect view_of(missing, 9_001).message
+    == "Add 5 dabs of white, then measure again. "
+      + "That should come closer, but isn't expected to match. That would leave you 1 mg short."
+
+  expect view_of(:matched, 8_000).message == "It's a match, and the recipe is saved."
+  expect view_of(:matched, 8_001).message
+    == "It's a match, and the recipe is saved. You're 1 mg short."
 }

@@ -32,6 +32,12 @@ pub spec fn Bench.ends_with_step(self, keep_mg: Int?, add: Map<Text, DabCount>) 
     }
 }
 
+// What the mixture would weigh after this step, in micrograms.
+pub spec fn Bench.weight_after(self, keep_mg: Int?, counts: [DabCount]) -> Int {
+  kept = if keep_mg is some(mg) { mg * 1_000 } else { @mixture.recipe.held.sum() }
+  kept + @kit.mg_of(counts) * 1_000
+}
+
 // Records the mixture's color, and revises the estimate of the student's paints.
 pub fn Bench.measure(edit self, color: Color, now: Moment) {
   @palette.check_bands(color)

@@ -7,12 +7,14 @@ import ./search { Search }
 
 // A step to take, and the color and the distance from the target that it's predicted to give.
 // `waste_mg` is what the correction costs: the paint that's set aside, plus the paint that's added.
+// `weight_mg` is what the mixture would weigh afterward.
 pub data Suggestion {
   keep_mg: Int?,
   counts: List<DabCount>,
   color: Color,
   distance: Distance,
   waste_mg: Int,
+  weight_mg: Int,
 } where 0 <= distance <= 100, waste_mg >= 0
 
 // `stuck` means that nothing in the kit was found to help enough. A suggestion comes with the one
@@ -308,6 +310,11 @@ spec fn has_true_waste(bench: Bench, suggestion: Suggestion) -> Bool {
     and waste_mg * 1_000 == set_aside + bench.kit.mg_of(counts) * 1_000
 }
 
+// Its weight is the paint that it keeps plus the paint that it adds.
+spec fn has_true_weight(bench: Bench, plan: Suggestion) -> Bool {
+  plan.weight_mg * 1_000 == bench.weight_after(plan.keep_mg, plan.counts)
+}
+
 spec fn is_allowed(bench: Bench, plan: Suggestion) -> Bool {
   mixture.allows_step(bench.mixture, bench.kit, plan.keep_mg, plan.counts)
 }
@@ -322,6 +329,7 @@ spec fn is_helpful(bench: Bench, latest: Measurement, suggestion: Suggestion) ->
     and distance == color.distance(suggestion.color, bench.mixture.target.color)
     and distance < latest.distance
     and has_true_waste(bench, suggestion)
+    and has_true_weight(bench, suggestion)
     and has_true_color(bench, latest, suggestion)
 }
 
@@ -482,16 +490,17 @@ fn gains_enough(bench: Bench, latest: Measurement, plan: Suggestion) -> Bool {
 }
 
 fn predict(bench: Bench, latest: Measurement, keep_mg: Int?, counts: [DabCount]) -> Suggestion {
-  claim has_true_waste(bench, result)
+  claim has_true_waste(bench, result) and has_true_weight(bench, result)
 
-  dabs = bench.kit.dabs(counts)
+  added_mg = bench.kit.dabs(counts).sum(each => each.mg())
   predicted = bench.predicted_color(latest, keep_mg, counts)
   Suggestion {
     keep_mg,
     counts,
     color: predicted,
     distance: color.distance(predicted, bench.mixture.target.color),
-    waste_mg: set_aside_mg(bench, keep_mg) + dabs.sum(each => each.mg()),
+    waste_mg: set_aside_mg(bench, keep_mg) + added_mg,
+    weight_mg: (keep_mg else weight_mg(bench)) + added_mg,
   }
 }
 

@@ -256,7 +256,7 @@ test "a match at the center is worth up to twice the waste of one at the edge" {
 }
 
 fn plan_at(distance: Distance, waste_mg: Int) -> Suggestion {
-  Suggestion { keep_mg: none, counts: [], color: [], distance, waste_mg }
+  Suggestion { keep_mg: none, counts: [], color: [], distance, waste_mg, weight_mg: 0 }
 }
 
 // The advice for a new student of the first lesson, once she's measured her first dabs.

@@ -478,6 +478,29 @@ test "a mixture and its saved recipe show her amount, and how short she is" with
   })
 }
 
+test "when she needs more than all her paint, each plan and the match say how short she is"
+    with scenarios {
+  with_server(() => {
+    ann = sign_up("ann")
+    lesson = first_lesson(ann, flesh().color)
+    started = lesson.start_needing(ann, "60000", `{"white":40,"ochre":16}`)
+    mixture = "/mixtures/" + started.text_at("id")
+    first = measure(ann, mixture, [0.3954, 0.6619, 0.7784])
+    expect first.text_at("advice.message")
+      == "Add 7 dabs of red, then measure again. That would leave you 50050 mg short."
+
+    expect first.int_at("advice.suggestion.short_mg") == 50_050
+    expect first.int_at("advice.alternative.step.keep_mg") == 2_000
+    expect first.int_at("advice.alternative.short_mg") == 57_400
+
+    _ = ann.post("{mixture}/steps", first.json_at("advice.suggestion.step"))
+    expect measure(ann, mixture, [0.341, 0.509, 0.769]).text_at("advice.message")
+      == "It's a match, and the recipe is saved. You're 50050 mg short."
+
+    expect ann.get(mixture.replace("mixtures", "recipes")).int_at("short_mg") == 50_050
+  })
+}
+
 test "with no amount, no reply speaks of one" with scenarios {
   with_server(() => {
     (lesson, ann) = (set_lesson(log_in("teacher")), sign_up("ann"))

@@ -46,7 +46,11 @@ pub fn Mixture.confirmation(self) -> Measurement? {
 pub fn Mixture.is_matched(self) -> Bool { @confirmation() is not none }
 
 // How much more paint she needs than the mixture holds, or none if it has no amount.
-pub fn Mixture.short_mg(self) -> Int? { @short_mg_at(@recipe.weight() / 1_000) }
+pub fn Mixture.short_mg(self) -> Int? {
+  claim @is_short_by(result, @recipe.held.sum())
+
+  @short_mg_at(@recipe.weight() / 1_000)
+}
 
 // The same, if the mixture came to weigh this much.
 pub fn Mixture.short_mg_at(self, weight_mg: Int) -> Int? { max((try @need_mg) - weight_mg, 0) }
