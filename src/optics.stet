@@ -28,6 +28,14 @@ pub fn Blend.plus(self, palette: Palette, amounts: [F64]) -> Blend {
   sum
 }
 
+// This share of the blend, which has the same color.
+pub fn Blend.times(self, share: F64) -> Blend {
+  Blend {
+    absorption: @absorption.map(value => value * share),
+    scattering: @scattering.map(value => value * share),
+  }
+}
+
 // The blend has to have some paint in it.
 pub fn Blend.color(self) -> Color {
   Color.filled_by(@absorption.size, band => reflectance(@absorption[band], @scattering[band]))

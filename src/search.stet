@@ -20,7 +20,13 @@ const shares_of_limit = [1.0, 0.97, 0.94, 0.91, 0.88]
 // How hard the solver is held to a weight: missing it by a tenth counts as 3 units of distance.
 const weight_stiffness = 30.0
 
-pub type Search { palette: Palette, kit: Kit, start: Blend, goal: List<F64>, tolerance: F64 }
+pub type Search {
+  palette: Palette,
+  kit: Kit,
+  start: Blend,
+  pub readonly goal: List<F64>,
+  tolerance: F64,
+}
 
 pub fn Search.new(palette: Palette, kit: Kit, start: Blend, target: Target) -> Search {
   goal = target.color.map(shade => lightness(shade))
@@ -72,7 +78,7 @@ pub fn Search.proposals_near(self, limit_mg: Int) -> List<List<DabCount>> {
   found.keys()
 }
 
-fn as_dabs(whole: [F64]) -> List<DabCount> {
+pub fn as_dabs(whole: [F64]) -> List<DabCount> {
   whole.map(count => DabCount(count.to_int() else panic("a count is finite")))
 }
 
@@ -85,7 +91,7 @@ fn Search.best_alone(self, paint: Size) -> List<F64> {
   with_count(nothing, paint, best[0].round())
 }
 
-fn Search.stock(self) -> List<Bounds> {
+pub fn Search.stock(self) -> List<Bounds> {
   @kit.tubes.map(tube => Bounds { low: 0.0, high: F64(tube.count) })
 }
 
@@ -137,13 +143,13 @@ fn Search.polished(self, whole: [F64]) -> List<F64> {
   best
 }
 
-fn with_count(counts: [F64], paint: Size, count: F64) -> List<F64> {
+pub fn with_count(counts: [F64], paint: Size, count: F64) -> List<F64> {
   var changed = copy counts
   changed[paint] = count
   changed
 }
 
-fn Search.weight_of(self, counts: [F64]) -> F64 {
+pub fn Search.weight_of(self, counts: [F64]) -> F64 {
   var total = 0.0
   for paint, tube in @kit.tubes { total += counts[paint] * F64(tube.each_mg) }
   total
@@ -152,8 +158,15 @@ fn Search.weight_of(self, counts: [F64]) -> F64 {
 // The distance from the target, without its rounding.
 fn Search.miss(self, counts: [F64]) -> F64 { sum_of_squares(@errors(counts)).sqrt() }
 
-fn Search.errors(self, counts: [F64]) -> List<F64> {
-  predicted = @start.plus(@palette, @kit.amounts(counts)).color()
+fn Search.errors(self, counts: [F64]) -> List<F64> { @errors_from(@start, counts) }
+
+// Each band's error if these dabs were added to this share of the mixture.
+pub fn Search.errors_keeping(self, share: F64, counts: [F64]) -> List<F64> {
+  @errors_from(@start.times(share), counts)
+}
+
+fn Search.errors_from(self, kept: Blend, counts: [F64]) -> List<F64> {
+  predicted = kept.plus(@palette, @kit.amounts(counts)).color()
   scale = F64(predicted.size).sqrt()
   List.filled_by(predicted.size, band => (lightness(predicted[band]) - @goal[band]) / scale)
 }
