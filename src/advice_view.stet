@@ -4,6 +4,7 @@ import ./bench { Bench }
 import ./coach { Advice, Suggestion }
 import ./color { Color, Distance }
 import ./dabs { DabCount }
+import ./kit { Spoonful }
 import ./named_step { dabs_by_name, KeptWeight, NamedStep, names_dabs }
 import ./mixture
 
@@ -69,7 +70,7 @@ fn advice_view(bench: Bench, advice: Advice) -> AdviceView {
   // The message says what the reply's own fields do.
   claim if result.suggestion is some(best) {
     result.message
-      == restart_words(best, result.alternative)
+      == restart_words(best, result.alternative, bench.kit.spoonful_mg)
         + "Add "
         + dabs_in_words(best.step.add)
         + ", then measure again."
@@ -108,7 +109,7 @@ fn advice_view(bench: Bench, advice: Advice) -> AdviceView {
       alternative = other.map(plan => suggestion_view(bench, plan))
       AdviceView {
         action: if best.keep_mg is none { :add } else { :restart },
-        message: instructions(suggestion, alternative),
+        message: instructions(suggestion, alternative, bench.kit.spoonful_mg),
         suggestion,
         alternative,
       }
@@ -135,11 +136,25 @@ spec fn short_words(opening: [u8], short_mg: Int?) -> [u8] {
 }
 
 // What comes before the dabs. It only speaks of a saving if there's one, and then it's exact.
-spec fn restart_words(best: SuggestionView, alternative: SuggestionView?) -> [u8] {
+spec fn restart_words(
+  best: SuggestionView,
+  alternative: SuggestionView?,
+  spoonful_mg: Spoonful,
+) -> [u8] {
   mg = best.step.keep_mg else return []
   saving = if alternative is some(other) { other.waste_mg - best.waste_mg } else { 0 }
-  "Restarting from a spoonful "
-    + (if saving > 0 { "wastes " + signed_decimal(saving) + " mg less" } else { "gets closer" })
+  reason = if saving > 0 { "wastes " + signed_decimal(saving) + " mg less" } else { "gets closer" }
+  if mg == 0 {
+    return "Starting clean " + reason + ". Set everything aside. "
+  }
+
+  "Restarting from "
+    + (if mg == spoonful_mg {
+      "a spoonful "
+    } else {
+      signed_decimal(mg / spoonful_mg) + " spoonfuls "
+    })
+    + reason
     + ". Keep "
     + signed_decimal(mg)
     + " mg, and set the rest aside. "
@@ -166,7 +181,7 @@ fn dabs_in_words(add: Map<Text, DabCount>) -> Text {
   add.map((name, count) => "{count.with_noun("dab", "dabs")} of {name}").join(" and ")
 }
 
-fn instructions(best: SuggestionView, alternative: SuggestionView?) -> Text {
+fn instructions(best: SuggestionView, alternative: SuggestionView?, spoonful_mg: Spoonful) -> Text {
   var text = "Add {dabs_in_words(best.step.add)}, then measure again."
   if best.step.keep_mg is some(mg) {
     reason = if alternative is some(other) and best.waste_mg < other.waste_mg {
@@ -175,7 +190,12 @@ fn instructions(best: SuggestionView, alternative: SuggestionView?) -> Text {
       "gets closer"
     }
 
-    text = "Restarting from a spoonful {reason}. Keep {mg} mg, and set the rest aside. {text}"
+    portion = if mg == spoonful_mg { "a spoonful" } else { "{mg / spoonful_mg} spoonfuls" }
+    text = if mg == 0 {
+      "Starting clean {reason}. Set everything aside. {text}"
+    } else {
+      "Restarting from {portion} {reason}. Keep {mg} mg, and set the rest aside. {text}"
+    }
   }
 
   if not best.is_predicted_to_match {

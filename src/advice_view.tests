@@ -33,6 +33,21 @@ test "a restart that saves nothing only says that it gets closer" {
       + "Add 1 dab of red, then measure again. That should come closer, but isn't expected to match."
 }
 
+test "a restart says how many spoonfuls to keep, or to set everything aside" {
+  carry_on = plan(none, [45, 0, 0, 0], distance: 1, waste_mg: 9_000)
+  expect view_of(
+    :suggest(plan(6_000, [15, 0, 0, 0], distance: 1, waste_mg: 5_000), carry_on)
+  ).message
+    == "Restarting from 3 spoonfuls wastes 4000 mg less. Keep 6000 mg, and set the rest aside. "
+      + "Add 15 dabs of white, then measure again."
+
+  clean = view_of(:suggest(plan(0, [1, 0, 0, 0], distance: 1, waste_mg: 8_200), carry_on))
+  expect clean.action == :restart and clean.suggestion?.step.keep_mg == 0
+  expect clean.message
+    == "Starting clean wastes 800 mg less. Set everything aside. "
+      + "Add 1 dab of white, then measure again."
+}
+
 test "a full recipe is sent with no plan" {
   expect json.encode(view_of(:out_of_steps))
     == `{"action":"out_of_steps","message":"This recipe has no room for another step. Start a new mixture."}`
