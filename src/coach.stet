@@ -2,8 +2,12 @@
 import ./bench { Bench }
 import ./color { Color, Distance }
 import ./dabs { DabCount }
+import ./full_search { FullSearch, Portions, Proposal }
 import ./mixture { max_steps, Measurement }
 import ./search { Search }
+
+// After this many, no other is shown, since the model could send her round in circles.
+const max_clean_starts = 2
 
 // A step to take, and the color and the distance from the target that it's predicted to give.
 // `waste_mg` is what the correction costs: the paint that's set aside, plus the paint that's added.
@@ -25,6 +29,10 @@ pub type Advice =
   | stuck
   | out_of_steps
   | suggest(best: Suggestion, alternative: Suggestion?)
+
+// What a search is for: any plan that gets closer, or a full plan, which would match and leave her
+// at least the amount that she needs.
+type Aim = closer | full
 
 pub fn advice(bench: Bench) -> Advice {
   claim (result is :matched) == bench.mixture.is_matched()
@@ -49,10 +57,35 @@ pub fn advice(bench: Bench) -> Advice {
     is_allowed(bench, best) and if alternative is some(other) { is_allowed(bench, other) }
   }
 
+  // If a full plan was found, she's shown one, and nothing else.
+  claim every predict returned plan {
+    if is_full(bench, plan) {
+      result is :suggest(best, alternative)
+        and is_full(bench, best)
+        and if alternative is some(other) { is_full(bench, other) }
+    }
+  }
+
+  // If not, her advice is the choice that takes no account of an amount.
+  claim every choice(_, _, aim, _) returned usual {
+    if aim == :closer {
+      identical(result, usual) or result is :suggest(best, _) and is_full(bench, best)
+    }
+  }
+
+  // She isn't sent round in circles.
+  claim if result is :suggest(best, alternative)
+      and bench.mixture.recipe.steps.count(step => step.move.keep_mg == 0) >= 2 {
+    best.keep_mg != 0 and if alternative is some(other) { other.keep_mg != 0 }
+  }
+
   // If a plan of the other kind was found that's worth its paint, there's an alternative, and if
   // one would match, so would the alternative. So the next two claims can't be met by hiding a
   // plan.
-  claim every predict returned plan { is_represented(bench, plan, result) }
+  claim every predict returned plan {
+    if competes(bench, plan) { is_represented(bench, plan, result) }
+  }
+
   claim if result is :suggest(best, some(other)) {
     (best.keep_mg is none) != (other.keep_mg is none)
   }
@@ -72,7 +105,9 @@ pub fn advice(bench: Bench) -> Advice {
   // Advice that would match isn't beaten by any plan of the other kind that was found on the way,
   // whether or not that plan is shown.
   claim every predict returned plan {
-    if result is :suggest(best, _) and best.distance <= bench.mixture.target.tolerance {
+    if competes(bench, plan)
+        and result is :suggest(best, _)
+        and best.distance <= bench.mixture.target.tolerance {
       (plan.keep_mg is none) == (best.keep_mg is none)
         or plan.waste_mg >= best.waste_mg
         or plan.distance > best.distance
@@ -82,7 +117,7 @@ pub fn advice(bench: Bench) -> Advice {
   // Nor is a match shown when one of its own kind was found that wastes less and comes as close. So
   // neither kind wins by being weighed against a needlessly wasteful plan.
   claim every predict returned plan {
-    if result is :suggest(best, alternative) {
+    if competes(bench, plan) and result is :suggest(best, alternative) {
       not outdoes(bench, plan, best) and not outdoes(bench, plan, alternative)
     }
   }
@@ -94,11 +129,11 @@ pub fn advice(bench: Bench) -> Advice {
   }
 
   claim every predict returned plan {
-    if is_worthwhile(bench, plan) { result is :suggest(_, _) }
+    if competes(bench, plan) and is_worthwhile(bench, plan) { result is :suggest(_, _) }
   }
 
   claim every predict returned plan {
-    if plan.distance <= bench.mixture.target.tolerance {
+    if competes(bench, plan) and plan.distance <= bench.mixture.target.tolerance {
       result is :suggest(best, _) and best.distance <= bench.mixture.target.tolerance
     }
   }
@@ -109,12 +144,39 @@ pub fn advice(bench: Bench) -> Advice {
       and helpful_steps(keep_mg: bench.kit.spoonful_mg, near_waste_mg: none) called
   }
 
+  claim if result is :stuck | :suggest(_, _) and bench.mixture.need_mg is not none {
+    full_steps(is_restart: false, to_beat: none) called
+      and full_steps(is_restart: true, to_beat: none) called
+  }
+
   latest = bench.mixture.measurement else return :measure
   if bench.mixture.is_matched() { return :matched }
   if bench.mixture.recipe.steps.size >= max_steps { return :out_of_steps }
 
-  carry_ons = helpful_steps(bench, latest, keep_mg: none)
-  restarts = helpful_steps(bench, latest, keep_mg: bench.kit.spoonful_mg)
+  var found = List<Suggestion>()
+  usual = choice(bench, latest, :closer, edit found)
+  if bench.mixture.need_mg is none { return usual }
+
+  // The usual search may have come upon full plans too.
+  found.retain(plan => fills_need(bench, plan))
+  full = choice(bench, latest, :full, edit found)
+  if full is :stuck { usual } else { full }
+}
+
+// Searches both kinds, adds their plans to those that were found, and chooses among them all.
+fn choice(bench: Bench, latest: Measurement, aim: Aim, edit found: List<Suggestion>) -> Advice {
+  proved require identical(bench.mixture.measurement, some(latest))
+  proved require not bench.mixture.is_matched()
+  proved require every each in found { is_option(bench, aim, each) }
+  claim every each in found { is_option(bench, aim, each) }
+  claim is_fair_advice(bench, result, found)
+  claim found.size >= (old found).size and identical(found[..(old found).size], old found)
+  claim every predict returned plan { is_listed_if_wanted(bench, aim, plan, latest, found) }
+
+  found += steps_for(bench, latest, aim, is_restart: false)
+  found += steps_for(bench, latest, aim, is_restart: true)
+  carry_ons = found.filter(each => not each.is_restart())
+  restarts = found.filter(each => each.is_restart())
   (best, alternative) = match (
     best_of(bench, latest, carry_ons),
     best_of(bench, latest, restarts),
@@ -126,15 +188,14 @@ pub fn advice(bench: Bench) -> Advice {
 
   if not bench.mixture.target.accepts(best.distance) { return :suggest(best, alternative) }
 
-  var found = carry_ons + restarts
   prove is_fair_pair(bench, best, alternative, found)
-  (first, second) = after_closer_look(bench, latest, best, alternative, edit found)
-  prove every predict returned plan { is_listed_if_closer(plan, latest, found) }
+  (first, second) = after_closer_look(bench, latest, aim, best, alternative, edit found)
+  prove every predict returned plan { is_listed_if_wanted(bench, aim, plan, latest, found) }
   if first.is_restart() == best.is_restart() { return :suggest(first, second) }
 
   // The advice is now of the other kind, so it hasn't had a closer look of its own.
-  (winner, loser) = after_closer_look(bench, latest, first, second, edit found)
-  prove every predict returned plan { is_listed_if_closer(plan, latest, found) }
+  (winner, loser) = after_closer_look(bench, latest, aim, first, second, edit found)
+  prove every predict returned plan { is_listed_if_wanted(bench, aim, plan, latest, found) }
   :suggest(winner, loser)
 }
 
@@ -142,27 +203,51 @@ pub fn advice(bench: Bench) -> Advice {
 fn after_closer_look(
   bench: Bench,
   latest: Measurement,
+  aim: Aim,
   best: Suggestion,
   alternative: Suggestion?,
   edit found: List<Suggestion>,
 ) -> (Suggestion, Suggestion?) {
   proved require identical(bench.mixture.measurement, some(latest))
+  proved require not bench.mixture.is_matched()
   proved require is_fair_pair(bench, best, alternative, found)
+  proved require every each in found { is_option(bench, aim, each) }
+  claim every each in found { is_option(bench, aim, each) }
   claim is_fair_pair(bench, result.0, result.1, found)
   claim every each in found {
     each.is_restart() == result.0.is_restart() or not each.beats(result.0)
   }
 
   claim found.size >= (old found).size and identical(found[..(old found).size], old found)
-  claim every predict returned plan { is_listed_if_closer(plan, latest, found) }
+  claim every predict returned plan { is_listed_if_wanted(bench, aim, plan, latest, found) }
 
-  // If a step of the other kind beats this one, it most likely wastes only a little less.
-  other_keep_mg: Int? = if best.is_restart() { none } else { bench.kit.spoonful_mg }
-  challengers = helpful_steps(bench, latest, other_keep_mg, near_waste_mg: best.waste_mg - 1)
+  challengers = steps_for(bench, latest, aim, is_restart: not best.is_restart(), to_beat: best)
   found += challengers
   (first, second) = ranked(bench, best, stronger_rival(bench, latest, alternative, challengers))
   prove is_fair_pair(bench, first, second, found)
   unbeaten(bench, first, second, found)
+}
+
+// The advice is made of worthwhile plans that were found, in the right order, and does justice to
+// all the others.
+spec fn is_fair_advice(bench: Bench, given: Advice, found: [Suggestion]) -> Bool {
+  if not every each in found { is_represented(bench, each, given) } { return false }
+  :suggest(best, alternative) = given else return given is :stuck
+  if best.distance <= bench.mixture.target.tolerance {
+    return is_fair_pair(bench, best, alternative, found) and every each in found {
+      each.is_restart() == best.is_restart() or not each.beats(best)
+    }
+  }
+
+  is_among(best, found)
+    and is_worthwhile(bench, best)
+    and (every each in found { each.distance > bench.mixture.target.tolerance })
+    and if alternative is some(other) {
+      is_among(other, found)
+        and is_worthwhile(bench, other)
+        and other.is_restart() != best.is_restart()
+        and (other.is_restart() or best.waste_mg < other.waste_mg or best.distance < other.distance)
+    }
 }
 
 // Advice that would match, and its alternative, do justice to all the plans that have been found.
@@ -288,10 +373,32 @@ fn Suggestion.beats(self, other: Suggestion) -> Bool {
   @waste_mg < other.waste_mg and @distance <= other.distance
 }
 
+fn fills_need(bench: Bench, plan: Suggestion) -> Bool {
+  bench.mixture.target.accepts(plan.distance) and bench.mixture.short_mg_at(plan.weight_mg) == 0
+}
+
+// It would match, and the paint that it keeps and adds comes to at least her amount.
+spec fn is_full(bench: Bench, plan: Suggestion) -> Bool {
+  bench.mixture.need_mg is some(mg)
+    and plan.distance <= bench.mixture.target.tolerance
+    and bench.weight_after(plan.keep_mg, plan.counts) >= mg * 1_000
+}
+
+// The rules for choosing apply to every plan, or if she has an amount, among the full plans.
+spec fn competes(bench: Bench, plan: Suggestion) -> Bool {
+  bench.mixture.need_mg is none or is_full(bench, plan)
+}
+
+spec fn is_option(bench: Bench, aim: Aim, plan: Suggestion) -> Bool {
+  is_sound(bench, plan) and (aim == :closer or is_full(bench, plan))
+}
+
 // What a student is promised of every suggestion.
 spec fn is_sound(bench: Bench, suggestion: Suggestion) -> Bool {
   leaves_some_out = if suggestion.keep_mg is some(mg) {
-    mg == bench.kit.spoonful_mg and mg * 1_000 < bench.mixture.recipe.held.sum()
+    0 <= mg * 1_000 < bench.mixture.recipe.held.sum()
+      and (mg == bench.kit.spoonful_mg
+        or is_full(bench, suggestion) and is_whole_spoonfuls(bench, mg))
   } else {
     true
   }
@@ -299,6 +406,11 @@ spec fn is_sound(bench: Bench, suggestion: Suggestion) -> Bool {
   leaves_some_out
     and bench.mixture.measurement is some(latest)
     and is_helpful(bench, latest, suggestion)
+}
+
+// None at all counts only while she may still be shown a clean start.
+spec fn is_whole_spoonfuls(bench: Bench, mg: Int) -> Bool {
+  mg % bench.kit.spoonful_mg == 0 and (mg > 0 or bench.mixture.recipe.clean_starts() < 2)
 }
 
 // Its waste is the paint that it sets aside plus the paint that it adds. The recipe's weights are
@@ -394,6 +506,85 @@ fn prefers_restart(bench: Bench, restart: Suggestion, carry_on: Suggestion) -> B
   }
 }
 
+// The steps of one kind that the search for this aim finds. With `to_beat`, it's a closer look.
+fn steps_for(
+  bench: Bench,
+  latest: Measurement,
+  aim: Aim,
+  is_restart: Bool,
+  to_beat: Suggestion? = none,
+) -> List<Suggestion> {
+  proved require identical(bench.mixture.measurement, some(latest))
+  proved require not bench.mixture.is_matched()
+  claim every each in result {
+    each.is_restart() == is_restart and is_option(bench, aim, each)
+  }
+
+  claim every predict returned plan { is_listed_if_wanted(bench, aim, plan, latest, result) }
+
+  match aim {
+    :closer => {
+      // If a step of the other kind beats that one, it most likely wastes only a little less.
+      keep_mg: Int? = if is_restart { bench.kit.spoonful_mg } else { none }
+      helpful_steps(bench, latest, keep_mg, near_waste_mg: to_beat.map(plan => plan.waste_mg - 1))
+    }
+    :full => full_steps(bench, latest, is_restart, to_beat)
+  }
+}
+
+// The full plans of one kind that the search finds. With `to_beat`, it looks only for those that
+// beat that plan.
+fn full_steps(
+  bench: Bench,
+  latest: Measurement,
+  is_restart: Bool,
+  to_beat: Suggestion?,
+) -> List<Suggestion> {
+  proved require identical(bench.mixture.measurement, some(latest))
+  proved require not bench.mixture.is_matched()
+  claim every each in result {
+    each.is_restart() == is_restart and is_option(bench, :full, each)
+  }
+
+  claim every predict returned plan { is_listed_if_wanted(bench, :full, plan, latest, result) }
+
+  need_mg = bench.mixture.need_mg else return []
+  portions = portions_to_keep(bench, is_restart) else return []
+  finder = FullSearch {
+    search: Search(bench.palette, bench.kit, bench.kept_blend(latest, none), bench.mixture.target),
+    portions,
+    mixture_mg: weight_mg(bench),
+    need_mg,
+    max_distance: to_beat?.distance else bench.mixture.target.tolerance,
+    max_waste_mg: to_beat.map(plan => plan.waste_mg - 1),
+  }
+
+  var full = List<Suggestion>()
+  for proposal in finder.proposals() {
+    Proposal { kept, counts } = proposal
+    if not portions.fewest <= kept <= portions.most { continue }
+    if not bench.kit.has(counts) or counts.all(count => count == 0) { continue }
+    keep_mg: Int? = if is_restart { kept * portions.each_mg } else { none }
+    suggestion = predict(bench, latest, keep_mg, counts)
+    if fills_need(bench, suggestion) { full.push(suggestion) }
+  }
+
+  full
+}
+
+// Carrying on keeps the mixture in one piece. A restart keeps whole spoonfuls that weigh less than
+// the mixture, so there may be no way to restart once she's had her clean starts.
+fn portions_to_keep(bench: Bench, is_restart: Bool) -> Portions? {
+  if not is_restart {
+    return Portions { each_mg: weight_mg(bench), fewest: 1, most: 1 }
+  }
+
+  each_mg = bench.kit.spoonful_mg
+  fewest = if bench.mixture.recipe.clean_starts() < max_clean_starts { 0 } else { 1 }
+  most = weight_mg(bench).ceil_div(each_mg) - 1
+  if fewest <= most { Portions { each_mg, fewest, most } } else { none }
+}
+
 // The steps that the search finds which keep this much, and are predicted to get closer. With
 // `near_waste_mg`, it looks only for those that waste about that much, or a little less.
 fn helpful_steps(
@@ -448,6 +639,16 @@ spec fn are_weighed(bench: Bench, keep_mg: Int?, proposed: [List<DabCount>]) -> 
 
 spec fn is_listed_if_closer(plan: Suggestion, latest: Measurement, plans: [Suggestion]) -> Bool {
   plan.distance >= latest.distance or is_among(plan, plans)
+}
+
+spec fn is_listed_if_wanted(
+  bench: Bench,
+  aim: Aim,
+  plan: Suggestion,
+  latest: Measurement,
+  plans: [Suggestion],
+) -> Bool {
+  (aim == :full and not is_full(bench, plan)) or is_listed_if_closer(plan, latest, plans)
 }
 
 spec fn is_among(plan: Suggestion, plans: [Suggestion]) -> Bool {

@@ -83,11 +83,17 @@ fn first_lesson(
   goal: Color,
   tolerance: Tolerance,
   counts: [DabCount],
+  need_mg: mixture.Need? = none,
 ) -> Bench {
   tubes = [(200, 200), (100, 100), (100, 50)].map(((count, each_mg)) => Dabs { count, each_mg })
   var kit = Kit { tubes, spoonful_mg, strengths: Strengths(3) }
-  started =
-    mixture.start("earths", Target { name: "goal", color: goal, tolerance }, edit kit, counts)
+  started = mixture.start(
+    "earths",
+    Target { name: "goal", color: goal, tolerance },
+    edit kit,
+    counts,
+    need_mg,
+  )
   Bench { id: "m", palette: earths(), kit, mixture: started }
 }
 
@@ -300,6 +306,70 @@ test "at 1.91, a restart that only comes to 1.43 isn't shown as the alternative"
   :suggest(best, alternative) = given else panic("no suggestion")
   expect best.keep_mg is none and best.counts == [7, 0, 0] and best.distance == 1.40
   if alternative is some(other) { expect other.distance <= 1.41 }
+}
+
+const pale: Color = [0.6, 0.69, 0.86]
+const far_too_dark: Color = [0.0363, 0.0786, 0.5231]
+
+// Measures the mixture, and returns the advice's plans, which both have to be full.
+fn Bench.full_plans(edit self, measured: Color) -> (Suggestion, Suggestion?) {
+  @measure(measured, Moment.epoch())
+  :suggest(best, alternative) = advice(self) else panic("no suggestion")
+  expect @would_be_full(best)
+  if alternative is some(other) { expect @would_be_full(other) }
+  (best, alternative)
+}
+
+fn Bench.would_be_full(self, plan: Suggestion) -> Bool {
+  var after = copy self
+  after.mixture.take_step(edit after.kit, plan.keep_mg, plan.counts)
+  plan.distance <= @mixture.target.tolerance and after.mixture.short_mg() == 0
+}
+
+test "needing 10,000 mg, she carries on to about that much, and not just with 2 red" {
+  var bench = first_lesson(2_000, flesh().color, 1, [10, 4, 0], 10_000)
+  (best, _) = bench.full_plans([0.3954, 0.6619, 0.7784])
+  expect best.keep_mg is none and best.weight_mg <= 11_000
+
+  var plain = first_lesson(2_000, flesh().color, 1, [10, 4, 0])
+  usual = plain.match_advised([0.3954, 0.6619, 0.7784])
+  expect usual.keep_mg is none and usual.counts == [0, 0, 2]
+}
+
+test "needing 12,000 mg, she keeps two spoonfuls of a mixture that's too dark" {
+  var bench = first_lesson(2_000, flesh().color, 1, [44, 16, 28], 12_000)
+  (best, alternative) = bench.full_plans([0.2685, 0.3558, 0.7535])
+  expect best.keep_mg == 4_000 and best.waste_mg <= 17_000
+  expect alternative is some(other) and other.keep_mg is none
+}
+
+test "needing 5000 mg, she adds 7 red, and the alternative leaves enough too" {
+  var bench = first_lesson(2_000, flesh().color, 1, [40, 16, 0], 5_000)
+  (best, alternative) = bench.full_plans([0.3954, 0.6619, 0.7784])
+  expect best.keep_mg is none and best.counts == [0, 0, 7]
+  expect alternative is some(other) and other.keep_mg is not none and other.weight_mg >= 5_000
+}
+
+test "she may start clean from less than a spoonful, and after one clean start" {
+  var bench = first_lesson(2_000, pale, 1, [1, 0, 0], 3_000)
+  bench.mixture.take_step(edit bench.kit, 0, [0, 9, 18])
+  expect bench.full_plans(far_too_dark).0.keep_mg == 0
+}
+
+test "after two clean starts no other is shown, so she's told to add all her white" {
+  var bench = first_lesson(2_000, pale, 1, [1, 0, 0], 3_000)
+  bench.mixture.take_step(edit bench.kit, 0, [1, 0, 0])
+  bench.mixture.take_step(edit bench.kit, 0, [0, 10, 20])
+  bench.measure(far_too_dark, Moment.epoch())
+  :suggest(best, none) = advice(bench) else panic("not just one plan")
+  expect best.keep_mg is none and best.counts == [198, 0, 0] and best.distance > 1
+}
+
+test "after two clean starts, she may still restart from spoonfuls" {
+  var bench = first_lesson(2_000, flesh().color, 1, [1, 0, 0], 12_000)
+  bench.mixture.take_step(edit bench.kit, 0, [1, 0, 0])
+  bench.mixture.take_step(edit bench.kit, 0, [44, 16, 28])
+  expect bench.full_plans([0.2685, 0.3558, 0.7535]).0.keep_mg == 4_000
 }
 
 test "with only paints that would make it worse, the student is stuck" {

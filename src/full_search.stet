@@ -23,7 +23,8 @@ const miss_margin = 0.005
 // A plan keeps from `fewest` to `most` portions of the mixture.
 pub data Portions { each_mg: Int, fewest: Int, most: Int } where each_mg > 0, 0 <= fewest <= most
 
-pub data Proposal { kept_mg: Int, counts: List<DabCount> }
+// `kept` is a number of portions.
+pub data Proposal { kept: Int, counts: List<DabCount> }
 
 // `search` starts from the whole mixture, which weighs `mixture_mg`.
 pub data FullSearch {
@@ -191,8 +192,8 @@ fn FullSearch.cost_if_full(self, plan: [F64]) -> F64? {
 }
 
 fn FullSearch.proposal(self, plan: [F64]) -> Proposal {
-  kept_mg = @kept(plan).to_int() else panic("a weight is finite")
-  Proposal { kept_mg, counts: as_dabs(dabs_of(plan)) }
+  kept = plan[plan.size - 1].to_int() else panic("a count is finite")
+  Proposal { kept, counts: as_dabs(dabs_of(plan)) }
 }
 
 fn dabs_of(plan: [F64]) -> [F64] { plan[..plan.size - 1] }

@@ -32,14 +32,14 @@ fn Proposal.added_mg(self) -> Int { mg_of(@counts.map(count => Int(count))) }
 
 test "a mixture that's far too dark is set aside, and one that's near is mostly kept" {
   goal = [40, 16, 7, 0]
-  expect restart(full_kit(), [0, 0, 0, 200], goal, 3_000).proposals().last()?.kept_mg == 0
-  expect restart(full_kit(), [40, 16, 0, 0], goal, 3_000).proposals().last()?.kept_mg == 8_000
+  expect restart(full_kit(), [0, 0, 0, 200], goal, 3_000).proposals().last()?.kept == 0
+  expect restart(full_kit(), [40, 16, 0, 0], goal, 3_000).proposals().last()?.kept == 4
 }
 
 test "with a spoonful of 1 mg, it keeps just the share that has the right amount of black" {
   kit = Kit { ..full_kit(), spoonful_mg: 1 }
   best = restart(kit, [0, 0, 0, 200], [400, 0, 0, 25], 8_000).proposals().last() else panic("none")
-  expect best.counts == [40, 0, 0, 0] and 48 <= best.kept_mg <= 53
+  expect best.counts == [40, 0, 0, 0] and 48 <= best.kept <= 53
 }
 
 test "her last dab can make up the amount, but not 1 mg more" {
@@ -75,15 +75,15 @@ test "it finds a full plan that's known to exist, within that plan's waste" (
   proposals = search.proposals()
   expect not proposals.is_empty()
   for each in proposals {
-    share = F64(each.kept_mg) / F64(kit.spoonful_mg)
+    kept_mg = each.kept * kit.spoonful_mg
     dabs = weights_of(each.counts.map(count => Int(count)))
-    mixed = List.filled_by(4, paint => share * weights_of(quarter)[paint] + dabs[paint])
+    mixed = List.filled_by(4, paint => F64(each.kept) * weights_of(quarter)[paint] + dabs[paint])
     expect color.distance(Blend(zorn(), mixed).color(), Blend(zorn(), weights_of(goal)).color())
       <= 1
-    expect kit.has(each.counts) and each.kept_mg % kit.spoonful_mg == 0
-    expect each.kept_mg < search.mixture_mg and each.kept_mg + each.added_mg() >= search.need_mg
+    expect kit.has(each.counts) and each.kept >= 0
+    expect kept_mg < search.mixture_mg and kept_mg + each.added_mg() >= search.need_mg
     if is_limited {
-      expect search.mixture_mg - each.kept_mg + each.added_mg() <= waste_mg
+      expect search.mixture_mg - kept_mg + each.added_mg() <= waste_mg
     }
   }
 }

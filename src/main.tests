@@ -501,6 +501,29 @@ test "when she needs more than all her paint, each plan and the match say how sh
   })
 }
 
+test "a first guess that's far too dark is set aside, and doesn't cost her all her white"
+    with scenarios {
+  with_server(() => {
+    ann = sign_up("ann")
+    lesson = first_lesson(ann, [0.6, 0.69, 0.86])
+    started = lesson.start_needing(ann, "3000", `{"ochre":10,"red":20}`)
+    mixture = "/mixtures/" + started.text_at("id")
+    verdict = measure(ann, mixture, [0.0363, 0.0786, 0.5231])
+    expect verdict.text_at("advice.action") == "restart" and not verdict.contains("alternative")
+    expect verdict.text_at("advice.message").contains("Set everything aside.")
+    expect verdict.int_at("advice.suggestion.step.keep_mg") == 0
+    expect verdict.int_at("advice.suggestion.short_mg") == 0
+    expect verdict.int_at("advice.suggestion.waste_mg") <= 2_000 + 4_000
+    expect verdict.json_at("advice.suggestion.is_predicted_to_match") == "true"
+
+    clean = ann.post("{mixture}/steps", `{"keep_mg":0,"add":{"white":17,"ochre":1,"red":1}}`)
+    expect clean.json_at("recipe.weight_mg") == "3550.000"
+    expect clean.json_at("recipe.steps.1.set_aside_mg") == `{"ochre":1000.000,"red":1000.000}`
+    kit = ann.get(lesson.kit())
+    expect ["white", "ochre", "red"].map(paint => kit.int_at("tubes.{paint}.dabs")) == [183, 89, 79]
+  })
+}
+
 test "with no amount, no reply speaks of one" with scenarios {
   with_server(() => {
     (lesson, ann) = (set_lesson(log_in("teacher")), sign_up("ann"))

@@ -36,6 +36,8 @@ pub fn Recipe.new(paint_count: Size) -> Recipe {
 
 pub fn Recipe.weight(self) -> Int { @held.sum() }
 
+pub fn Recipe.clean_starts(self) -> Int { @steps.count(step => step.move.keep_mg == 0) }
+
 // Whether keeping this much would set some paint aside. Keeping none is a clean start.
 pub fn Recipe.can_keep(self, keep_mg: Int) -> Bool { 0 <= keep_mg < @weight().ceil_div(1_000) }
 
