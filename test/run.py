@@ -35,6 +35,8 @@ def call(token, method, path, body=None):
     with urllib.request.urlopen(request, timeout=60) as reply:
         answer = json.loads(reply.read() or "null")
     route = f"{method} {'/'.join(path.split('/')[1::2])}"
+    if answer and "need_mg" in answer:
+        route += ", with an amount"
     slowest[route] = max(slowest.get(route, 0), time.monotonic() - began)
     return answer
 
@@ -66,13 +68,13 @@ def real_color(palette, strengths, weights):
     return color
 
 
-def coach_to_a_match(teacher, student, palette, strengths, rng):
+def coach_to_a_match(teacher, student, palette, strengths, rng, **amount):
     """Follows the advice, and returns the saved recipe."""
     goal = {name: rng.random() for name in rng.sample(sorted(strengths), 5)} | {"paint 0": 3}
     target = {"name": "goal", "color": real_color(palette, strengths, goal)}
     target = call(teacher, "POST", f"/palettes/{palette['id']}/targets", target)
     guess = {name: rng.randint(1, 5) for name in strengths}
-    mixture = call(student, "POST", "/mixtures", {"palette": palette["id"], "target": target["id"], "add": guess})
+    mixture = call(student, "POST", "/mixtures", {"palette": palette["id"], "target": target["id"], "add": guess, **amount})
     path = f"/mixtures/{mixture['id']}"
     for _ in range(12):
         held = {name: paint["in_mixture_mg"] for name, paint in mixture["recipe"]["paints"].items()}
@@ -84,7 +86,7 @@ def coach_to_a_match(teacher, student, palette, strengths, rng):
     raise AssertionError("the advice didn't lead to a match")
 
 
-def fill_a_mixture(teacher, student, palette, rng):
+def fill_a_mixture(teacher, student, palette, rng, **amount):
     """Takes every step allowed, with the heaviest dabs, and measurements that make no sense."""
     names = [paint["name"] for paint in palette["paints"]]
     noise = lambda: [rng.random() for _ in range(BANDS)]
@@ -93,7 +95,7 @@ def fill_a_mixture(teacher, student, palette, rng):
     tubes[names[1]]["dab_mg"] = 1
     restock = lambda: call(student, "PUT", f"/kits/{palette['id']}", {"spoonful_mg": 100_000, "tubes": tubes})
     restock()
-    mixture = call(student, "POST", "/mixtures", {"palette": palette["id"], "target": target["id"], "add": {names[0]: 100}})
+    mixture = call(student, "POST", "/mixtures", {"palette": palette["id"], "target": target["id"], "add": {names[0]: 100}, **amount})
     path = f"/mixtures/{mixture['id']}"
     for step in range(1, 200):
         restock()
@@ -106,7 +108,7 @@ def fill_a_mixture(teacher, student, palette, rng):
     return call(student, "GET", path)
 
 
-def measure_with_tiny_coefficients(teacher, student, rng):
+def measure_with_tiny_coefficients(teacher, student, rng, **amount):
     """Each paint only absorbs or only scatters in each band, and has 5e-324 in place of 0."""
     palette = largest_palette()
     for paint in palette["paints"][1:]:
@@ -119,10 +121,27 @@ def measure_with_tiny_coefficients(teacher, student, rng):
     tubes = {name: {"dabs": 10_000, "dab_mg": 10_000} for name in names}
     tubes[names[1]]["dab_mg"] = 1
     call(student, "PUT", f"/kits/{palette['id']}", {"spoonful_mg": 1_000, "tubes": tubes})
-    mixture = call(student, "POST", "/mixtures", {"palette": palette["id"], "target": target["id"], "add": dict.fromkeys(names, 1)})
+    mixture = call(student, "POST", "/mixtures", {"palette": palette["id"], "target": target["id"], "add": dict.fromkeys(names, 1), **amount})
     color = noise()
     reply = call(student, "POST", f"/mixtures/{mixture['id']}/measurements", {"color": color})
     assert reply["measurement"]["color"] == color and "suggestion" in reply["advice"]
+
+
+def measure_with_any_spoonful(teacher, student, palette, rng):
+    """The target is within reach but hard to hit, so the search for a full plan runs its course."""
+    names = [paint["name"] for paint in palette["paints"]]
+    goal = real_color(palette, dict.fromkeys(names, 1), {name: rng.random() for name in names})
+    target = {"name": "goal", "color": goal, "tolerance": rng.choice([0.1, 1])}
+    target = call(teacher, "POST", f"/palettes/{palette['id']}/targets", target)
+    tubes = {name: {"dabs": 10_000, "dab_mg": rng.choice([1, 100, 10_000])} for name in names}
+    call(student, "PUT", f"/kits/{palette['id']}", {"spoonful_mg": rng.choice([1, 1, 300, 100_000]), "tubes": tubes})
+    guess = {name: rng.randint(1, rng.choice([5, 5_000])) for name in names}
+    new = {"palette": palette["id"], "target": target["id"], "add": guess, "need_mg": rng.choice([1, 5_000, 1_000_000])}
+    mixture = call(student, "POST", "/mixtures", new)
+    held = {name: paint["in_mixture_mg"] for name, paint in mixture["recipe"]["paints"].items()}
+    color = real_color(palette, dict.fromkeys(names, 1), held)
+    advice = call(student, "POST", f"/mixtures/{mixture['id']}/measurements", {"color": color})["advice"]
+    assert advice == call(student, "GET", f"/mixtures/{mixture['id']}/advice")
 
 
 server = start()
@@ -134,8 +153,15 @@ try:
     tubes = {name: {"dabs": 10_000, "dab_mg": 50} for name in strengths}
     call(ann, "PUT", f"/kits/{palette['id']}", {"spoonful_mg": 1_000, "tubes": tubes})
     recipes = [coach_to_a_match(teacher, ann, palette, strengths, rng) for _ in range(8)]
+    for spoonful_mg, need_mg in [(1, 1), (1, 300_000), (1_000, 20_000), (100_000, 100_000)]:
+        call(ann, "PUT", f"/kits/{palette['id']}", {"spoonful_mg": spoonful_mg, "tubes": tubes})
+        recipes.append(coach_to_a_match(teacher, ann, palette, strengths, rng, need_mg=need_mg))
+        assert recipes[-1]["short_mg"] == 0 and recipes[-1]["recipe"]["weight_mg"] >= need_mg
     print("steps to a match:", [len(recipe["recipe"]["steps"]) for recipe in recipes])
-    longest = fill_a_mixture(teacher, ann, palette, rng)
+    # Without an amount, a measurement does only the first part of this work.
+    longest = fill_a_mixture(teacher, ann, palette, rng, need_mg=1_000_000)
+    for _ in range(24):
+        measure_with_any_spoonful(teacher, ann, palette, rng)
 
     server.kill()
     server.wait()
@@ -146,6 +172,7 @@ try:
     call(ann, "DELETE", f"/mixtures/{longest['id']}")
     for seed in range(8):
         measure_with_tiny_coefficients(teacher, ann, random.Random(seed))
+        measure_with_tiny_coefficients(teacher, ann, random.Random(seed), need_mg=1_000_000)
     for route, seconds in slowest.items():
         print(f"{route}: at most {seconds * 1000:.0f} ms")
 
