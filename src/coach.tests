@@ -27,8 +27,13 @@ fn Bench.real_color(self, truth: [F64]) -> Color {
   real_color(@mixture.recipe.held.map(amount => F64(amount)), truth)
 }
 
-fn begin(take kit: Kit, target: Target, counts: [DabCount]) -> Bench {
-  started = mixture.start("zorn", target, edit kit, counts)
+fn begin(
+  take kit: Kit,
+  target: Target,
+  counts: [DabCount],
+  need_mg: mixture.Need? = none,
+) -> Bench {
+  started = mixture.start("zorn", target, edit kit, counts, need_mg)
   Bench { id: "m", palette: zorn(), kit, mixture: started }
 }
 
@@ -372,6 +377,110 @@ test "after two clean starts, she may still restart from spoonfuls" {
   expect bench.full_plans([0.2685, 0.3558, 0.7535]).0.keep_mg == 4_000
 }
 
+// Whether any dabs of her three paints, added to this much of the mixture, would really leave her
+// amount and come this close, for no more than this waste. It tries every combination, except that
+// white lightens every band, so it stops taking white away once a band is far too dark.
+fn Bench.has_full_plan(self, kept_mg: Int, max_distance: Distance, max_waste_mg: Int) -> Bool {
+  need_mg = @mixture.need_mg else panic("she has an amount")
+  whole_mg = @mixture.recipe.weight() / 1_000
+  kept = @mixture.recipe.held.map(amount => F64(amount * kept_mg) / F64(@mixture.recipe.weight()))
+  too_dark = @mixture.target.color.map(shade => color.lightness(shade) - 2.0 * F64(max_distance))
+  [white, ochre, red] = @kit.tubes else panic("she has three paints")
+  for ochres in 0..=ochre.count {
+    for reds in 0..=red.count {
+      for whites in reverse 0..white.count + 1 {
+        added = [whites * white.each_mg, ochres * ochre.each_mg, reds * red.each_mg]
+        if kept_mg + added.sum() < need_mg { break }
+        if whole_mg - kept_mg + added.sum() > max_waste_mg { continue }
+        weights = [kept[0] + F64(added[0]), kept[1] + F64(added[1]), kept[2] + F64(added[2])]
+        mixed = real_color(weights, as_teachers)
+        if any band, shade in mixed { color.lightness(shade) < too_dark[band] } { break }
+        if color.distance(mixed, @mixture.target.color) <= max_distance { return true }
+      }
+    }
+  }
+
+  false
+}
+
+// The same, for every portion that a plan of this kind could keep.
+fn Bench.kind_has_full_plan(
+  self,
+  is_restart: Bool,
+  max_distance: Distance,
+  max_waste_mg: Int = Int.max_value(),
+) -> Bool {
+  whole_mg = @mixture.recipe.weight() / 1_000
+  if not is_restart { return @has_full_plan(whole_mg, max_distance, max_waste_mg) }
+  for kept_mg in 0..whole_mg by @kit.spoonful_mg {
+    if @has_full_plan(kept_mg, max_distance, max_waste_mg) { return true }
+  }
+
+  false
+}
+
+// A wilder first guess than `drawn_lesson`'s. Half of the amounts run up to nearly all her paint.
+fn drawn_lesson_with_amount(edit rng: random.Rng) -> Bench {
+  goal = real_color([5.0 + 30.0 * rng.float(), 10.0 * rng.float(), 4.0 * rng.float()], as_teachers)
+  counts = [1 + rng.below(50), rng.below(25), rng.below(25)].map(count => DabCount(count))
+  need_mg = mixture.Need(1 + rng.below(if rng.below(2) == 0 { 10_000 } else { 55_000 }))
+  var bench = first_lesson(2_000, goal, Tolerance(1 + rng.below(2)), counts, need_mg)
+  bench.measure(bench.real_color(as_teachers), Moment.epoch())
+  bench
+}
+
+// README.md quotes these counts, and those for 10,000 mixtures.
+test "trying every combination of a small kit seldom finds a full plan that the search missed" {
+  set_time_limit(5m)
+  var rng = random.new(3), tried = 0, advised = 0, missed = 0, missed_alternatives = 0, beaten = 0
+  while tried < 200 {
+    bench = drawn_lesson_with_amount(edit rng)
+    if bench.mixture.is_matched() { continue }
+
+    tried += 1
+    tolerance = bench.mixture.target.tolerance
+    given = advice(bench)
+    if given is :suggest(best, alternative) and bench.would_be_full(best) {
+      advised += 1
+
+      // Trying every combination does find what's there.
+      kept_mg = best.keep_mg else weight_mg(bench)
+      expect bench.has_full_plan(kept_mg, best.distance + 0.01, best.waste_mg)
+
+      if alternative is none and bench.kind_has_full_plan(not best.is_restart(), tolerance) {
+        missed_alternatives += 1
+      }
+
+      if [false, true].any(
+        kind => bench.kind_has_full_plan(kind, best.distance, best.waste_mg - 1)
+      ) {
+        beaten += 1
+      }
+    } else if [false, true].any(kind => bench.kind_has_full_plan(kind, tolerance)) {
+      missed += 1
+    }
+  }
+
+  expect (advised, missed, missed_alternatives, beaten) == (184, 0, 0, 0)
+}
+
+test "when no full plan is shown, her advice is what she'd get with no amount" (seed: u32) {
+  var rng = random.new(seed)
+  goal = Color.filled_by(3, band => color.Reflectance(0.1 + 0.2 * F64(band) + 0.4 * rng.float()))
+  counts = [1 + rng.below(50), rng.below(25), rng.below(25)].map(count => DabCount(count))
+  var bench = first_lesson(2_000, goal, 2, counts, mixture.Need(1 + rng.below(70_000)))
+  var plain = first_lesson(2_000, goal, 2, counts)
+  bench.measure(bench.real_color(as_teachers), Moment.epoch())
+  plain.measure(plain.real_color(as_teachers), Moment.epoch())
+  (given, usual) = (advice(bench), advice(plain))
+  if given is :suggest(best, alternative) and bench.would_be_full(best) {
+    if alternative is some(other) { expect bench.would_be_full(other) }
+  } else {
+    expect given == usual
+    if usual is :suggest(best, _) { expect not bench.would_be_full(best) }
+  }
+}
+
 test "with only paints that would make it worse, the student is stuck" {
   var kit = full_kit()
   kit.tubes[0].count = 5
@@ -420,15 +529,22 @@ test "a color that these paints can't make doesn't use up the kit" {
 }
 
 // Each of her paints is from half to twice the teacher's strength, and her instrument is noisy.
-test "a student who follows the advice soon has a match" (seed: u32) {
+test "a student who follows the advice soon has a match, and any amount that she needs" (
+  seed: u32,
+  has_amount: Bool,
+) {
   var rng = random.new(seed)
   truth = List.filled_by(4, _ => 2.0.pow(2.0 * rng.float() - 1.0))
   goal = [5.0 + 30.0 * rng.float(), 10.0 * rng.float(), 4.0 * rng.float(), 2.0 * rng.float()]
   first_guess = [5 + rng.below(15), rng.below(6), rng.below(4), rng.below(3)]
   target = Target { name: "goal", color: real_color(goal, as_teachers) }
-  var bench = begin(full_kit(), target, first_guess.map(count => DabCount(count)))
+  need_mg: mixture.Need? = if has_amount { mixture.Need(1 + rng.below(20_000)) } else { none }
+  var bench = begin(full_kit(), target, first_guess.map(count => DabCount(count)), need_mg)
   expect bench.follow(truth, noise: 0.01, rng: edit rng) is :matched
   expect bench.mixture.recipe.steps.size <= 10
+
+  // Her first guess may match by luck, however little it weighs.
+  if has_amount and bench.mixture.recipe.steps.size > 1 { expect bench.mixture.short_mg() == 0 }
 }
 
 test "odd paints, kits and measurements get advice that can be followed" (
@@ -436,8 +552,10 @@ test "odd paints, kits and measurements get advice that can be followed" (
   tubes: [Dabs; 3],
   spoonful_mg: Spoonful,
   colors: [[color.Reflectance; 2]; 2],
+  need_mg: mixture.Need,
 ) {
   try_odd_case(coefficients, tubes, spoonful_mg, colors)
+  try_odd_case(coefficients, tubes, spoonful_mg, colors, need_mg)
 }
 
 test "a paint that scatters almost nothing doesn't derail the search" {
@@ -463,6 +581,7 @@ fn try_odd_case(
   tubes: [Dabs; 3],
   spoonful_mg: Spoonful,
   colors: [[color.Reflectance; 2]; 2],
+  need_mg: mixture.Need? = none,
 ) {
   paints = List.filled_by(3, paint => Paint {
     name: "paint {paint}",
@@ -477,7 +596,8 @@ fn try_odd_case(
   var kit = Kit { tubes, spoonful_mg, strengths: Strengths(3) }
   counts = tubes.map(tube => DabCount(tube.count.ceil_div(3)))
   if counts.all(count => count == 0) { return }
-  started = mixture.start("odd", Target { name: "odd", color: colors[0] }, edit kit, counts)
+  started =
+    mixture.start("odd", Target { name: "odd", color: colors[0] }, edit kit, counts, need_mg)
   palette = Palette { name: "odd", bands: ["a", "b"], paints }
   var bench = Bench { id: "m", palette, kit, mixture: started }
   bench.measure(colors[1], Moment.epoch())
@@ -485,7 +605,8 @@ fn try_odd_case(
   expect color.distance(best.color, colors[0]) < color.distance(colors[1], colors[0])
   expect bench.mixture.take_step(edit bench.kit, best.keep_mg, best.counts) succeeds
 
-  // The recipe bears out the waste.
+  // The recipe bears out the weight and the waste.
+  expect best.weight_mg * 1_000 == bench.mixture.recipe.weight()
   step = bench.mixture.recipe.steps[1]
   added_mg = step.move.dabs.sum(each => each.mg())
   expect best.waste_mg * 1_000 == step.set_aside.sum() + added_mg * 1_000
