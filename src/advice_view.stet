@@ -52,6 +52,19 @@ pub fn shown_step_is_accepted(edit bench: Bench, takes_alternative: Bool) -> Boo
   true
 }
 
+// Nothing calls this either. It proves that she ends up just as short as either plan said.
+pub fn ends_as_short_as_shown(edit bench: Bench, takes_alternative: Bool) -> Bool fails nothing {
+  claim result
+
+  given = coach.advice(bench)
+  :suggest(best, alternative) = given else return true
+  plan = (if takes_alternative { alternative } else { some(best) }) else return true
+  reply = advice_view(bench, given)
+  shown = (if takes_alternative { reply.alternative } else { reply.suggestion }) else return false
+  bench.mixture.take_step(edit bench.kit, plan.keep_mg, plan.counts) catch _ { return false }
+  bench.mixture.short_mg() == shown.short_mg
+}
+
 fn advice_view(bench: Bench, advice: Advice) -> AdviceView {
   claim result.action == match advice {
     :measure => Action.measure

@@ -155,11 +155,40 @@ pub fn advice(bench: Bench) -> Advice {
 
   var found = List<Suggestion>()
   usual = choice(bench, latest, :closer, edit found)
+  prove every predict returned plan {
+    if plan.distance <= bench.mixture.target.tolerance { is_among(plan, found) }
+  }
+
   if bench.mixture.need_mg is none { return usual }
 
   // The usual search may have come upon full plans too.
-  found.retain(plan => fills_need(bench, plan))
-  full = choice(bench, latest, :full, edit found)
+  var full_plans = found.filter(plan => fills_need(bench, plan))
+  prove every each in found {
+    if is_full(bench, each) { is_among(each, full_plans) }
+  }
+
+  prove every predict returned plan {
+    if is_full(bench, plan) { is_among(plan, full_plans) }
+  }
+
+  prove every each in full_plans { is_among(each, found) }
+  prove every each in full_plans { is_sound(bench, each) }
+  prove every each in full_plans { is_full(bench, each) }
+  spec handed_on = full_plans
+  full = choice(bench, latest, :full, edit full_plans)
+  prove every each in handed_on { is_among(each, full_plans) }
+  prove every predict returned plan {
+    if is_full(bench, plan) { is_among(plan, full_plans) }
+  }
+
+  prove if full is :suggest(best, alternative) {
+    is_full(bench, best) and if alternative is some(other) { is_full(bench, other) }
+  }
+
+  prove if full is :stuck {
+    every predict returned plan { not is_full(bench, plan) }
+  }
+
   if full is :stuck { usual } else { full }
 }
 
@@ -374,6 +403,8 @@ fn Suggestion.beats(self, other: Suggestion) -> Bool {
 }
 
 fn fills_need(bench: Bench, plan: Suggestion) -> Bool {
+  claim if has_true_weight(bench, plan) { result == is_full(bench, plan) }
+
   bench.mixture.target.accepts(plan.distance) and bench.mixture.short_mg_at(plan.weight_mg) == 0
 }
 
@@ -561,11 +592,21 @@ fn full_steps(
 
   var full = List<Suggestion>()
   for proposal in finder.proposals() {
+    invariant every each in full {
+      each.is_restart() == is_restart and is_option(bench, :full, each)
+    }
+
     Proposal { kept, counts } = proposal
     if not portions.fewest <= kept <= portions.most { continue }
     if not bench.kit.has(counts) or counts.all(count => count == 0) { continue }
     keep_mg: Int? = if is_restart { kept * portions.each_mg } else { none }
+    prove if keep_mg is some(mg) {
+      is_whole_spoonfuls(bench, mg) and 0 <= mg * 1_000 < bench.mixture.recipe.held.sum()
+    }
+
     suggestion = predict(bench, latest, keep_mg, counts)
+    prove fills_need(bench, suggestion) == is_full(bench, suggestion)
+    prove if is_full(bench, suggestion) { is_helpful(bench, latest, suggestion) }
     if fills_need(bench, suggestion) { full.push(suggestion) }
   }
 

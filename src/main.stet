@@ -9,8 +9,11 @@
 //   and comes at least as close, or the reverse. Or she's stuck, or has no alternative, when a
 //   worthwhile plan was found. Or she's shown a match that one of its own kind beats. The claims on
 //   `coach.advice` rule those out too.
-// - A reply misstates the advice, or suggests a step that would be refused. The claims in
-//   advice_view.stet rule those out.
+// - A student is shown a plan that would miss or leave her short when the coach has found one that
+//   would do neither, or is shown a third clean start. Claims on `coach.advice` rule those out.
+// - A reply misstates the advice or how short she'd be, or suggests a step that would be refused.
+//   The claims in advice_view.stet, and on a mixture's and a saved recipe's replies, rule those
+//   out.
 // - A student sets a palette or a target. `State.rules` refuses that, whichever route tries.
 // - Someone reads or changes another student's rows. The first claim below and those in access.stet
 //   rule out reading, and `State.rules` refuses a change.

@@ -89,6 +89,12 @@ pub fn Mixture.take_step(edit self, edit kit: Kit, keep_mg: Int?, counts: [DabCo
     @recipe.steps.size > 0 and @recipe.steps[..@recipe.steps.size - 1] == old @recipe.steps
   }
 
+  // It then weighs what was kept plus what was added.
+  claim if succeeds {
+    kept = if keep_mg is some(mg) { mg * 1_000 } else { (old @recipe).held.sum() }
+    @recipe.held.sum() == kept + (old kit).mg_of(counts) * 1_000
+  }
+
   // Each dab that leaves the kit is in the recipe, at its weight.
   claim if succeeds {
     @recipe.steps.size == old @recipe.steps.size + 1

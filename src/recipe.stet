@@ -97,6 +97,9 @@ pub fn Recipe.record(edit self, move: Move) {
     @held[paint] == (old self).portion(move.keep_mg)[paint] + move.dabs[paint].mg() * 1_000
   }
 
+  claim @held.sum()
+    == (old self).portion(move.keep_mg).sum() + move.dabs.sum(dabs => dabs.mg()) * 1_000
+
   kept = @portion(move.keep_mg)
   set_aside = List<Micrograms>.filled_by(kept.size, paint => @held[paint] - kept[paint])
   held = List<Micrograms>.filled_by(kept.size, paint => kept[paint] + move.dabs[paint].mg() * 1_000)
