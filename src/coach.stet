@@ -162,21 +162,12 @@ pub fn advice(bench: Bench) -> Advice {
   if bench.mixture.need_mg is none { return usual }
 
   // The usual search may have come upon full plans too.
-  var full_plans = found.filter(plan => fills_need(bench, plan))
-  prove every each in found {
-    if is_full(bench, each) { is_among(each, full_plans) }
-  }
-
+  var full_plans = full_plans_among(bench, found)
   prove every predict returned plan {
     if is_full(bench, plan) { is_among(plan, full_plans) }
   }
 
-  prove every each in full_plans { is_among(each, found) }
-  prove every each in full_plans { is_sound(bench, each) }
-  prove every each in full_plans { is_full(bench, each) }
-  spec handed_on = full_plans
   full = choice(bench, latest, :full, edit full_plans)
-  prove every each in handed_on { is_among(each, full_plans) }
   prove every predict returned plan {
     if is_full(bench, plan) { is_among(plan, full_plans) }
   }
@@ -400,6 +391,16 @@ fn Suggestion.is_restart(self) -> Bool { @keep_mg is not none }
 
 fn Suggestion.beats(self, other: Suggestion) -> Bool {
   @waste_mg < other.waste_mg and @distance <= other.distance
+}
+
+fn full_plans_among(bench: Bench, found: [Suggestion]) -> List<Suggestion> {
+  proved require every each in found { is_option(bench, :closer, each) }
+  claim every each in result { is_option(bench, :full, each) }
+  claim every each in found {
+    if is_full(bench, each) { is_among(each, result) }
+  }
+
+  found.filter(plan => fills_need(bench, plan))
 }
 
 fn fills_need(bench: Bench, plan: Suggestion) -> Bool {

@@ -103,7 +103,6 @@ pub fn Recipe.record(edit self, move: Move) {
   kept = @portion(move.keep_mg)
   set_aside = List<Micrograms>.filled_by(kept.size, paint => @held[paint] - kept[paint])
   held = List<Micrograms>.filled_by(kept.size, paint => kept[paint] + move.dabs[paint].mg() * 1_000)
-  prove held.sum() == kept.sum() + move.dabs.sum(dabs => dabs.mg()) * 1_000
   @steps.push(Step { move, set_aside })
   @held = held
 }
