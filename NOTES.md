@@ -44,7 +44,8 @@ None.
 - If the plan that those rules pick is beaten by one of the other kind, the winner is advised, and
   the beaten plan is shown as the alternative.
 - Before it advises a match, the coach looks again for plans of the other kind that waste a little
-  less. Such a plan displaces one that would match only by beating it.
+  less, or for full plans that beat it. Such a plan displaces one that would match only by beating
+  it.
 - A plan that wouldn't match is worth its paint only if it makes the least gain, and its gain is also
   worth its waste: one that wastes the mixture's own weight has to get 16% closer. With no plan to
   show, she's told that she's stuck.
