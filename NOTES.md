@@ -1,7 +1,13 @@
 # Notes
 
 ## Open questions about the spec
-None.
+- What should an undo do if she has put her kit again since the step? The ticket doesn't say. For
+  now, the dabs are added to her tubes as they are, so if she had already corrected a count by hand,
+  she has to correct it again. If one of the step's paints no longer has a tube, has dabs of another
+  weight, or would have more than 10,000, the undo is refused with 409 (`kit_changed`) until she puts
+  a kit that can take them. Anything else would lose paint or make some up, against rules 1 and 14.
+- Should she be able to undo a step once the mixture has matched? For now that's refused with 409
+  (`matched`), since rule 8 says that a saved recipe never changes.
 
 ## Rules that must always hold
 1. I'm only told to add whole dabs of paint that I have.
@@ -19,13 +25,16 @@ None.
    kind that wastes less and comes at least as close.
 7. I'm never told that I'm stuck when the coach has found a plan that would match, or one that makes
    the least gain and is worth its waste.
-8. What I've recorded is never lost or counted twice, and a saved recipe never changes.
+8. What I've recorded is never counted twice, or lost unless I take it back, and a saved recipe never
+   changes.
 9. Nobody else sees or changes my paints and mixtures, and only a teacher sets palettes and targets.
 10. If the coach has found a full plan, one that would match and leave me the amount that I need,
     every plan that I'm shown is full. Rules 5 and 6 then apply among the full plans. If it hasn't, I
     get the advice that I'd get with no amount.
 11. Whenever a plan or a match leaves me short, I'm told exactly how short.
-12. Once my mixture has had two clean starts, advised or not, I'm shown no other.
+12. Once my recipe has two clean starts, advised or not, I'm shown no other.
+13. Once I've taken a step back, my recipe is exactly as it was before that step, to the microgram.
+14. A step that I've taken back costs me no paint, and teaches the coach nothing about my paints.
 
 ## Other rules
 - Waste is the paint that a correction costs: the new paint that goes in, plus the paint that's set
@@ -37,7 +46,11 @@ None.
 - A teacher can't see a student's work.
 - A mixture begins with the student's own first dabs. Advice needs a measurement since the last step,
   even if that step only set paint aside.
-- She may record any step that her kit allows, whether or not it was suggested. A step can't be undone.
+- She may record any step that her kit allows, whether or not it was suggested.
+- She may take back her last step, and then the one before, but not her first dabs. A step that's
+  taken back doesn't count toward the 200 steps or the two clean starts.
+- An undo leaves the mixture with no measurement. One that she took before that step still counts
+  toward her strengths, until she replaces it by measuring again or takes back its step too.
 - Measuring again before the next step replaces the last measurement. A match is final.
 - Among plans that would match, one at the center of the tolerance is worth up to twice the waste of
   one at its edge. If carrying on and restarting waste the same, she carries on.
@@ -53,6 +66,8 @@ None.
   the ratios between her paints mean anything.
 - Strengths are learned for each student and palette, from her latest 60 measurements of two or more
   paints. Each paint keeps its latest three, however old.
+- When an undo forgets a measurement, the one that it had pushed out of those 60 counts again. The
+  last 200 that were pushed out are kept for that, until she deletes a mixture of that palette.
 - Putting a kit replaces its tubes and spoonful, and keeps its strengths.
 - Deleting a mixture deletes its recipe and forgets its measurements. Its paint isn't returned.
 - A palette can't be changed or removed, so a teacher publishes a new one. A mixture keeps its target
