@@ -1,5 +1,5 @@
 // The paints of one palette that a student has.
-import ./dabs { DabCount, Dabs }
+import ./dabs { DabCount, Dabs, max_dabs }
 import ./strengths { Strengths }
 
 pub type Spoonful = Int where 1 <= it <= 100_000, "must be from 1 to 100000"
@@ -38,6 +38,21 @@ pub fn Kit.use_up(edit self, counts: [DabCount]) {
   }
 
   for paint, count in counts { @tubes[paint].count -= count }
+}
+
+// Whether each of these dabs has a tube with room for it, whose dabs weigh the same. That can only
+// be false if the kit has been restocked since they left it.
+pub fn Kit.can_put_back(self, returned: [Dabs]) -> Bool {
+  returned.size == @tubes.size and every paint, back in returned {
+    back.count == 0
+      or (back.each_mg == @tubes[paint].each_mg and @tubes[paint].count + back.count <= max_dabs)
+  }
+}
+
+pub fn Kit.put_back(edit self, returned: [Dabs]) {
+  require @can_put_back(returned)
+
+  for paint, back in returned { @tubes[paint].count += back.count }
 }
 
 // What this many dabs of each paint are estimated to amount to, in milligrams of the teacher's.

@@ -17,7 +17,7 @@ pub type Need = Int where 1 <= it <= 1_000_000, "must be from 1 to 1000000"
 pub data Measurement is Json { color: Color, distance: Distance, measured_at: Moment }
 
 // It has its own copy of the target, which the teacher may withdraw. `measurement` is of the
-// mixture as it is now, so it's none after each step.
+// mixture as it is now, so it's none after each step or undo.
 pub type Mixture {
   pub readonly palette: Text,
   pub readonly target: Target,
@@ -160,6 +160,24 @@ pub spec fn allows_step(mixed: Mixture, kit: Kit, keep_mg: Int?, counts: [DabCou
     and mixed.recipe.steps.size < 200
     and counts.size == kit.tubes.size
     and every paint, count in counts { count <= kit.tubes[paint].count }
+}
+
+// Takes back the last step, and puts its dabs back in the student's kit.
+pub fn Mixture.undo(edit self, edit kit: Kit) {
+  @check_unfinished()
+  if @recipe.steps.size <= 1 {
+    fail error.conflict("your first dabs can't be taken back", code: "nothing_to_undo")
+  }
+
+  if not kit.can_put_back(@recipe.steps[@recipe.steps.size - 1].move.dabs) {
+    fail error.conflict(
+      "this step's dabs need tubes with the same dab_mg and room for them, so put your kit first",
+      code: "kit_changed",
+    )
+  }
+
+  kit.put_back(@recipe.take_back().dabs)
+  @measurement = none
 }
 
 // Records the mixture's color. Measuring again before the next step corrects the last measurement.

@@ -1,4 +1,5 @@
-import ./samples { full_kit, mixture_of }
+import ./dabs { Dabs }
+import ./samples { flesh, full_kit, mixture_of }
 
 test "the last dab can be used, and no more" {
   var kit = full_kit(), mixed = mixture_of([10, 0, 0, 0])
@@ -23,4 +24,48 @@ test "a match takes a measurement within the tolerance, and ends the mixture" {
 
   expect mixed.take_step(edit kit, none, [1, 0, 0, 0]) fails error.Error { status: 409, .. }
   expect mixed.measure([0.0, 0.0, 0.0], Moment.epoch()) fails error.Error { status: 409, .. }
+}
+
+test "an undo restores the recipe and the kit, and leaves no measurement" {
+  var kit = full_kit(), mixed = mixture_of([10, 4, 1, 0])
+  mixed.measure([0.5, 0.5, 0.5], Moment.epoch())
+  mixed.take_step(edit kit, each(none, some(0), some(777)), [3, 0, 70, 0])
+  if each(false, true) { mixed.measure([0.2, 0.2, 0.5], Moment.epoch()) }
+  mixed.undo(edit kit)
+  expect mixed == mixture_of([10, 4, 1, 0]) and kit == full_kit()
+  expect mixed.undo(edit kit) fails error.Error { status: 409, .. }
+}
+
+test "a step that's taken back doesn't count toward the 200" {
+  var kit = full_kit(), mixed = mixture_of([10, 0, 0, 0])
+  for _ in 1..200 { mixed.take_step(edit kit, none, [1, 0, 0, 0]) }
+  mixed.undo(edit kit)
+  mixed.take_step(edit kit, none, [0, 1, 0, 0])
+  expect mixed.recipe.steps.size == 200
+}
+
+test "a step can't be taken out of a saved recipe" {
+  var kit = full_kit(), mixed = mixture_of([10, 4, 0, 0])
+  mixed.take_step(edit kit, none, [0, 0, 2, 0])
+  mixed.measure(flesh().color, Moment.epoch())
+  expect mixed.undo(edit kit) fails error.Error { status: 409, .. }
+}
+
+test "after a restock, dabs only go back in a tube that has their weight and room for them" {
+  var kit = full_kit(), mixed = mixture_of([10, 4, 0, 0])
+  mixed.take_step(edit kit, none, [1, 0, 70, 0])
+  for red in [Dabs {}, Dabs { count: 5, each_mg: 51 }, Dabs { count: 9_931, each_mg: 50 }] {
+    kit.tubes[2] = red
+    before = (mixed, kit)
+    expect mixed.undo(edit kit) fails error.Error { status: 409, .. }
+    expect (mixed, kit) == before
+  }
+
+  // The tubes that the step didn't use may have changed in any way.
+  kit.tubes[1] = Dabs {}
+  kit.tubes[2].count = 9_930
+  kit.tubes[3].each_mg = 7
+  mixed.undo(edit kit)
+  expect kit.tubes.map(tube => (tube.count, tube.each_mg))
+    == [(500, 200), (0, 0), (10_000, 50), (500, 7)]
 }

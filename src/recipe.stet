@@ -106,3 +106,16 @@ pub fn Recipe.record(edit self, move: Move) {
   @steps.push(Step { move, set_aside })
   @held = held
 }
+
+// Removes the last step, and returns its move. Its dabs leave the mixture, and what it set aside is
+// in the mixture again.
+pub fn Recipe.take_back(edit self) -> Move {
+  require @steps.size > 0
+
+  Step { move, set_aside } = @steps.remove(@steps.size - 1)
+  @held = List<Micrograms>.filled_by(@held.size, paint => {
+    @held[paint] - move.dabs[paint].mg() * 1_000 + set_aside[paint]
+  })
+
+  move
+}

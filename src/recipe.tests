@@ -35,6 +35,8 @@ test "the heaviest mixture can be divided" {
   for _ in 0..200 { recipe.record(Move { dabs: dabs_of([10_000; 16], 10_000) }) }
   recipe.record(Move { keep_mg: 319_999_999_999, dabs: dabs_of([0; 16], 0) })
   expect recipe.weight() == 319_999_999_999_000
+  _ = recipe.take_back()
+  expect recipe.weight() == 320_000_000_000_000
 }
 
 data Attempt { keep_mg: u16, counts: [DabCount; 3], each_mg: DabWeight }
@@ -53,5 +55,20 @@ test "the weights agree with a kitchen scale" (attempts: List<Attempt>) {
     recipe.record(move)
     expect recipe.weight() == in_bowl_mg * 1_000
     expect recipe.steps.sum(step => step.set_aside.sum()) == set_aside_mg * 1_000
+  }
+}
+
+test "taking steps back gives each earlier recipe, to the microgram" (attempts: List<Attempt>) {
+  var recipe = Recipe(3), earlier = List<(Recipe, Move)>()
+  for attempt in attempts {
+    var move = Move { dabs: dabs_of(attempt.counts, attempt.each_mg) }
+    if recipe.can_keep(attempt.keep_mg) { move.keep_mg = attempt.keep_mg }
+    earlier.push((recipe, move))
+    recipe.record(move)
+  }
+
+  for (was, move) in reverse earlier {
+    expect recipe.take_back() == move
+    expect recipe == was
   }
 }
