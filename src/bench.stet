@@ -32,6 +32,13 @@ pub spec fn Bench.ends_with_step(self, keep_mg: Int?, add: Map<Text, DabCount>) 
     }
 }
 
+// Takes back the last step, and forgets what a measurement since then taught about her paints.
+pub fn Bench.undo(edit self) {
+  step = @mixture.recipe.steps.size
+  @mixture.undo(edit @kit)
+  @kit.strengths.forget_step(@palette, @id, step)
+}
+
 // What the mixture would weigh after this step, in micrograms.
 pub spec fn Bench.weight_after(self, keep_mg: Int?, counts: [DabCount]) -> Int {
   kept = if keep_mg is some(mg) { mg * 1_000 } else { @mixture.recipe.held.sum() }

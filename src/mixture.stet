@@ -3,7 +3,7 @@ import error
 import json { Json }
 import server/store
 import ./color { Color, Distance }
-import ./dabs { DabCount }
+import ./dabs { DabCount, Dabs }
 import ./kit { Kit }
 import ./recipe { Move, Recipe, Step }
 import ./target { Target }
@@ -178,6 +178,15 @@ pub fn Mixture.undo(edit self, edit kit: Kit) {
 
   kit.put_back(@recipe.take_back().dabs)
   @measurement = none
+}
+
+// Each tube has gained exactly these dabs, and any that it gained weigh what its own do.
+pub fn gives_back(returned: [Dabs], was: Kit, now: Kit) -> Bool {
+  now.tubes.size == was.tubes.size == returned.size and every paint, tube in was.tubes {
+    now.tubes[paint].count == tube.count + returned[paint].count
+      and now.tubes[paint].each_mg == tube.each_mg
+      and (returned[paint].count == 0 or returned[paint].each_mg == tube.each_mg)
+  }
 }
 
 // Records the mixture's color. Measuring again before the next step corrects the last measurement.

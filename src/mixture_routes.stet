@@ -1,5 +1,5 @@
 // A student starts a mixture, and records each step that she takes and each color that she
-// measures.
+// measures. She may take back a step that she mistyped.
 import error
 import json { Json }
 import server/http { Created, Reply, Request, Response, SignedIn }
@@ -26,6 +26,7 @@ pub fn add_routes(edit router: http.Router<Text>) {
   // These estimate strengths or search for dabs, which takes a while with the largest palette.
   router.with(http.Options { cpu: 1s }, group => {
     group.write("POST /mixtures/:id/measurements", measure)
+    group.write("POST /mixtures/:id/undo", undo)
     group.read("GET /mixtures/:id/advice", show_advice)
     group.write("DELETE /mixtures/:id", delete_mixture)
   })
@@ -123,6 +124,19 @@ fn record_step(edit state: State, viewer: Viewer, id: Str, step: NamedStep) -> B
 
   var bench = open_bench(state, viewer, id)
   bench.take_step(step)
+  save(edit state, viewer, bench)
+  bench
+}
+
+fn undo(caller: SignedIn<Text>, request: Request, id: Str) -> Response {
+  database.write(request, caller, (state, tx) => {
+    http.json_of(200, view(record_undo(edit state, access.writer_for(tx), id)))
+  })
+}
+
+fn record_undo(edit state: State, viewer: Viewer, id: Str) -> Bench {
+  var bench = open_bench(state, viewer, id)
+  bench.undo()
   save(edit state, viewer, bench)
   bench
 }

@@ -4,7 +4,7 @@ import server/saved_state { Tx }
 import server/store
 import ./access { Viewer }
 import ./kit { Kit }
-import ./mixture { accounts_for, Mixture }
+import ./mixture { accounts_for, gives_back, Mixture }
 import ./palette { Palette }
 import ./target { Target }
 
@@ -49,14 +49,17 @@ fn is_saved_recipe(row: Mixture?) -> Bool {
     and latest.distance <= mixed.target.tolerance
 }
 
+// It may gain steps, or lose its last one unless that's also its first.
 fn keeps_its_past(old_row: Mixture?, new_row: Mixture?) -> Bool {
   (some(was), some(now)) = (old_row, new_row) else return true
-  earlier = was.recipe.steps
+  (earlier, later) = (was.recipe.steps, now.recipe.steps)
+  is_undo = later.size > 0 and later.size == earlier.size - 1
+  kept = if is_undo { later.size } else { earlier.size }
   now.palette == was.palette
     and now.target == was.target
     and now.need_mg == was.need_mg
-    and now.recipe.steps.size >= earlier.size
-    and now.recipe.steps[..earlier.size] == earlier
+    and later.size >= kept
+    and later[..kept] == earlier[..kept]
 }
 
 fn step_count(row: Mixture?) -> Size { row?.recipe.steps.size else 0 }
@@ -94,12 +97,12 @@ pub State is saved_state.Stored {
     kept_recipes_stay = tx.keeps_rule("a saved recipe never changes", recipes_stay)
     proved require kept_recipes_stay
 
-    only_grows = mixtures.all_changes(before.mixtures, (_, was, now) => {
+    past_stays = mixtures.all_changes(before.mixtures, (_, was, now) => {
       keeps_its_past(opened(viewer, was), opened(viewer, now))
     })
 
-    kept_only_grows = tx.keeps_rule("a mixture keeps its target, amount and steps", only_grows)
-    proved require kept_only_grows
+    kept_past_stays = tx.keeps_rule("a mixture keeps its target, amount and steps", past_stays)
+    proved require kept_past_stays
 
     // Only one mixture gains steps at a time, so two can't both account for the same dabs.
     dabs_move = mixtures.all_changes(before.mixtures, (key, was, now) => {
@@ -117,6 +120,20 @@ pub State is saved_state.Stored {
 
     kept_dabs_move = tx.keeps_rule("the dabs that enter a recipe leave her kit", dabs_move)
     proved require kept_dabs_move
+
+    // A mixture that loses a step is the only one that changes, for the same reason.
+    dabs_return = mixtures.all_changes(before.mixtures, (key, was, now) => {
+      (some(mixed), some(undone)) = (opened(viewer, was), opened(viewer, now)) else return true
+      left = undone.recipe.steps.size
+      if mixed.recipe.steps.size <= left { return true }
+      kit_before = access.kit(before, viewer, mixed.palette) else return false
+      kit_after = access.kit(after, viewer, mixed.palette) else return false
+      gives_back(mixed.recipe.steps[left].move.dabs, kit_before, kit_after)
+        and mixtures.all_changes(before.mixtures, (other, _, _) => other == key)
+    })
+
+    kept_dabs_return = tx.keeps_rule("the dabs that leave a recipe go back in her kit", dabs_return)
+    proved require kept_dabs_return
 
     tx.guard_rule(
       "a student has at most 1,000 mixtures",

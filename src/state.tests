@@ -97,7 +97,7 @@ test "a mixture keeps its target, amount and steps" {
   var before = atelier()
   before.put_first(two_steps("zorn", flesh(), none, [0, 0, 1, 0]))
   for other in [
-    mixture_of([1, 0, 0, 0]),
+    mixture_of([2, 0, 0, 0]),
     two_steps("zorn", flesh(), none, [0, 0, 2, 0]),
     two_steps("zorn", flesh(), 100, [0, 0, 1, 0]),
     two_steps("zorn", Target { ..flesh(), tolerance: 20 }, none, [0, 0, 1, 0]),
@@ -106,6 +106,16 @@ test "a mixture keeps its target, amount and steps" {
     expect rule_broken(before, "ann", state => state.put_first(other))
       == "a mixture keeps its target, amount and steps"
   }
+}
+
+test "a mixture loses only one step at a time" {
+  var kit = full_kit(), before = atelier(), mixed = two_steps("zorn", flesh(), 100, [0, 0, 0, 0])
+  mixed.take_step(edit kit, 50, [0, 0, 0, 0])
+  before.put_first(mixed)
+  one_back = two_steps("zorn", flesh(), 100, [0, 0, 0, 0])
+  expect rule_broken(before, "ann", state => state.put_first(one_back)) is none
+  expect rule_broken(before, "ann", state => state.put_first(mixture_of([1, 0, 0, 0])))
+    == "a mixture keeps its target, amount and steps"
 }
 
 fn needing(need_mg: mixture.Need?) -> Mixture {
@@ -182,6 +192,40 @@ test "a new mixture's dabs leave her kit too, and can't be in two mixtures" {
 
 fn breaks_dabs_rule(before: State, make_edit: fn(edit State)) -> Bool {
   rule_broken(before, "ann", make_edit) == "the dabs that enter a recipe leave her kit"
+}
+
+test "the dabs that leave a recipe go back in her kit" {
+  rule = "the dabs that leave a recipe go back in her kit"
+  stepped = two_steps("zorn", flesh(), none, [0, 0, 2, 0])
+  var before = atelier()
+  before.put_first(stepped)
+  before.mixtures.put(("ann", "second"), Private("ann", stepped))
+  before.put_kit(kit_without([0, 0, 2, 0]))
+  expect rule_broken(before, "ann", state => state.undo_first(full_kit())) is none
+
+  var heavier = full_kit(), extra = full_kit()
+  heavier.tubes[2].each_mg = 51
+  extra.tubes[0].count += 1
+  for wrong in [kit_without([0, 0, 2, 0]), kit_without([0, 0, 1, 0]), extra, heavier] {
+    expect rule_broken(before, "ann", state => state.undo_first(wrong)) == rule
+  }
+
+  // Two mixtures lose two dabs each, and only two go back.
+  expect rule == rule_broken(before, "ann", state => {
+    state.undo_first(full_kit())
+    state.mixtures.put(("ann", "second"), Private("ann", mixture_of([1, 0, 0, 0])))
+  })
+
+  // The recipe had dabs of 50 mg, but hers are now heavier.
+  var restocked = copy heavier
+  restocked.tubes[2].count -= 2
+  before.put_kit(restocked)
+  expect rule_broken(before, "ann", state => state.undo_first(heavier)) == rule
+}
+
+fn State.undo_first(edit self, take kit: Kit) {
+  @put_first(mixture_of([1, 0, 0, 0]))
+  @put_kit(kit)
 }
 
 fn State.start_another(edit self, id: Str) {

@@ -56,6 +56,12 @@ pub fn Strengths.forget(edit self, palette: Palette, mixture: Str) {
   @factors = estimate(palette, @readings)
 }
 
+// Forgets the reading that was taken after this many steps of a mixture, if there is one.
+pub fn Strengths.forget_step(edit self, palette: Palette, mixture: Str, step: Int) {
+  @readings.retain(known => known.mixture != mixture or known.step != step)
+  @factors = estimate(palette, @readings)
+}
+
 // A paint that's seldom used keeps its latest few readings, however old they are.
 fn oldest_spare(readings: [Reading]) -> Size {
   for at, reading in readings {
