@@ -21,6 +21,7 @@ data TubeView is Json { dabs: Int, dab_mg: Int, strength: F64, measurements: Int
 data KitView is Json { palette: Text, spoonful_mg: Int, tubes: Map<Text, TubeView> }
 
 fn kit_view(palette_id: Str, palette: Palette, kit: Kit) -> KitView {
+  evidence = kit.strengths.evidence()
   tubes = palette.by_name(paint => {
     tube = kit.tubes[paint]
     if tube.each_mg == 0 { return none }
@@ -28,7 +29,7 @@ fn kit_view(palette_id: Str, palette: Palette, kit: Kit) -> KitView {
       dabs: tube.count,
       dab_mg: tube.each_mg,
       strength: kit.strengths.factors[paint].round_to(3),
-      measurements: kit.strengths.evidence_for(paint),
+      measurements: evidence[paint],
     }
   })
 

@@ -5,6 +5,7 @@
 import server/store
 import ./color { Color, lightness }
 import ./least_squares { Bounds, sum_of_squares }
+import ./mixture { max_steps }
 import ./optics { Blend }
 import ./palette { max_paints, Palette }
 import ./recipe { Micrograms }
@@ -12,6 +13,10 @@ import ./recipe { Micrograms }
 const max_readings = 60
 const readings_kept_per_paint = 3
 claim max_paints * readings_kept_per_paint < max_readings
+
+// Readings that newer ones have pushed out are kept, since they count again if those are taken
+// back. There's room to take back every step of a mixture.
+const max_stored = max_readings + max_steps
 
 // No paint is taken to be more than this many times stronger or weaker than the teacher's.
 const max_factor = 20.0
@@ -23,7 +28,8 @@ const measurement_error = 0.5
 // The color that was measured after this many steps of a mixture, and the paints that it held.
 pub data Reading { mixture: Text, step: Int, held: List<Micrograms>, color: Color }
 
-// `readings` has the oldest first, and `factors` has a strength for each of the palette's paints.
+// `readings` has the oldest first, including some that are no longer `counted`. `factors` has a
+// strength for each of the palette's paints.
 pub type Strengths { readings: List<Reading>, pub readonly factors: List<F64> }
 pub Strengths is store.Row
 
@@ -31,9 +37,10 @@ pub fn Strengths.new(paint_count: Size) -> Strengths {
   Strengths { readings: [], factors: List.filled(paint_count, 1.0) }
 }
 
-// How many measurements the estimate for this paint rests on.
-pub fn Strengths.evidence_for(self, paint: Size) -> Int {
-  @readings.count(reading => reading.held[paint] > 0)
+// How many measurements the estimate for each paint rests on.
+pub fn Strengths.evidence(self) -> List<Int> {
+  readings = counted(@readings)
+  List.filled_by(@factors.size, paint => readings.count(reading => reading.held[paint] > 0))
 }
 
 // What these weights of her paints amount to in the teacher's.
@@ -47,19 +54,36 @@ pub fn Strengths.learn(edit self, palette: Palette, reading: Reading) {
   if reading.held.count(amount => amount > 0) < 2 { return }
   @readings.retain(known => known.mixture != reading.mixture or known.step != reading.step)
   @readings.push(reading)
-  if @readings.size > max_readings { @readings.remove(oldest_spare(@readings)) }
-  @factors = estimate(palette, @readings)
+
+  // The first reading to have been pushed out is dropped, which leaves the same ones counted.
+  if @readings.size > max_stored {
+    @readings.remove(oldest_spare(@readings[..max_readings + 1]))
+  }
+
+  @factors = estimate(palette, counted(@readings))
 }
 
+// Unlike after an undo, no older reading takes the place of those that are forgotten.
 pub fn Strengths.forget(edit self, palette: Palette, mixture: Str) {
-  @readings.retain(known => known.mixture != mixture)
+  @readings = counted(@readings).filter(known => known.mixture != mixture)
   @factors = estimate(palette, @readings)
 }
 
 // Forgets the reading that was taken after this many steps of a mixture, if there is one.
 pub fn Strengths.forget_step(edit self, palette: Palette, mixture: Str, step: Int) {
   @readings.retain(known => known.mixture != mixture or known.step != step)
-  @factors = estimate(palette, @readings)
+  @factors = estimate(palette, counted(@readings))
+}
+
+// The readings that the estimate rests on. Once there are enough, each new one pushes out another.
+fn counted(readings: [Reading]) -> List<Reading> {
+  var latest = List<Reading>()
+  for reading in readings {
+    latest.push(reading)
+    if latest.size > max_readings { latest.remove(oldest_spare(latest)) }
+  }
+
+  latest
 }
 
 // A paint that's seldom used keeps its latest few readings, however old they are.

@@ -48,7 +48,7 @@ test "a paint that's only been seen alone, or not at all, is taken to be the tea
   var strengths = Strengths(4)
   strengths.learn(zorn(), reading_of(1, [0, 0, 5, 0], [1.0, 2.0, 2.0, 2.0]))
   strengths.learn(zorn(), reading_of(2, [9, 2, 0, 0], [1.0, 2.0, 2.0, 2.0]))
-  expect strengths.factors[2..] == [1.0, 1.0] and strengths.evidence_for(2) == 0
+  expect strengths.factors[2..] == [1.0, 1.0] and strengths.evidence()[2] == 0
 }
 
 test "old readings make room for new ones, but a seldom used paint isn't forgotten" {
@@ -58,7 +58,57 @@ test "old readings make room for new ones, but a seldom used paint isn't forgott
     strengths.learn(zorn(), reading_of(step, [step, 9, 0, 0], truth))
   }
 
-  expect strengths.readings.size == 60 and strengths.agrees_with(truth, within: 0.03)
+  expect counted(strengths.readings).size == 60 and strengths.agrees_with(truth, within: 0.03)
+}
+
+// Strengths after this many more readings, none of which has red or black.
+fn long_used(count: Int) -> Strengths {
+  var strengths = learned([1.0, 0.6, 1.8, 1.3])
+  for step in 10..10 + count {
+    strengths.learn(zorn(), reading_of(step, [step, 9, 0, 0], [1.0, 0.7, 1.0, 1.0]))
+  }
+
+  strengths
+}
+
+fn mistyped(step: Int) -> Reading {
+  Reading { ..reading_of(step, [9, 2, 7, 1], [1.0, 1.0, 0.1, 1.0]), mixture: "mistyped" }
+}
+
+test "a reading that's taken back leaves no trace, even if it had pushed out another" {
+  before = long_used(each(0, 54, 55, 56, 255, 300))
+  var strengths = copy before
+  for step in 2..5 { strengths.learn(zorn(), mistyped(step)) }
+  expect strengths.factors != before.factors and strengths.readings.size <= 260
+
+  for step in reverse 2..5 { strengths.forget_step(zorn(), "mistyped", step) }
+  expect counted(strengths.readings) == counted(before.readings)
+  expect strengths.factors == before.factors and strengths.evidence() == before.evidence()
+}
+
+test "nor does it leave one if another mixture has been measured since" {
+  var careful = long_used(60), careless = copy careful
+  careless.learn(zorn(), mistyped(2))
+  later = reading_of(2, [9, 2, 0, 0], [1.0, 0.5, 1.0, 1.0])
+  careful.learn(zorn(), later)
+  careless.learn(zorn(), later)
+  careless.forget_step(zorn(), "mistyped", 2)
+  expect careless == careful
+}
+
+test "every step of the longest mixture can be taken back without a trace" {
+  before = long_used(60)
+  var strengths = copy before
+  for step in 2..=200 { strengths.learn(zorn(), mistyped(step)) }
+  for step in reverse 2..=200 { strengths.forget_step(zorn(), "mistyped", step) }
+  expect counted(strengths.readings) == counted(before.readings)
+}
+
+test "deleting a mixture doesn't bring back the readings that it pushed out" {
+  var strengths = long_used(60)
+  for step in 2..5 { strengths.learn(zorn(), mistyped(step)) }
+  strengths.forget(zorn(), "mistyped")
+  expect strengths.evidence()[0] == 57
 }
 
 test "any measurements give strengths in range" (swatches: [([u8; 4], [color.Reflectance; 3]); 3]) {
