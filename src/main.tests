@@ -695,6 +695,53 @@ test "an undo is refused while her tubes can't take the dabs, and once she has a
   })
 }
 
+test "undos that race each take back a different step" with scenarios {
+  with_server(() => {
+    ann = sign_up("ann")
+    lesson = first_lesson(ann, flesh().color)
+    mixture = lesson.take_three_steps(ann)
+    statuses = simulate(only: [], () => tasks.map_index(3, _ => undo(ann, mixture).status()))
+    expect statuses.sorted() == [200, 200, 409] and lesson.dabs_left(ann) == [160, 84, 100]
+  })
+}
+
+test "when a match and an undo race, the recipe is the one that was confirmed" with scenarios {
+  with_server(() => {
+    ann = sign_up("ann")
+    lesson = first_lesson(ann, flesh().color)
+    mixture = lesson.mistype_red(ann)
+    replies = simulate(only: [], () => {
+      tasks.map_index(2, i => {
+        if i == 0 { measure(ann, mixture, flesh().color) } else { undo(ann, mixture) }
+      })
+    })
+
+    saved = ann.get(mixture.replace("mixtures", "recipes"))
+    expect saved.json_at("recipe") == replies[0].json_at("recipe")
+    outcome = (replies[1].status(), saved.int_at("recipe.steps.size"), lesson.dabs_left(ann)[2])
+    expect outcome is (200, 1, 100) | (409, 2, 30)
+  })
+}
+
+test "whatever fails, an undo is kept once it's acknowledged, and a retry doesn't take back more"
+    with scenarios {
+  set_time_limit(120s)
+  with_server(() => {
+    (lesson, ann) = (set_lesson(log_in("teacher")), sign_up("ann"))
+    mixture = lesson.begin(ann, `{"white":10}`)
+    for key in 0..3 { _ = add_red(ann, mixture, key) }
+    senders = ["first", "second"].map(key => ann.with_header("idempotency-key", key))
+    replies = simulate(() => tasks.map_index(2, i => undo(senders[i], mixture)))
+    undone = 4 - ann.get(mixture).int_at("recipe.steps.size")
+    expect undone >= replies.count(reply => reply.end is :status(200))
+    expect ann.get(lesson.kit()).int_at("tubes.red.dabs") == 497 + undone
+
+    for sender in senders { expect undo(sender, mixture).status() == 200 }
+    expect ann.get(mixture).int_at("recipe.steps.size") == 2
+    expect ann.get(lesson.kit()).int_at("tubes.red.dabs") == 499
+  })
+}
+
 // Ann has a kit for each of two palettes, and Bo has one for the first.
 type Desk = ann | anns_other | bo
 type Few = Int where 0 <= it <= 4
@@ -706,6 +753,7 @@ type Action =
   | restock(desk: Desk, dabs: Few, is_heavy: Bool)
   | begin(desk: Desk, reds: Few)
   | step(pick: Pick, keep_tens: Few?, reds: Few)
+  | undo(pick: Pick)
   | measure(pick: Pick, is_match: Bool)
   | delete(pick: Pick)
   | forget_strengths(desk: Desk)
@@ -713,10 +761,14 @@ type Action =
 
 type Actions = List<Action> where it.size <= 20
 
+// A step that she may take back, and what the mixture weighed before it.
+data ModelStep { reds: Int, dab_mg: Int, before_mg: Int }
+
 // `added` has each step's `add`, as it's sent.
 data ModelMixture {
   id: Text,
   added: List<Text> = [],
+  later_steps: List<ModelStep> = [],
   in_bowl_mg: Int = 0,
   is_measured: Bool = false,
   is_matched: Bool = false,
@@ -766,8 +818,23 @@ fn ModelDesk.step(edit self, at: Size, keep_mg: Int?, reds: Int) {
   lacks_a_dab = reds == 0 and (keep_mg is none or keep_mg == 0)
   expect status == if is_impossible { 409 } else if lacks_a_dab { 400 } else { 201 }
   if status != 201 { return }
+  @mixtures[at].later_steps.push(ModelStep { reds, dab_mg: @dab_mg, before_mg: mixed.in_bowl_mg })
   if keep_mg is some(mg) { @mixtures[at].in_bowl_mg = mg }
   @add_reds(at, reds)
+}
+
+fn ModelDesk.undo(edit self, at: Size) {
+  edit mixed = @mixtures[at]
+  is_possible = not mixed.is_matched
+    and mixed.later_steps.last() is some(last)
+    and (last.reds == 0 or last.dab_mg == @dab_mg)
+  expect undo(@student, "/mixtures/{mixed.id}").status() == if is_possible { 200 } else { 409 }
+  if not is_possible { return }
+  step = mixed.later_steps.remove(mixed.later_steps.size - 1)
+  _ = mixed.added.pop()
+  @dabs += step.reds
+  mixed.in_bowl_mg = step.before_mg
+  mixed.is_measured = false
 }
 
 fn ModelDesk.measure(edit self, at: Size, is_match: Bool) {
@@ -823,6 +890,7 @@ test "the server agrees with a plain account of each kit and mixture" (actions: 
         :step(pick, keep_tens, reds) => if pick.position(desks) is some(at) {
           desks[Int(pick.desk)].step(at, keep_tens.map(tens => 10 * tens), reds)
         }
+        :undo(pick) => if pick.position(desks) is some(at) { desks[Int(pick.desk)].undo(at) }
         :measure(pick, is_match) => if pick.position(desks) is some(at) {
           desks[Int(pick.desk)].measure(at, is_match)
         }
