@@ -108,6 +108,31 @@ def fill_a_mixture(teacher, student, palette, rng, **amount):
     return call(student, "GET", path)
 
 
+def fill_her_measurements(teacher, student, palette):
+    """Measures as many mixtures as her kit keeps. Each one matches, so there's no slow search."""
+    ones = {paint["name"]: 1 for paint in palette["paints"]}
+    color = real_color(palette, ones, ones)
+    target = call(teacher, "POST", f"/palettes/{palette['id']}/targets", {"name": "even", "color": color})
+    tubes = dict.fromkeys(ones, {"dabs": 10_000, "dab_mg": 50})
+    call(student, "PUT", f"/kits/{palette['id']}", {"spoonful_mg": 1_000, "tubes": tubes})
+    for _ in range(260):
+        mixture = call(student, "POST", "/mixtures", {"palette": palette["id"], "target": target["id"], "add": ones})
+        assert call(student, "POST", f"/mixtures/{mixture['id']}/measurements", {"color": color})["is_matched"]
+
+
+def take_back_steps(student, palette, longest, rng):
+    """Takes back the longest mixture's last steps, measuring it before each undo."""
+    kit, path = f"/kits/{palette['id']}", f"/mixtures/{longest['id']}"
+    steps = longest["recipe"]["steps"]
+    for left in range(199, 195, -1):
+        tubes = {name: {"dabs": 0, "dab_mg": dabs["dab_mg"]} for name, dabs in steps[left]["add"].items()}
+        call(student, "PUT", kit, {"spoonful_mg": 100_000, "tubes": tubes})
+        call(student, "POST", f"{path}/measurements", {"color": [rng.random() for _ in range(BANDS)]})
+        assert call(student, "POST", f"{path}/undo")["recipe"]["steps"] == steps[:left]
+        for name, tube in call(student, "GET", kit)["tubes"].items():
+            assert tube["dabs"] == steps[left]["add"][name]["dabs"] and tube["measurements"] == 60
+
+
 def measure_with_tiny_coefficients(teacher, student, rng, **amount):
     """Each paint only absorbs or only scatters in each band, and has 5e-324 in place of 0."""
     palette = largest_palette()
@@ -169,6 +194,8 @@ try:
     assert call(ann, "GET", "/palettes")["items"] == [palette]
     assert [call(ann, "GET", f"/recipes/{recipe['id']}") for recipe in recipes] == recipes
     assert call(ann, "GET", f"/mixtures/{longest['id']}") == longest
+    fill_her_measurements(teacher, ann, palette)
+    take_back_steps(ann, palette, longest, rng)
     call(ann, "DELETE", f"/mixtures/{longest['id']}")
     for seed in range(8):
         measure_with_tiny_coefficients(teacher, ann, random.Random(seed))
