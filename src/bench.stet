@@ -34,9 +34,23 @@ pub spec fn Bench.ends_with_step(self, keep_mg: Int?, add: Map<Text, DabCount>) 
 
 // Takes back the last step, and forgets what a measurement since then taught about her paints.
 pub fn Bench.undo(edit self) {
+  claim succeeds == mixture.allows_undo(old @mixture, old @kit)
+  claim if succeeds { @undoes(old @mixture, old @kit) }
+
   step = @mixture.recipe.steps.size
   @mixture.undo(edit @kit)
   @kit.strengths.forget_step(@palette, @id, step)
+}
+
+// The mixture has lost its last step and its measurement. The kit has that step's dabs back, and
+// has forgotten the reading that was taken after it.
+pub spec fn Bench.undoes(self, was: Mixture, stocked: Kit) -> Bool {
+  steps = was.recipe.steps
+  steps.last() is some(step)
+    and @mixture.recipe.steps == steps[..steps.size - 1]
+    and @mixture.measurement is none
+    and mixture.gives_back(step.move.dabs, stocked, @kit)
+    and @kit.strengths.forgets(stocked.strengths, @palette, @id, steps.size)
 }
 
 // What the mixture would weigh after this step, in micrograms.

@@ -51,6 +51,11 @@ pub fn Kit.can_put_back(self, returned: [Dabs]) -> Bool {
 
 pub fn Kit.put_back(edit self, returned: [Dabs]) {
   require @can_put_back(returned)
+  claim @tubes.size == returned.size
+  claim every paint in 0..returned.size {
+    @tubes[paint].count == (old @tubes)[paint].count + returned[paint].count
+      and @tubes[paint].each_mg == (old @tubes)[paint].each_mg
+  }
 
   for paint, back in returned { @tubes[paint].count += back.count }
 }

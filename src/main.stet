@@ -20,8 +20,13 @@
 // - Paint goes missing from a recipe. The claims on `Recipe` and `Mixture.take_step` rule that out.
 // - A step is saved without its kit, or the reverse. `State.rules` refuses the first, and the
 //   second claim below rules out the other. Only tests stop a route from editing `tubes` itself.
+// - An undo leaves a trace in her recipe, costs her paint, or leaves the step's measurement in her
+//   strengths. The claims on `undo_reverses_step` and `record_undo` rule those out. `State.rules`
+//   refuses to drop a step unless its dabs go back, and the third claim below rules out the
+//   reverse.
 // - A match is confirmed without a measurement. The claims on `Mixture` rule that out.
-// - A saved recipe changes, or a mixture's amount or earlier steps do. `State.rules` refuses those.
+// - A saved recipe changes, or a mixture's amount does, or its steps do other than by adding to
+//   them or taking back the last. `State.rules` refuses those.
 
 import cores
 import settings
@@ -47,6 +52,9 @@ claim never uses private_rows.read_as except [access.viewer_for, access.writer_f
 
 // Dabs only leave a kit for a step in the two functions that are proved to save that step.
 claim never uses kit.Kit.use_up except [mixture_routes.record_start, mixture_routes.record_step]
+
+// They only go back in the one that's proved to save the recipe without them.
+claim never uses kit.Kit.put_back except [mixture_routes.record_undo]
 
 fn add_routes(edit router: http.Router<Text>) {
   accounts.add_routes(edit router)

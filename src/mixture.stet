@@ -164,6 +164,16 @@ pub spec fn allows_step(mixed: Mixture, kit: Kit, keep_mg: Int?, counts: [DabCou
 
 // Takes back the last step, and puts its dabs back in the student's kit.
 pub fn Mixture.undo(edit self, edit kit: Kit) {
+  claim succeeds == allows_undo(old self, old kit)
+  claim if fails { identical(self, old self) and identical(kit, old kit) }
+
+  claim @palette == old @palette and @target == old @target and @need_mg == old @need_mg
+  claim if succeeds {
+    @measurement is none
+      and @recipe.steps == (old @recipe.steps)[..old @recipe.steps.size - 1]
+      and gives_back((old @recipe.steps)[@recipe.steps.size].move.dabs, old kit, kit)
+  }
+
   @check_unfinished()
   if @recipe.steps.size <= 1 {
     fail error.conflict("your first dabs can't be taken back", code: "nothing_to_undo")
@@ -180,6 +190,18 @@ pub fn Mixture.undo(edit self, edit kit: Kit) {
   @measurement = none
 }
 
+pub spec fn allows_undo(mixed: Mixture, kit: Kit) -> Bool {
+  not mixed.is_matched()
+    and mixed.recipe.steps.size > 1
+    and mixed.recipe.steps.last() is some(step)
+    and step.move.dabs.size == kit.tubes.size
+    and every paint, dabs in step.move.dabs {
+      if dabs.count > 0 {
+        dabs.each_mg == kit.tubes[paint].each_mg and kit.tubes[paint].count + dabs.count <= 10_000
+      }
+    }
+}
+
 // Each tube has gained exactly these dabs, and any that it gained weigh what its own do.
 pub fn gives_back(returned: [Dabs], was: Kit, now: Kit) -> Bool {
   now.tubes.size == was.tubes.size == returned.size and every paint, tube in was.tubes {
@@ -187,6 +209,28 @@ pub fn gives_back(returned: [Dabs], was: Kit, now: Kit) -> Bool {
       and now.tubes[paint].each_mg == tube.each_mg
       and (returned[paint].count == 0 or returned[paint].each_mg == tube.each_mg)
   }
+}
+
+// Only the proof uses this. Whatever step she records after her first, and whether or not she then
+// measures without a match, she can take it back. Her recipe and tubes are then exactly as they
+// were.
+pub fn undo_reverses_step(
+  was: Mixture,
+  stocked: Kit,
+  keep_mg: Int?,
+  counts: [DabCount],
+  measured: Color?,
+  now: Moment,
+) -> Bool {
+  require was.recipe.steps.size > 0
+  claim succeeds and result
+
+  var mixed = copy was, kit = copy stocked
+  mixed.take_step(edit kit, keep_mg, counts) catch _ { return true }
+  if measured is some(color) { mixed.measure(color, now) }
+  if mixed.is_matched() { return true }
+  mixed.undo(edit kit)
+  mixed.recipe == was.recipe and kit.tubes == stocked.tubes
 }
 
 // Records the mixture's color. Measuring again before the next step corrects the last measurement.

@@ -135,6 +135,14 @@ fn undo(caller: SignedIn<Text>, request: Request, id: Str) -> Response {
 }
 
 fn record_undo(edit state: State, viewer: Viewer, id: Str) -> Bench {
+  claim if succeeds {
+    is_saved(state, viewer, id, result)
+      and result.id == id
+      and access.mixture(old state, viewer, id) is some(was)
+      and access.kit(old state, viewer, was.palette) is some(stocked)
+      and result.undoes(was, stocked)
+  }
+
   var bench = open_bench(state, viewer, id)
   bench.undo()
   save(edit state, viewer, bench)

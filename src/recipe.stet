@@ -23,8 +23,10 @@ pub type Recipe { pub readonly steps: List<Step>, pub readonly held: List<Microg
     @steps.sum(step => (step.move.dabs.get(paint)?.mg() else 0) * 1_000)
       == @held[paint] + @steps.sum(step => step.set_aside.get(paint) else 0)
   }
-  // Dabs and portions weigh whole milligrams, so the mixture does too.
+  // Dabs and portions weigh whole milligrams, so the mixture does too, and so does what each step
+  // sets aside.
   claim @held.sum() % 1_000 == 0
+  claim every step in @steps { step.set_aside.sum() % 1_000 == 0 }
 
 pub Recipe is store.Row
 
@@ -103,6 +105,8 @@ pub fn Recipe.record(edit self, move: Move) {
   kept = @portion(move.keep_mg)
   set_aside = List<Micrograms>.filled_by(kept.size, paint => @held[paint] - kept[paint])
   held = List<Micrograms>.filled_by(kept.size, paint => kept[paint] + move.dabs[paint].mg() * 1_000)
+  prove set_aside.sum() == @held.sum() - kept.sum()
+  prove set_aside.sum() % 1_000 == 0
   @steps.push(Step { move, set_aside })
   @held = held
 }
@@ -111,11 +115,15 @@ pub fn Recipe.record(edit self, move: Move) {
 // in the mixture again.
 pub fn Recipe.take_back(edit self) -> Move {
   require @steps.size > 0
+  claim @steps == (old @steps)[..old @steps.size - 1] and @held.size == old @held.size
+  claim result == (old @steps)[@steps.size].move
 
   Step { move, set_aside } = @steps.remove(@steps.size - 1)
-  @held = List<Micrograms>.filled_by(@held.size, paint => {
-    @held[paint] - move.dabs[paint].mg() * 1_000 + set_aside[paint]
-  })
-
+  kept =
+    List<Micrograms>.filled_by(@held.size, paint => @held[paint] - move.dabs[paint].mg() * 1_000)
+  held = List<Micrograms>.filled_by(kept.size, paint => kept[paint] + set_aside[paint])
+  prove kept.sum() == @held.sum() - move.dabs.sum(dabs => dabs.mg()) * 1_000
+  prove held.sum() == kept.sum() + set_aside.sum()
+  @held = held
   move
 }

@@ -71,8 +71,24 @@ pub fn Strengths.forget(edit self, palette: Palette, mixture: Str) {
 
 // Forgets the reading that was taken after this many steps of a mixture, if there is one.
 pub fn Strengths.forget_step(edit self, palette: Palette, mixture: Str, step: Int) {
+  claim @forgets(old self, palette, mixture, step)
+
   @readings.retain(known => known.mixture != mixture or known.step != step)
   @factors = estimate(palette, counted(@readings))
+}
+
+// It has all of the earlier readings but that step's, and its strengths come from those alone.
+pub spec fn Strengths.forgets(
+  self,
+  was: Strengths,
+  palette: Palette,
+  mixture: Str,
+  step: Int,
+) -> Bool {
+  identical(
+    @readings,
+    was.readings.filter(known => not (known.mixture == mixture and known.step == step)),
+  ) and identical(@factors, estimate(palette, counted(@readings)))
 }
 
 // The readings that the estimate rests on. Once there are enough, each new one pushes out another.
