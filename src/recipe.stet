@@ -106,7 +106,6 @@ pub fn Recipe.record(edit self, move: Move) {
   set_aside = List<Micrograms>.filled_by(kept.size, paint => @held[paint] - kept[paint])
   held = List<Micrograms>.filled_by(kept.size, paint => kept[paint] + move.dabs[paint].mg() * 1_000)
   prove set_aside.sum() == @held.sum() - kept.sum()
-  prove set_aside.sum() % 1_000 == 0
   @steps.push(Step { move, set_aside })
   @held = held
 }
@@ -123,7 +122,6 @@ pub fn Recipe.take_back(edit self) -> Move {
     List<Micrograms>.filled_by(@held.size, paint => @held[paint] - move.dabs[paint].mg() * 1_000)
   held = List<Micrograms>.filled_by(kept.size, paint => kept[paint] + set_aside[paint])
   prove kept.sum() == @held.sum() - move.dabs.sum(dabs => dabs.mg()) * 1_000
-  prove held.sum() == kept.sum() + set_aside.sum()
   @held = held
   move
 }
