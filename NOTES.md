@@ -1,13 +1,7 @@
 # Notes
 
 ## Open questions about the spec
-- What should an undo do if she has put her kit again since the step? The ticket doesn't say. For
-  now, the dabs are added to her tubes as they are, so if she had already corrected a count by hand,
-  she has to correct it again. If one of the step's paints no longer has a tube, has dabs of another
-  weight, or would have more than 10,000, the undo is refused with 409 (`kit_changed`) until she puts
-  a kit that can take them. Anything else would lose paint or make some up, against rules 1 and 14.
-- Should she be able to undo a step once the mixture has matched? For now that's refused with 409
-  (`matched`), since rule 8 says that a saved recipe never changes.
+None.
 
 ## Rules that must always hold
 1. I'm only told to add whole dabs of paint that I have.
