@@ -742,6 +742,58 @@ test "whatever fails, an undo is kept once it's acknowledged, and a retry doesn'
   })
 }
 
+// Begins a mixture of these dabs, measures it, and returns the reply.
+fn Lesson.measure_new(self, student: TestClient, add: Str, color: [F64]) -> Reply {
+  measure(student, "/mixtures/" + @start(student, add).text_at("id"), color)
+}
+
+// The strength of her white, ochre and red, and how many measurements each rests on.
+fn Lesson.learned(self, student: TestClient) -> List<(F64, Int)> {
+  kit = student.get(@kit())
+  ["white", "ochre", "red"].map(paint => {
+    (strength(student, self, paint), kit.int_at("tubes.{paint}.measurements"))
+  })
+}
+
+test "deleting a mixture doesn't lose the measurements that mistaken steps pushed out"
+    with scenarios {
+  set_time_limit(120s)
+  with_server(() => {
+    ann = sign_up("ann")
+    lesson = first_lesson(ann, flesh().color)
+    _ = ann.put(lesson.kit(), """
+      \{"spoonful_mg": 2000, "tubes": \{"white": \{"dabs": 10000, "dab_mg": 200},
+        "ochre": \{"dabs": 10000, "dab_mg": 100}, "red": \{"dabs": 10000, "dab_mg": 50}}}
+      """)
+    for _ in 0..3 {
+      _ = lesson.measure_new(ann, `{"white":40,"ochre":16,"red":7}`, [0.277, 0.374, 0.753])
+    }
+
+    for _ in 0..57 {
+      _ = lesson.measure_new(ann, `{"white":40,"ochre":16}`, [0.395, 0.662, 0.778])
+    }
+
+    before = lesson.learned(ann)
+    expect before[2] == (2.138, 3)
+
+    unmeasured = "/mixtures/" + lesson.start(ann, `{"white":1}`).text_at("id")
+    for takes_steps_back in [true, false] {
+      mistaken = "/mixtures/" + lesson.start(ann, `{"white":40,"ochre":16}`).text_at("id")
+      for _ in 0..3 {
+        _ = ann.post("{mistaken}/steps", `{"add":{"red":70}}`)
+        expect measure(ann, mistaken, [0.277, 0.374, 0.753]).status() == 201
+      }
+
+      expect ann.delete(if takes_steps_back { unmeasured } else { mistaken }).status() == 204
+      if takes_steps_back {
+        for _ in 0..3 { _ = undo(ann, mistaken) }
+      }
+
+      expect lesson.learned(ann) == before
+    }
+  })
+}
+
 // Ann has a kit for each of two palettes, and Bo has one for the first.
 type Desk = ann | anns_other | bo
 type Few = Int where 0 <= it <= 4
