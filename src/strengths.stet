@@ -65,6 +65,10 @@ pub fn Strengths.learn(edit self, palette: Palette, reading: Reading) {
 
 // Unlike after an undo, no older reading takes the place of those that are forgotten.
 pub fn Strengths.forget(edit self, palette: Palette, mixture: Str) {
+  // Every other mixture's readings are kept, counted or not, and her strengths come from those.
+  claim identical(@readings, (old @readings).filter(known => known.mixture != mixture))
+  claim identical(@factors, estimate(palette, counted(@readings)))
+
   @readings = counted(@readings).filter(known => known.mixture != mixture)
   @factors = estimate(palette, @readings)
 }

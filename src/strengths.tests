@@ -1,3 +1,4 @@
+import random
 import ./samples { zorn }
 
 // A reading of these milligrams of paints whose true strengths are `truth`.
@@ -109,6 +110,24 @@ test "deleting a mixture doesn't bring back the readings that it pushed out" {
   for step in 2..5 { strengths.learn(zorn(), mistyped(step)) }
   strengths.forget(zorn(), "mistyped")
   expect strengths.evidence()[0] == 57
+}
+
+test "whichever mixtures she deletes, it's as if she had only measured the others" (seed: u32) {
+  var rng = random.new(seed), strengths = Strengths(4), others = List<Reading>()
+  for step in 0..55 + rng.below(30) {
+    // Red and black are rare, so that some old readings are kept for their sake.
+    mg = [20, 1 + rng.below(9), rng.below(12) / 11, rng.below(12) / 11]
+    reading = Reading { ..reading_of(step, mg, [1.0, 0.6, 1.8, 1.3]), mixture: "{rng.below(8)}" }
+    strengths.learn(zorn(), reading)
+    others.push(reading)
+    if step >= 55 and rng.below(10) == 0 {
+      deleted = "{rng.below(12)}"
+      strengths.forget(zorn(), deleted)
+      others.retain(known => known.mixture != deleted)
+      expect strengths.readings.map(known => known.step) == others.map(known => known.step)
+      expect strengths.factors == estimate(zorn(), counted(others))
+    }
+  }
 }
 
 test "any measurements give strengths in range" (swatches: [([u8; 4], [color.Reflectance; 3]); 3]) {
