@@ -29,6 +29,7 @@ None.
 12. Once my recipe has two clean starts, advised or not, I'm shown no other.
 13. Once I've taken a step back, my recipe is exactly as it was before that step, to the microgram.
 14. A step that I've taken back costs me no paint, and teaches the coach nothing about my paints.
+15. Deleting a mixture never makes the coach forget a measurement of another.
 
 ## Other rules
 - Waste is the paint that a correction costs: the new paint that goes in, plus the paint that's set
@@ -60,8 +61,8 @@ None.
   the ratios between her paints mean anything.
 - Strengths are learned for each student and palette, from her latest 60 measurements of two or more
   paints. Each paint keeps its latest three, however old.
-- When an undo forgets a measurement, the one that it had pushed out of those 60 counts again. The
-  last 200 that were pushed out are kept for that, until she deletes a mixture of that palette.
+- When an undo or a deletion forgets measurements, the 60 are picked as if she had never taken them,
+  so those that they had pushed out count again. The last 200 that were pushed out are kept for that.
 - Putting a kit replaces its tubes and spoonful, and keeps its strengths.
 - Deleting a mixture deletes its recipe and forgets its measurements. Its paint isn't returned.
 - A palette can't be changed or removed, so a teacher publishes a new one. A mixture keeps its target

@@ -24,6 +24,7 @@
 //   strengths. The claims on `undo_reverses_step` and `record_undo` rule those out. `State.rules`
 //   refuses to drop a step unless its dabs go back, and the third claim below rules out the
 //   reverse.
+// - Deleting a mixture loses another's measurements. A claim on `Strengths.forget` rules that out.
 // - A match is confirmed without a measurement. The claims on `Mixture` rule that out.
 // - A saved recipe changes, or a mixture's amount does, or its steps do other than by adding to
 //   them or taking back the last. `State.rules` refuses those.

@@ -15,7 +15,7 @@ const readings_kept_per_paint = 3
 claim max_paints * readings_kept_per_paint < max_readings
 
 // Readings that newer ones have pushed out are kept, since they count again if those are taken
-// back. There's room to take back every step of a mixture.
+// back or deleted. There's room to take back every step of a mixture.
 const max_stored = max_readings + max_steps
 
 // No paint is taken to be more than this many times stronger or weaker than the teacher's.
@@ -63,14 +63,13 @@ pub fn Strengths.learn(edit self, palette: Palette, reading: Reading) {
   @factors = estimate(palette, counted(@readings))
 }
 
-// Unlike after an undo, no older reading takes the place of those that are forgotten.
 pub fn Strengths.forget(edit self, palette: Palette, mixture: Str) {
   // Every other mixture's readings are kept, counted or not, and her strengths come from those.
   claim identical(@readings, (old @readings).filter(known => known.mixture != mixture))
   claim identical(@factors, estimate(palette, counted(@readings)))
 
-  @readings = counted(@readings).filter(known => known.mixture != mixture)
-  @factors = estimate(palette, @readings)
+  @readings.retain(known => known.mixture != mixture)
+  @factors = estimate(palette, counted(@readings))
 }
 
 // Forgets the reading that was taken after this many steps of a mixture, if there is one.

@@ -105,11 +105,12 @@ test "every step of the longest mixture can be taken back without a trace" {
   expect counted(strengths.readings) == counted(before.readings)
 }
 
-test "deleting a mixture doesn't bring back the readings that it pushed out" {
-  var strengths = long_used(60)
+test "deleting a mixture brings back the readings that it pushed out" {
+  before = long_used(60)
+  var strengths = copy before
   for step in 2..5 { strengths.learn(zorn(), mistyped(step)) }
   strengths.forget(zorn(), "mistyped")
-  expect strengths.evidence()[0] == 57
+  expect strengths == before and strengths.evidence()[0] == 60
 }
 
 test "whichever mixtures she deletes, it's as if she had only measured the others" (seed: u32) {
