@@ -794,6 +794,43 @@ test "deleting a mixture doesn't lose the measurements that mistaken steps pushe
   })
 }
 
+const teachers_red = [0.345, 0.516, 0.769]
+const fivefold_red = [0.236, 0.311, 0.74]
+const eightfold_red = [0.194, 0.248, 0.723]
+
+// Measures three mixtures of the same dabs, of which one disagrees. Returns her red's strength.
+fn Lesson.measure_three(self, student: TestClient, two: [F64], one: [F64], odd_one: Int) -> F64 {
+  for turn in 0..3 {
+    color = if turn == odd_one { one } else { two }
+    expect @measure_new(student, `{"white":40,"ochre":16,"red":7}`, color).status() == 201
+  }
+
+  strength(student, self, "red")
+}
+
+test "two measurements of a strong red outweigh a bad swatch, so she isn't told to overshoot"
+    with scenarios {
+  odd_one = each(0..3)
+  with_server(() => {
+    ann = sign_up("ann")
+    lesson = first_lesson(ann, flesh().color)
+    expect 2.8 <= lesson.measure_three(ann, fivefold_red, teachers_red, odd_one) <= 3.0
+    fourth = lesson.measure_new(ann, `{"white":40,"ochre":16}`, [0.395, 0.662, 0.778])
+    expect 1 <= fourth.int_at("advice.suggestion.step.add.red") <= 3
+  })
+}
+
+test "two measurements outweigh one if her red is stronger still, or is the teacher's"
+    with scenarios {
+  odd_one = each(0..3)
+  with_server(() => {
+    (ann, bo) = (sign_up("ann"), sign_up("bo"))
+    (anns, bos) = (first_lesson(ann, flesh().color), first_lesson(bo, flesh().color))
+    expect 3.8 <= anns.measure_three(ann, eightfold_red, teachers_red, odd_one) <= 4.1
+    expect 0.95 <= bos.measure_three(bo, teachers_red, fivefold_red, odd_one) <= 1.05
+  })
+}
+
 // Ann has a kit for each of two palettes, and Bo has one for the first.
 type Desk = ann | anns_other | bo
 type Few = Int where 0 <= it <= 4
