@@ -1,8 +1,9 @@
 // Paints and colors that several modules' tests share.
+import random
 import ./dabs { DabCount, Dabs }
 import ./kit { Kit }
 import ./mixture { Mixture }
-import ./palette { Paint, Palette }
+import ./palette { Coefficient, Paint, Palette }
 import ./strengths { Strengths }
 import ./target { Target }
 
@@ -23,6 +24,23 @@ pub fn zorn() -> Palette {
 // The palette of README.md's first lesson.
 pub fn earths() -> Palette {
   Palette { ..zorn(), name: "Earths", paints: zorn().paints[..3] }
+}
+
+// A white, and paints that each absorb most in a part of the spectrum that's drawn.
+pub fn drawn_palette(edit rng: random.Rng, paint_count: Size, band_count: Size) -> Palette {
+  paints = List.filled_by(paint_count, paint => {
+    (peak, depth) = (rng.float(), if paint == 0 { 0.0 } else { 0.5 + 4.0 * rng.float() })
+    Paint {
+      name: "paint {paint}",
+      absorption: List.filled_by(band_count, band => {
+        off_peak = (F64(band) + 0.5) / F64(band_count) - peak
+        Coefficient(0.01 + depth * (-12.0 * off_peak * off_peak).exp())
+      }),
+      scattering: List.filled_by(band_count, _ => Coefficient(1.0 / (1.0 + depth * rng.float()))),
+    }
+  })
+
+  Palette { name: "Drawn", bands: List.filled_by(band_count, band => "band {band}"), paints }
 }
 
 // About 20 parts of white, 4 of ochre and 1 of red.

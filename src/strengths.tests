@@ -1,5 +1,6 @@
 import random
-import ./samples { zorn }
+import ./color { Distance }
+import ./samples { drawn_palette, zorn }
 
 // A reading of these milligrams of paints whose true strengths are `truth`.
 fn reading_of(step: Int, mg: [Int], truth: [F64]) -> Reading {
@@ -31,6 +32,73 @@ test "one wild measurement hardly moves the estimate" {
   var strengths = learned(truth)
   strengths.learn(zorn(), Reading { ..reading_of(9, [9, 2, 1, 1], truth), color: [0.9, 0.02, 0.9] })
   expect strengths.agrees_with(truth, within: 0.03)
+}
+
+// Some white, and from 1 to 20 small dabs of each of these paints.
+fn drawn_tint(edit rng: random.Rng, palette: Palette, paints: [Size]) -> List<Micrograms> {
+  List.filled_by(palette.paints.size, paint => {
+    Micrograms(
+      50_000 * if paint == 0 { 160 } else if paints.has(paint) { 1 + rng.below(20) } else { 0 }
+    )
+  })
+}
+
+// Each paint is from a quarter to four times the teacher's strength.
+fn drawn_strengths(edit rng: random.Rng, palette: Palette) -> List<F64> {
+  palette.paints.map(_ => 4.0.pow(2.0 * rng.float() - 1.0))
+}
+
+fn swatch(palette: Palette, held: [Micrograms], factors: [F64]) -> Reading {
+  Reading { mixture: "m", step: 0, held, color: blend_with(palette, held, factors).color() }
+}
+
+// Learns these in an order that's drawn, and returns how far off it then is about each of `good`.
+fn misses_after(
+  edit rng: random.Rng,
+  palette: Palette,
+  good: [Reading],
+  bad: [Reading],
+) -> List<Distance> {
+  var strengths = Strengths(palette.paints.size), readings = good + bad
+  rng.shuffle(edit readings)
+  for step, reading in readings { strengths.learn(palette, Reading { ..reading, step }) }
+  good.map(each => color.distance(strengths.blend(palette, each.held).color(), each.color))
+}
+
+test "on any palette, two measurements of a mixture outweigh one that disagrees" (seed: u32) {
+  var rng = random.new(seed)
+  palette = drawn_palette(edit rng, 2 + rng.below(15), 1 + rng.below(12))
+  tints = List<Size>.filled_by(palette.paints.size - 1, paint => paint + 1)
+  held = drawn_tint(edit rng, palette, rng.sample(tints, 1 + rng.below(min(tints.size, 4))))
+  good = swatch(palette, held, drawn_strengths(edit rng, palette))
+  bad = match rng.below(3) {
+    0 => swatch(palette, held, palette.paints.map(_ => 1.0))
+    1 => swatch(palette, held, drawn_strengths(edit rng, palette))
+    else => Reading { ..good, color: good.color.map(_ => color.Reflectance(rng.float())) }
+  }
+
+  expect misses_after(edit rng, palette, [good, good], [bad]).all(miss => miss <= 1.5)
+}
+
+test "each paint's bad swatch is outweighed, even if all of them have one" (seed: u32) {
+  var rng = random.new(seed), good = List<Reading>(), bad = List<Reading>()
+  palette = drawn_palette(edit rng, 3 + rng.below(4), 3)
+  truth = drawn_strengths(edit rng, palette)
+  for paint in 1..palette.paints.size {
+    held = drawn_tint(edit rng, palette, [paint])
+    good += [swatch(palette, held, truth), swatch(palette, held, truth)]
+    bad.push(swatch(palette, held, truth.map(_ => 1.0)))
+  }
+
+  expect misses_after(edit rng, palette, good, bad).all(miss => miss <= 1.5)
+}
+
+test "a bad swatch with much of a paint doesn't outweigh two good ones with little" {
+  truth = [1.0, 1.0, each(0.2, 3.0, 5.0, 8.0), 1.0]
+  var rng = random.new(each(1, 2, 3))
+  good = [100, 150].map(red => reading_of(0, [8_000, 1_600, red, 0], truth))
+  bad = reading_of(0, [8_000, 1_600, 700, 0], [1.0; 4])
+  expect misses_after(edit rng, zorn(), good, [bad]).all(miss => miss <= 1)
 }
 
 test "a measurement that's been corrected or forgotten leaves no trace" {
