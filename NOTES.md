@@ -61,6 +61,7 @@ None.
   the ratios between her paints mean anything.
 - Strengths are learned for each student and palette, from her latest 60 measurements of two or more
   paints. Each paint keeps its latest three, however old.
+- Strengths are worked out at a measurement, an undo or a deletion, and stay as they are in between.
 - When an undo or a deletion forgets measurements, the 60 are picked as if she had never taken them,
   so those that they had pushed out count again. The last 200 that were pushed out are kept for that.
 - Putting a kit replaces its tubes and spoonful, and keeps its strengths.

@@ -25,6 +25,7 @@
 //   refuses to drop a step unless its dabs go back, and the third claim below rules out the
 //   reverse.
 // - Deleting a mixture loses another's measurements. A claim on `Strengths.forget` rules that out.
+// - One bad swatch outweighs two good ones. Only the drawn tests in strengths.tests stop that.
 // - A match is confirmed without a measurement. The claims on `Mixture` rule that out.
 // - A saved recipe changes, or a mixture's amount does, or its steps do other than by adding to
 //   them or taking back the last. `State.rules` refuses those.
