@@ -313,6 +313,26 @@ test "at 1.91, a restart that only comes to 1.43 isn't shown as the alternative"
   if alternative is some(other) { expect other.distance <= 1.41 }
 }
 
+const ochre_alone: Color = [0.056, 0.284, 0.485]
+
+test "1 ochre and 3 red are advised over 72 ochre and all her red" {
+  :suggest(best, _) =
+    first_advice([0.039, 0.09, 0.517], 1, [0, 1, 0], ochre_alone) else panic("no suggestion")
+  expect (best.keep_mg, best.counts, best.distance) == (none, [0, 1, 3], 0.09)
+}
+
+test "2 ochre and a little white are advised over 61 ochre and all her white" {
+  given = first_advice([0.441, 0.694, 0.799], 1, [4, 0, 0], [0.868, 0.905, 0.905])
+  :suggest(best, _) = given else panic("no suggestion")
+  expect best.keep_mg is none and (best.counts == [2, 2, 0] or best.counts == [3, 2, 0])
+}
+
+test "she isn't stuck when 3 ochre and 1 red would match" {
+  given = first_advice([0.053, 0.222, 0.49], 1, [0, 3, 0], ochre_alone)
+  expect given is :suggest(best, _)
+    and (best.keep_mg, best.counts, best.distance) == (none, [0, 3, 1], 0.51)
+}
+
 const pale: Color = [0.6, 0.69, 0.86]
 const far_too_dark: Color = [0.0363, 0.0786, 0.5231]
 
