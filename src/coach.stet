@@ -138,6 +138,18 @@ pub fn advice(bench: Bench) -> Advice {
     }
   }
 
+  // This one doesn't depend on what the search finds. If up to four of her dabs would match, so
+  // would the advice, and they don't beat it unless only the advice is full.
+  claim every plan: Suggestion {
+    if is_small_match(bench, plan) and result is :stuck | :suggest(_, _) {
+      result is :suggest(best, _)
+        and best.distance <= bench.mixture.target.tolerance
+        and (plan.waste_mg >= best.waste_mg
+          or plan.distance > best.distance
+          or is_full(bench, best) and not is_full(bench, plan))
+    }
+  }
+
   // She's only stuck, or told what to do, once both kinds of plan have been looked for.
   claim if result is :stuck | :suggest(_, _) {
     helpful_steps(keep_mg: none, near_waste_mg: none) called
@@ -414,6 +426,14 @@ spec fn is_full(bench: Bench, plan: Suggestion) -> Bool {
   bench.mixture.need_mg is some(mg)
     and plan.distance <= bench.mixture.target.tolerance
     and bench.weight_after(plan.keep_mg, plan.counts) >= mg * 1_000
+}
+
+// It adds up to four of her dabs to her mixture, or to a spoonful of it, and would match.
+spec fn is_small_match(bench: Bench, plan: Suggestion) -> Bool {
+  (plan.keep_mg is none or plan.keep_mg == bench.kit.spoonful_mg)
+    and plan.counts.sum() <= 4
+    and plan.distance <= bench.mixture.target.tolerance
+    and is_sound(bench, plan)
 }
 
 // The rules for choosing apply to every plan, or if she has an amount, among the full plans.

@@ -1,8 +1,9 @@
 import random
 import ./dabs { Dabs }
 import ./kit { Kit, Spoonful }
+import ./optics { Blend }
 import ./palette { Coefficient, Paint, Palette }
-import ./samples { earths, flesh, full_kit, zorn }
+import ./samples { drawn_palette, earths, flesh, full_kit, zorn }
 import ./strengths { Strengths }
 import ./target { Target, Tolerance }
 
@@ -331,6 +332,76 @@ test "she isn't stuck when 3 ochre and 1 red would match" {
   given = first_advice([0.053, 0.222, 0.49], 1, [0, 3, 0], ochre_alone)
   expect given is :suggest(best, _)
     and (best.keep_mg, best.counts, best.distance) == (none, [0, 3, 1], 0.51)
+}
+
+// A measured mixture on any palette, whose target is near what up to four more dabs would give. Her
+// first guess is often small, her tubes are often low, and she may have an amount.
+fn drawn_near_a_match(edit rng: random.Rng) -> Bench {
+  paint_count = 1 + rng.below(if rng.chance(0.9) { 5 } else { 16 })
+  palette = drawn_palette(edit rng, paint_count, 1 + rng.below(5))
+  (most_used, most_left) = (if rng.chance(0.7) { 2 } else { 20 }, 5 + 200 * rng.below(2))
+  var counts = List.filled_by(paint_count, _ => DabCount(rng.below(most_used)))
+  counts[rng.below(paint_count)] += 1
+  tubes =
+    counts.map(count => Dabs { count: count + rng.below(most_left), each_mg: 10 + rng.below(200) })
+  var kit = Kit { tubes, spoonful_mg: 20 + rng.below(500), strengths: Strengths(paint_count) }
+
+  var weights = List.filled_by(paint_count, paint => F64(counts[paint] * tubes[paint].each_mg))
+  first_color = Blend(palette, weights).color()
+  share = if rng.chance(0.5) { min(1.0, F64(kit.spoonful_mg) / weights.sum()) } else { 1.0 }
+  for edit weight in weights { weight *= share }
+  for _ in 0..4 {
+    paint = rng.below(paint_count)
+    weights[paint] += F64(tubes[paint].each_mg) * (0.8 + 0.4 * rng.float())
+  }
+
+  tolerance = Tolerance(1 + rng.below(2))
+  target = Target { name: "goal", color: Blend(palette, weights).color(), tolerance }
+  need_mg: mixture.Need? = if rng.chance(0.3) { mixture.Need(1 + rng.below(3_000)) } else { none }
+  started = mixture.start("drawn", target, edit kit, counts, need_mg)
+  var bench = Bench { id: "m", palette, kit, mixture: started }
+  bench.measure(first_color, Moment.epoch())
+  bench
+}
+
+// Every plan of up to four of her dabs. Each dab is of some paint, or of one that's past the last.
+fn Bench.plans_of_four_dabs(self) -> List<Suggestion> {
+  latest = @mixture.measurement else panic("it's been measured")
+  (last, spoonful_mg) = (@kit.tubes.size, @kit.spoonful_mg)
+  var plans = List<Suggestion>()
+  for a in 0..last {
+    for b in a..=last {
+      for c in b..=last {
+        for d in c..=last {
+          counts = List.filled_by(last, paint => DabCount([a, b, c, d].count(it => it == paint)))
+          if not @kit.has(counts) { continue }
+          plans.push(predict(self, latest, none, counts))
+          if spoonful_mg < weight_mg(self) {
+            plans.push(predict(self, latest, spoonful_mg, counts))
+          }
+        }
+      }
+    }
+  }
+
+  plans
+}
+
+test "if up to four dabs would match, the advice is a match that they don't beat" {
+  set_time_limit(5m)
+  var rng = random.new(4)
+  for _ in 0..1_000 {
+    bench = drawn_near_a_match(edit rng)
+    if bench.mixture.is_matched() { continue }
+    (given, tolerance) = (advice(bench), bench.mixture.target.tolerance)
+    for plan in bench.plans_of_four_dabs().filter(each => each.distance <= tolerance) {
+      :suggest(best, _) = given else panic("she's stuck")
+      expect best.distance <= tolerance
+      if bench.would_be_full(plan) or not bench.would_be_full(best) {
+        expect best.waste_mg <= plan.waste_mg or best.distance < plan.distance
+      }
+    }
+  }
 }
 
 const pale: Color = [0.6, 0.69, 0.86]
