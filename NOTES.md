@@ -30,6 +30,8 @@ None.
 13. Once I've taken a step back, my recipe is exactly as it was before that step, to the microgram.
 14. A step that I've taken back costs me no paint, and teaches the coach nothing about my paints.
 15. Deleting a mixture never makes the coach forget a measurement of another.
+16. If adding up to four of my dabs to my mixture, or to a spoonful of it, would match, my advice is a
+    match. That plan doesn't beat it, unless only the advice is full.
 
 ## Other rules
 - Waste is the paint that a correction costs: the new paint that goes in, plus the paint that's set

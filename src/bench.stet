@@ -93,6 +93,9 @@ pub fn Bench.predicted_color(
     Blend(@palette, kept).with_color(latest.color).plus(@palette, added).color(),
   )
 
-  amounts = @kit.amounts(counts.map(count => F64(count)))
-  @kept_blend(latest, keep_mg).plus(@palette, amounts).color()
+  @color_with(@kept_blend(latest, keep_mg), counts)
+}
+
+pub fn Bench.color_with(self, kept: Blend, counts: [DabCount]) -> Color {
+  kept.plus(@palette, @kit.amounts(counts.map(count => F64(count)))).color()
 }

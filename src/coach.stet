@@ -5,6 +5,7 @@ import ./dabs { DabCount }
 import ./full_search { FullSearch, Portions, Proposal }
 import ./mixture { max_steps, Measurement }
 import ./search { Search }
+import ./small_search
 
 // After this many, no other is shown, since the model could send her round in circles.
 const max_clean_starts = 2
@@ -676,7 +677,7 @@ fn helpful_steps(
   proposals = if near_waste_mg is some(mg) {
     finder.proposals_near(mg - set_aside_mg(bench, keep_mg))
   } else {
-    finder.proposals()
+    finder.proposals() + small_search.matches(bench, latest, keep_mg)
   }
 
   var helpful = List<Suggestion>()

@@ -9,6 +9,8 @@
 //   and comes at least as close, or the reverse. Or she's stuck, or has no alternative, when a
 //   worthwhile plan was found. Or she's shown a match that one of its own kind beats. The claims on
 //   `coach.advice` rule those out too.
+// - A student is stuck, or told to waste more paint, when up to four dabs would match. A claim on
+//   `coach.advice` rules that out for every such plan, whatever the search proposes.
 // - A student is shown a plan that would miss or leave her short when the coach has found one that
 //   would do neither, or is shown a third clean start. Claims on `coach.advice` rule those out.
 // - A reply misstates the advice or how short she'd be, or suggests a step that would be refused.

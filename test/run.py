@@ -169,6 +169,23 @@ def measure_with_any_spoonful(teacher, student, palette, rng):
     assert advice == call(student, "GET", f"/mixtures/{mixture['id']}/advice")
 
 
+def measure_where_any_dabs_match(teacher, student, rng, **amount):
+    """Each paint is nearly the target's color, so every plan of up to four dabs has to be weighed."""
+    palette = largest_palette()
+    for paint in palette["paints"]:
+        paint["absorption"] = [1 + rng.random() / 10 for _ in range(BANDS)]
+        paint["scattering"] = [1.0] * BANDS
+    palette = call(teacher, "POST", "/palettes", palette)
+    names = [paint["name"] for paint in palette["paints"]]
+    target = call(teacher, "POST", f"/palettes/{palette['id']}/targets", {"name": "gray", "color": [0.26] * BANDS, "tolerance": 20})
+    tubes = {name: {"dabs": 10_000, "dab_mg": rng.randint(5_000, 10_000)} for name in names}
+    tubes[names[0]]["dab_mg"] = 1
+    call(student, "PUT", f"/kits/{palette['id']}", {"spoonful_mg": 1, "tubes": tubes})
+    mixture = call(student, "POST", "/mixtures", {"palette": palette["id"], "target": target["id"], "add": {names[0]: 2}, **amount})
+    advice = call(student, "POST", f"/mixtures/{mixture['id']}/measurements", {"color": [0.9] * BANDS})["advice"]
+    assert advice["suggestion"]["is_predicted_to_match"] and advice["alternative"]["is_predicted_to_match"]
+
+
 server = start()
 try:
     teacher, ann = sign_in("/login", "teacher"), sign_in("/join", "ann")
@@ -200,6 +217,8 @@ try:
     for seed in range(8):
         measure_with_tiny_coefficients(teacher, ann, random.Random(seed))
         measure_with_tiny_coefficients(teacher, ann, random.Random(seed), need_mg=1_000_000)
+    measure_where_any_dabs_match(teacher, ann, rng)
+    measure_where_any_dabs_match(teacher, ann, rng, need_mg=1)
     for route, seconds in slowest.items():
         print(f"{route}: at most {seconds * 1000:.0f} ms")
 
