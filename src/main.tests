@@ -831,6 +831,68 @@ test "two measurements outweigh one if her red is stronger still, or is the teac
   })
 }
 
+const warning = "Your last two steps changed too little. Your paints may not reach this color, "
+  + "so ask your teacher before you use more. "
+
+// Expects the advice in this reply to be to add paint, with the warning or without.
+fn expect_warning(verdict: Reply, is_stalled: Bool) {
+  expect verdict.text_at("advice.action") == "add"
+  opening = if is_stalled { warning + "Add " } else { "Add " }
+  expect verdict.text_at("advice.message").starts_with(opening)
+  expect verdict.contains("is_stalled") == is_stalled
+  if is_stalled { expect verdict.json_at("advice.is_stalled") == "true" }
+}
+
+fn add_and_measure(student: TestClient, mixture: Str, add: Str, color: [F64]) -> Reply {
+  expect student.post("{mixture}/steps", "\{\"add\":{add}}").status() == 201
+  measure(student, mixture, color)
+}
+
+test "she's warned while her last two steps should have matched, and changed too little"
+    with scenarios {
+  with_server(() => {
+    ann = sign_up("ann")
+    lesson = first_lesson(ann, flesh().color)
+    first = lesson.measure_new(ann, `{"white":40,"ochre":16}`, [0.395, 0.662, 0.731])
+    mixture = "/mixtures/" + first.text_at("id")
+    (at_1_19, at_1_15) = ([0.347, 0.512, 0.728], [0.348, 0.509, 0.73])
+    for (add, color) in [
+      (`{"white":12,"ochre":4,"red":10}`, [0.345, 0.508, 0.728]),
+      (`{"white":13,"ochre":5,"red":2}`, at_1_19),
+    ] {
+      expect_warning(add_and_measure(ann, mixture, add, color), is_stalled: false)
+    }
+
+    last_step = `{"white":18,"ochre":6,"red":4}`
+    stalled = add_and_measure(ann, mixture, last_step, at_1_15)
+    expect_warning(stalled, is_stalled: true)
+    expect ann.get("{mixture}/advice").body == stalled.json_at("advice")
+    power_loss()
+    start([])
+    expect ann.get("{mixture}/advice").body == stalled.json_at("advice")
+
+    // A measurement that she replaces doesn't count, and nor does a step that she takes back.
+    expect not measure(ann, mixture, [0.37, 0.56, 0.73]).json_at("advice").contains("is_stalled")
+    expect_warning(measure(ann, mixture, at_1_15), is_stalled: true)
+    _ = undo(ann, mixture)
+    expect_warning(measure(ann, mixture, at_1_19), is_stalled: false)
+    expect_warning(add_and_measure(ann, mixture, last_step, at_1_15), is_stalled: true)
+  })
+}
+
+test "steps that wouldn't have been predicted to match bring no warning" with scenarios {
+  with_server(() => {
+    ann = sign_up("ann")
+    lesson = first_lesson(ann, flesh().color)
+    first = lesson.measure_new(ann, `{"white":40,"ochre":16}`, [0.395, 0.662, 0.778])
+    mixture = "/mixtures/" + first.text_at("id")
+    _ = add_and_measure(ann, mixture, `{"white":1}`, [0.399, 0.665, 0.78])
+    verdict = add_and_measure(ann, mixture, `{"white":1}`, [0.403, 0.667, 0.782])
+    expect_warning(verdict, is_stalled: false)
+    expect verdict.json_at("advice.suggestion.step") == `{"add":{"red":8}}`
+  })
+}
+
 // Ann has a kit for each of two palettes, and Bo has one for the first.
 type Desk = ann | anns_other | bo
 type Few = Int where 0 <= it <= 4
