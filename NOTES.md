@@ -1,7 +1,10 @@
 # Notes
 
 ## Open questions about the spec
-None.
+- If she takes a step back and records another without measuring in between, can that one be idle?
+  The ticket says that it needs both measurements, and that a step that's taken back doesn't count.
+  For now it can: the measurement from before the undone step counts, as it does toward her
+  strengths. Otherwise correcting a slip in typing would hold up her warning by two steps.
 
 ## Rules that must always hold
 1. I'm only told to add whole dabs of paint that I have.
@@ -32,6 +35,8 @@ None.
 15. Deleting a mixture never makes the coach forget a measurement of another.
 16. If adding up to four of my dabs to my mixture, or to a spoonful of it, would match, my advice is a
     match. That plan doesn't beat it, unless only the advice is full.
+17. When two steps in a row should have matched and changed too little, I'm warned before I'm told to
+    use more paint.
 
 ## Other rules
 - Waste is the paint that a correction costs: the new paint that goes in, plus the paint that's set
@@ -47,7 +52,8 @@ None.
 - She may take back her last step, and then the one before, but not her first dabs. A step that's
   taken back doesn't count toward the 200 steps or the two clean starts.
 - An undo leaves the mixture with no measurement. One that she took before that step still counts
-  toward her strengths, until she replaces it by measuring again or takes back its step too.
+  toward her strengths and the warning, until she replaces it by measuring again or takes back its
+  step too.
 - Measuring again before the next step replaces the last measurement. A match is final.
 - Among plans that would match, one at the center of the tolerance is worth up to twice the waste of
   one at its edge. If carrying on and restarting waste the same, she carries on.

@@ -20,9 +20,14 @@ pub data SuggestionView is Json {
 
 pub type Action = measure | add | restart | matched | stuck | out_of_steps
 
+const stall_warning = "Your last two steps changed too little. "
+  + "Your paints may not reach this color, so ask your teacher before you use more. "
+
+// `is_stalled` is true or left out.
 pub data AdviceView is Json {
   action: Action,
   message: Text,
+  is_stalled: Bool? = none,
   suggestion: SuggestionView? = none,
   alternative: SuggestionView? = none,
 }
@@ -80,10 +85,15 @@ fn advice_view(bench: Bench, advice: Advice) -> AdviceView {
     result.suggestion is none and result.alternative is none
   }
 
+  // She's warned just when she's told to use more paint after two idle steps.
+  claim result.is_stalled
+    == if advice is :suggest(_, _) and bench.mixture.is_stalled() { some(true) } else { none }
+
   // The message says what the reply's own fields do.
   claim if result.suggestion is some(best) {
     result.message
-      == restart_words(best, result.alternative, bench.kit.spoonful_mg)
+      == (if result.is_stalled == true { stall_warning } else { "" })
+        + restart_words(best, result.alternative, bench.kit.spoonful_mg)
         + "Add "
         + dabs_in_words(best.step.add)
         + ", then measure again."
@@ -120,9 +130,12 @@ fn advice_view(bench: Bench, advice: Advice) -> AdviceView {
     :suggest(best, other) => {
       suggestion = suggestion_view(bench, best)
       alternative = other.map(plan => suggestion_view(bench, plan))
+      words = instructions(suggestion, alternative, bench.kit.spoonful_mg)
+      is_stalled = bench.mixture.is_stalled()
       AdviceView {
         action: if best.keep_mg is none { :add } else { :restart },
-        message: instructions(suggestion, alternative, bench.kit.spoonful_mg),
+        message: if is_stalled { stall_warning + words } else { words },
+        is_stalled: if is_stalled { true } else { none },
         suggestion,
         alternative,
       }

@@ -19,7 +19,18 @@ pub fn Bench.take_step(edit self, step: NamedStep) {
 
   claim if succeeds { @ends_with_step(step.keep_mg, step.add) }
 
-  @mixture.take_step(edit @kit, step.keep_mg, counts_in(@palette, step.add))
+  counts = counts_in(@palette, step.add)
+  is_predicted_to_match = @predicts_match(step.keep_mg, counts)
+  @mixture.take_step(edit @kit, step.keep_mg, counts, is_predicted_to_match)
+}
+
+// A step that adds nothing leaves the color as it was, and one that she can't take has no color.
+fn Bench.predicts_match(self, keep_mg: Int?, counts: [DabCount]) -> Bool {
+  latest = @mixture.last_measurement() else return false
+  if not @kit.has(counts) or counts.all(count => count == 0) { return false }
+  if keep_mg is some(mg) and not @mixture.recipe.can_keep(mg) { return false }
+  target = @mixture.target
+  target.accepts(color.distance(@predicted_color(latest, keep_mg, counts), target.color))
 }
 
 // The recipe's last step keeps this much, and has just these dabs.

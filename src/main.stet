@@ -13,6 +13,9 @@
 //   `coach.advice` rules that out for every such plan, whatever the search proposes.
 // - A student is shown a plan that would miss or leave her short when the coach has found one that
 //   would do neither, or is shown a third clean start. Claims on `coach.advice` rule those out.
+// - A student is told to use more paint, with no warning, after two steps that should have matched
+//   and changed too little. The claims on `advice_view`, `Mixture.is_stalled` and
+//   `Bench.take_step` rule that out.
 // - A reply misstates the advice or how short she'd be, or suggests a step that would be refused.
 //   The claims in advice_view.stet, and on a mixture's and a saved recipe's replies, rule those
 //   out.

@@ -16,6 +16,9 @@ pub type Need = Int where 1 <= it <= 1_000_000, "must be from 1 to 1000000"
 // `distance` is from the target.
 pub data Measurement is Json { color: Color, distance: Distance, measured_at: Moment }
 
+// The measurement that a step followed, and whether the step was then predicted to match.
+pub data Forecast { before: Measurement?, is_match: Bool }
+
 // It has its own copy of the target, which the teacher may withdraw. `measurement` is of the
 // mixture as it is now, so it's none after each step or undo.
 pub type Mixture {
@@ -24,6 +27,10 @@ pub type Mixture {
   pub readonly recipe: Recipe,
   pub readonly measurement: Measurement? = none,
   pub readonly need_mg: Need? = none,
+  // One for each step, in order, except for any first steps that an earlier version recorded.
+  pub readonly forecasts: List<Forecast> = [],
+  // After an undo, the measurement that the undone step followed. It gets no advice of its own.
+  before_undo: Measurement? = none,
 }
   // Only a measurement can confirm a match.
   claim every method except [measure] {
@@ -44,6 +51,23 @@ pub fn Mixture.confirmation(self) -> Measurement? {
 }
 
 pub fn Mixture.is_matched(self) -> Bool { @confirmation() is not none }
+
+// The measurement that her next step would follow. A step that she took back doesn't count.
+pub fn Mixture.last_measurement(self) -> Measurement? { @measurement else @before_undo }
+
+// Whether her last two steps were both idle.
+pub fn Mixture.is_stalled(self) -> Bool {
+  [earlier, later] = @forecasts.last_items(2) else return false
+  earlier.is_idle(later.before, @target) and later.is_idle(@measurement, @target)
+}
+
+// The step was predicted to match, but it missed, and changed her distance by too little to see.
+fn Forecast.is_idle(self, after: Measurement?, target: Target) -> Bool {
+  (some(was), some(now)) = (@before, after) else return false
+  @is_match
+    and not target.accepts(now.distance)
+    and (now.distance - was.distance).abs() < target.least_gain()
+}
 
 // How much more paint she needs than the mixture holds, or none if it has no amount.
 pub fn Mixture.short_mg(self) -> Int? {
@@ -79,7 +103,13 @@ pub fn start(
 }
 
 // Records what the student did, whether or not it was suggested, and takes the dabs from her kit.
-pub fn Mixture.take_step(edit self, edit kit: Kit, keep_mg: Int?, counts: [DabCount]) {
+pub fn Mixture.take_step(
+  edit self,
+  edit kit: Kit,
+  keep_mg: Int?,
+  counts: [DabCount],
+  is_predicted_to_match: Bool = false,
+) {
   require counts.size == kit.tubes.size == @recipe.held.size
   claim succeeds == allows_step(old self, old kit, keep_mg, counts)
   claim if fails { identical(self, old self) and identical(kit, old kit) }
@@ -132,7 +162,9 @@ pub fn Mixture.take_step(edit self, edit kit: Kit, keep_mg: Int?, counts: [DabCo
   }
 
   @recipe.record(Move { keep_mg, dabs: kit.dabs(counts) })
+  @forecasts.push(Forecast { before: @last_measurement(), is_match: is_predicted_to_match })
   @measurement = none
+  @before_undo = none
   kit.use_up(counts)
 }
 
@@ -187,6 +219,7 @@ pub fn Mixture.undo(edit self, edit kit: Kit) {
   }
 
   kit.put_back(@recipe.take_back().dabs)
+  @before_undo = @forecasts.pop()?.before
   @measurement = none
 }
 

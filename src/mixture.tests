@@ -1,5 +1,6 @@
 import ./dabs { Dabs }
 import ./samples { flesh, full_kit, mixture_of }
+import ./target { Tolerance }
 
 test "the last dab can be used, and no more" {
   var kit = full_kit(), mixed = mixture_of([10, 0, 0, 0])
@@ -32,8 +33,48 @@ test "an undo restores the recipe and the kit, and leaves no measurement" {
   mixed.take_step(edit kit, each(none, some(0), some(777)), [3, 0, 70, 0])
   if each(false, true) { mixed.measure([0.2, 0.2, 0.5], Moment.epoch()) }
   mixed.undo(edit kit)
-  expect mixed == mixture_of([10, 4, 1, 0]) and kit == full_kit()
+  expect Mixture { ..mixed, before_undo: none } == mixture_of([10, 4, 1, 0]) and kit == full_kit()
+  expect mixed.last_measurement()?.color == [0.5, 0.5, 0.5]
   expect mixed.undo(edit kit) fails error.Error { status: 409, .. }
+}
+
+// Measured at the first distance, and then at each of the others after a step that should match.
+fn promised_twice(tolerance: Tolerance, distances: [Distance; 3]) -> Mixture {
+  var kit = full_kit()
+  var mixed = start("zorn", Target { ..flesh(), tolerance }, edit kit, [10, 4, 1, 0])
+  for at, distance in distances {
+    if at > 0 {
+      mixed.take_step(edit kit, none, [1, 0, 0, 0], is_predicted_to_match: true)
+    }
+
+    mixed.measurement = Measurement { color: flesh().color, distance, measured_at: Moment.epoch() }
+  }
+
+  mixed
+}
+
+test "a step is idle if it misses, and changes her distance by less than the least gain either way" {
+  expect promised_twice(1, [2, 2.49, 2]).is_stalled()
+  expect not promised_twice(1, each([2, 2.5, 2.5], [2.5, 2, 2], [2, 2, 2.5], [2, 2, 1.5]))
+    .is_stalled()
+  expect promised_twice(0.25, [2, 2.12, 2]).is_stalled()
+  expect not promised_twice(0.25, [2, 2.13, 2.13]).is_stalled()
+  expect not promised_twice(1, [1.1, 1.1, 1]).is_stalled()
+}
+
+test "steps that an earlier version recorded aren't idle, and can be taken back" {
+  var kit = full_kit(), mixed = promised_twice(1, [2, 2, 2])
+  mixed.forecasts = []
+  latest = mixed.measurement else panic("it's been measured")
+  expect not mixed.is_stalled()
+  for is_stalled in [false, true] {
+    mixed.take_step(edit kit, none, [1, 0, 0, 0], is_predicted_to_match: true)
+    mixed.measurement = latest
+    expect mixed.is_stalled() == is_stalled
+  }
+
+  for _ in 0..3 { mixed.undo(edit kit) }
+  expect mixed.recipe.steps.size == 2 and mixed.last_measurement() is none
 }
 
 test "a step that's taken back doesn't count toward the 200" {

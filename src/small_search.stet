@@ -19,6 +19,8 @@ pub fn matches(bench: Bench, latest: Measurement, keep_mg: Int?) -> List<List<Da
 
 // Every way to take up to `most` dabs from these tubes, as a count for each.
 fn handfuls(tubes: [Dabs], most: Int) -> List<List<DabCount>> {
+  claim terminates
+
   last = tubes.last() else return [[]]
   var found = List<List<DabCount>>()
   for count in 0..min(last.count, most) + 1 {
