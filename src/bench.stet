@@ -19,6 +19,10 @@ pub fn Bench.take_step(edit self, step: NamedStep) {
 
   claim if succeeds { @ends_with_step(step.keep_mg, step.add) }
 
+  claim if succeeds and counts_in(old @palette, step.add) returns added {
+    @mixture.forecasts.last()?.is_match == (old self).predicts_match(step.keep_mg, added)
+  }
+
   counts = counts_in(@palette, step.add)
   is_predicted_to_match = @predicts_match(step.keep_mg, counts)
   @mixture.take_step(edit @kit, step.keep_mg, counts, is_predicted_to_match)
@@ -26,6 +30,14 @@ pub fn Bench.take_step(edit self, step: NamedStep) {
 
 // A step that adds nothing leaves the color as it was, and one that she can't take has no color.
 fn Bench.predicts_match(self, keep_mg: Int?, counts: [DabCount]) -> Bool {
+  claim if mixture.allows_step(@mixture, @kit, keep_mg, counts) {
+    result
+      == (@mixture.last_measurement() is some(before)
+        and counts.any(count => count > 0)
+        and color.distance(@predicted_color(before, keep_mg, counts), @mixture.target.color)
+          <= @mixture.target.tolerance)
+  }
+
   latest = @mixture.last_measurement() else return false
   if not @kit.has(counts) or counts.all(count => count == 0) { return false }
   if keep_mg is some(mg) and not @mixture.recipe.can_keep(mg) { return false }

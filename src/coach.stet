@@ -205,6 +205,9 @@ fn choice(bench: Bench, latest: Measurement, aim: Aim, edit found: List<Suggesti
   claim is_fair_advice(bench, result, found)
   claim found.size >= (old found).size and identical(found[..(old found).size], old found)
   claim every predict returned plan { is_listed_if_wanted(bench, aim, plan, latest, found) }
+  claim every plan: Suggestion {
+    if aim == :closer and is_small_match(bench, plan) { is_among(plan, found) }
+  }
 
   found += steps_for(bench, latest, aim, is_restart: false)
   found += steps_for(bench, latest, aim, is_restart: true)
@@ -574,6 +577,14 @@ fn steps_for(
   }
 
   claim every predict returned plan { is_listed_if_wanted(bench, aim, plan, latest, result) }
+  claim every plan: Suggestion {
+    if aim == :closer
+        and to_beat is none
+        and plan.is_restart() == is_restart
+        and is_small_match(bench, plan) {
+      is_among(plan, result)
+    }
+  }
 
   match aim {
     :closer => {
@@ -659,6 +670,14 @@ fn helpful_steps(
   claim every each in result { each.keep_mg == keep_mg and is_helpful(bench, latest, each) }
   claim if keep_mg is some(mg) and not result.is_empty() { bench.mixture.recipe.can_keep(mg) }
   claim every predict returned plan { is_listed_if_closer(plan, latest, result) }
+  claim every plan: Suggestion {
+    if near_waste_mg is none
+        and plan.keep_mg == keep_mg
+        and is_small_match(bench, plan)
+        and identical(bench.mixture.measurement, some(latest)) {
+      is_among(plan, result)
+    }
+  }
 
   // It searches unless the mixture is too small to keep that much, and weighs each proposal that
   // she has the dabs for.
@@ -680,12 +699,34 @@ fn helpful_steps(
     finder.proposals() + small_search.matches(bench, latest, keep_mg)
   }
 
+  prove every plan: Suggestion {
+    if near_waste_mg is none
+        and plan.keep_mg == keep_mg
+        and is_small_match(bench, plan)
+        and identical(bench.mixture.measurement, some(latest)) {
+      proposals.has(plan.counts)
+    }
+  }
+
   var helpful = List<Suggestion>()
   for at, counts in proposals {
     invariant are_weighed(bench, keep_mg, proposals[..at])
+    invariant every plan: Suggestion {
+      if plan.keep_mg == keep_mg
+          and is_helpful(bench, latest, plan)
+          and proposals[..at].has(plan.counts) {
+        is_among(plan, helpful)
+      }
+    }
 
     if not bench.kit.has(counts) or counts.all(count => count == 0) { continue }
     suggestion = predict(bench, latest, keep_mg, counts)
+    prove every plan: Suggestion {
+      if plan.keep_mg == keep_mg and plan.counts == counts and is_helpful(bench, latest, plan) {
+        identical(plan, suggestion)
+      }
+    }
+
     if suggestion.distance < latest.distance { helpful.push(suggestion) }
   }
 

@@ -57,6 +57,18 @@ pub fn Mixture.last_measurement(self) -> Measurement? { @measurement else @befor
 
 // Whether her last two steps were both idle.
 pub fn Mixture.is_stalled(self) -> Bool {
+  // It goes by the measurements before, between and after the two steps. A gap is less than the
+  // least gain if it's under both 0.5 and half the tolerance.
+  claim result
+    == (@forecasts.size >= 2
+      and @forecasts[@forecasts.size - 2] is Forecast { before: some(first), is_match: true }
+      and @forecasts[@forecasts.size - 1] is Forecast { before: some(second), is_match: true }
+      and @measurement is some(third)
+      and every (was, now) in [(first, second), (second, third)] {
+        gap = max(now.distance - was.distance, was.distance - now.distance)
+        now.distance > @target.tolerance and gap < 0.5 and gap + gap < @target.tolerance
+      })
+
   [earlier, later] = @forecasts.last_items(2) else return false
   earlier.is_idle(later.before, @target) and later.is_idle(@measurement, @target)
 }
@@ -117,6 +129,15 @@ pub fn Mixture.take_step(
   claim @palette == old @palette and @target == old @target and @need_mg == old @need_mg
   claim if succeeds {
     @recipe.steps.size > 0 and @recipe.steps[..@recipe.steps.size - 1] == old @recipe.steps
+  }
+
+  claim if succeeds {
+    @last_measurement() is none
+      and identical(
+        @forecasts,
+        old @forecasts
+          + [Forecast { before: (old self).last_measurement(), is_match: is_predicted_to_match }],
+      )
   }
 
   // It then weighs what was kept plus what was added.
@@ -206,6 +227,12 @@ pub fn Mixture.undo(edit self, edit kit: Kit) {
       and gives_back((old @recipe.steps)[@recipe.steps.size].move.dabs, old kit, kit)
   }
 
+  // As far as the warning goes, it's as if she had never recorded the step.
+  claim if succeeds and (old @forecasts).last() is some(undone) {
+    identical(@forecasts + [undone], old @forecasts)
+      and identical(@last_measurement(), undone.before)
+  }
+
   @check_unfinished()
   if @recipe.steps.size <= 1 {
     fail error.conflict("your first dabs can't be taken back", code: "nothing_to_undo")
@@ -271,6 +298,7 @@ pub fn Mixture.measure(edit self, measured: Color, now: Moment) {
   require measured.size == @target.color.size > 0
   claim fails == (old self).is_matched()
   claim identical(@recipe, old @recipe) and identical(@target, old @target)
+  claim identical(@forecasts, old @forecasts)
   claim if succeeds {
     @measurement is some(latest)
       and identical(latest.color, measured)

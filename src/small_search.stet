@@ -10,26 +10,82 @@ const most_dabs = 4
 
 // The dabs that are predicted to match if they're added to this much of the mixture.
 pub fn matches(bench: Bench, latest: Measurement, keep_mg: Int?) -> List<List<DabCount>> {
+  claim every counts: List<DabCount> {
+    if bench.kit.has(counts)
+        and counts.sum() <= 4
+        and counts.any(count => count > 0)
+        and bench.predicted_color(latest, keep_mg, counts) returns predicted
+        and color.distance(predicted, bench.mixture.target.color) returns distance
+        and distance <= bench.mixture.target.tolerance {
+      result.has(counts)
+    }
+  }
+
   (kept, target) = (bench.kept_blend(latest, keep_mg), bench.mixture.target)
-  handfuls(bench.kit.tubes, most_dabs).filter(counts => {
+  handfuls(bench.kit.tubes).filter(counts => {
     counts.any(count => count > 0)
       and target.accepts(color.distance(bench.color_with(kept, counts), target.color))
   })
 }
 
-// Every way to take up to `most` dabs from these tubes, as a count for each.
-fn handfuls(tubes: [Dabs], most: Int) -> List<List<DabCount>> {
-  claim terminates
+// Every way to take a few dabs from these tubes, as a count for each.
+fn handfuls(tubes: [Dabs]) -> List<List<DabCount>> {
+  claim every counts: List<DabCount> {
+    if is_handful(tubes, counts) { result.has(counts) }
+  }
 
-  last = tubes.last() else return [[]]
-  var found = List<List<DabCount>>()
-  for count in 0..min(last.count, most) + 1 {
-    for others in handfuls(tubes[..tubes.size - 1], most - count) {
-      found.push(others + [DabCount(count)])
+  var found: List<List<DabCount>> = [[]]
+  for at, tube in tubes {
+    invariant every counts: List<DabCount> {
+      if is_handful(tubes[..at], counts) { found.has(counts) }
+    }
+
+    spec shorter = found
+    found = with_one_more_paint(found, tube)
+    prove every counts: List<DabCount> {
+      if is_handful(tubes[..at + 1], counts) { found.has(counts) }
+    } by {
+      prove counts[..at] + [counts[at]] == counts
+      prove counts[..at].sum() + counts[at] == counts.sum()
+      prove is_handful(tubes[..at], counts[..at])
+      prove shorter.has(counts[..at])
     }
   }
 
   found
 }
 
-expect handfuls(List.filled(16, Dabs { count: 9, each_mg: 1 }), most_dabs).size == 4_845
+fn with_one_more_paint(shorter: [List<DabCount>], tube: Dabs) -> List<List<DabCount>> {
+  claim every counts in shorter { has_all_after(result, counts, tube.count + 1) }
+
+  var longer = List<List<DabCount>>()
+  for at, counts in shorter {
+    invariant every earlier in shorter[..at] { has_all_after(longer, earlier, tube.count + 1) }
+
+    for count in 0..min(tube.count, most_dabs - counts.sum()) + 1 {
+      invariant every earlier in shorter[..at] { has_all_after(longer, earlier, tube.count + 1) }
+      invariant has_all_after(longer, counts, count)
+
+      longer.push(counts + [DabCount(count)])
+    }
+  }
+
+  longer
+}
+
+spec fn is_handful(tubes: [Dabs], counts: [DabCount]) -> Bool {
+  counts.size == tubes.size
+    and counts.sum() <= most_dabs
+    and every paint in 0..counts.size { counts[paint] <= tubes[paint].count }
+}
+
+// These counts are listed with each further count under the limit that leaves them a handful.
+spec fn has_all_after(listed: [List<DabCount>], counts: [DabCount], limit: Int) -> Bool {
+  every count: DabCount {
+    if count < limit and counts.sum() + count <= most_dabs {
+      any each in listed { each == counts + [count] }
+    }
+  }
+}
+
+expect handfuls(List.filled(16, Dabs { count: 9, each_mg: 1 })).size == 4_845
