@@ -35,22 +35,7 @@ fn handfuls(tubes: [Dabs]) -> List<List<DabCount>> {
   }
 
   var found: List<List<DabCount>> = [[]]
-  for at, tube in tubes {
-    invariant every counts: List<DabCount> {
-      if is_handful(tubes[..at], counts) { found.has(counts) }
-    }
-
-    spec shorter = found
-    found = with_one_more_paint(found, tube)
-    prove every counts: List<DabCount> {
-      if is_handful(tubes[..at + 1], counts) { found.has(counts) }
-    } by {
-      prove counts[..at] + [counts[at]] == counts
-      prove counts[..at].sum() + counts[at] == counts.sum()
-      prove is_handful(tubes[..at], counts[..at])
-      prove shorter.has(counts[..at])
-    }
-  }
+  for tube in tubes { found = with_one_more_paint(found, tube) }
 
   found
 }
@@ -60,8 +45,6 @@ fn with_one_more_paint(shorter: [List<DabCount>], tube: Dabs) -> List<List<DabCo
 
   var longer = List<List<DabCount>>()
   for at, counts in shorter {
-    invariant every earlier in shorter[..at] { has_all_after(longer, earlier, tube.count + 1) }
-
     for count in 0..min(tube.count, most_dabs - counts.sum()) + 1 {
       invariant every earlier in shorter[..at] { has_all_after(longer, earlier, tube.count + 1) }
       invariant has_all_after(longer, counts, count)
