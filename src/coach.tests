@@ -468,11 +468,11 @@ test "after two clean starts, she may still restart from spoonfuls" {
   expect bench.full_plans([0.2685, 0.3558, 0.7535]).0.keep_mg == 4_000
 }
 
-// Whether any dabs of her three paints, added to this much of the mixture, would really leave her
+// Whether any dabs of her three paints, added to this much of the mixture, would really leave any
 // amount and come this close, for no more than this waste. It tries every combination, except that
 // white lightens every band, so it stops taking white away once a band is far too dark.
 fn Bench.has_full_plan(self, kept_mg: Int, max_distance: Distance, max_waste_mg: Int) -> Bool {
-  need_mg = @mixture.need_mg else panic("she has an amount")
+  need_mg = @mixture.need_mg else 1
   whole_mg = @mixture.recipe.weight() / 1_000
   kept = @mixture.recipe.held.map(amount => F64(amount * kept_mg) / F64(@mixture.recipe.weight()))
   too_dark = @mixture.target.color.map(shade => color.lightness(shade) - 2.0 * F64(max_distance))
@@ -553,6 +553,58 @@ test "trying every combination of a small kit seldom finds a full plan that the 
   }
 
   expect (advised, missed, missed_alternatives, beaten) == (184, 0, 0, 0)
+}
+
+// The target is any mix of the first lesson's paints, and often has next to none of one.
+fn drawn_hard_lesson(edit rng: random.Rng, is_small: Bool, is_low: Bool) -> Bench {
+  goal = real_color(List.filled_by(3, _ => 0.001 + rng.float().powi(3)), as_teachers)
+  var counts = List<DabCount>.filled(3, 0)
+  for _ in 0..if is_small { 1 + rng.below(4) } else { 5 + rng.below(40) } {
+    counts[rng.below(3)] += 1
+  }
+
+  var bench = first_lesson(2_000, goal, Tolerance(1 + rng.below(2)), counts)
+  if is_low {
+    for edit tube in bench.kit.tubes { tube.count = 3 + rng.below(18) }
+  }
+
+  bench.measure(bench.real_color(as_teachers), Moment.epoch())
+  bench
+}
+
+// Whether carrying on, or keeping a spoonful, could come this close for no more than this waste.
+fn Bench.has_plan(self, max_distance: Distance, max_waste_mg: Int = Int.max_value()) -> Bool {
+  (whole_mg, spoonful_mg) = (weight_mg(self), @kit.spoonful_mg)
+  @has_full_plan(whole_mg, max_distance, max_waste_mg)
+    or spoonful_mg < whole_mg and @has_full_plan(spoonful_mg, max_distance, max_waste_mg)
+}
+
+// How the advice compares with every combination. A plan beats it `by_far` with a quarter of the
+// waste.
+type Verdict = no_match_exists | unbeaten | beaten | beaten_by_far | missed | missed_and_stuck
+
+fn Bench.verdict(self) -> Verdict {
+  (given, tolerance) = (advice(self), @mixture.target.tolerance)
+  if given is :suggest(best, _) and best.distance <= tolerance {
+    if not @has_plan(best.distance, best.waste_mg - 1) { return :unbeaten }
+    return if @has_plan(best.distance, best.waste_mg / 4) { :beaten_by_far } else { :beaten }
+  }
+
+  if not @has_plan(tolerance) { return :no_match_exists }
+  if given is :stuck { :missed_and_stuck } else { :missed }
+}
+
+// README.md quotes these counts, and those for 10,000 mixtures.
+test "with small first guesses and low tubes, trying every combination seldom finds a missed match" {
+  set_time_limit(5m)
+  var rng = random.new(5), verdicts = List<Verdict>()
+  while verdicts.size < 200 {
+    bench =
+      drawn_hard_lesson(edit rng, is_small: verdicts.size % 2 == 0, is_low: verdicts.size % 4 < 2)
+    if not bench.mixture.is_matched() { verdicts.push(bench.verdict()) }
+  }
+
+  expect Verdict.all.map(kind => verdicts.count(each => each == kind)) == [84, 104, 10, 0, 2, 0]
 }
 
 test "when no full plan is shown, her advice is what she'd get with no amount" (seed: u32) {
