@@ -186,6 +186,26 @@ def measure_where_any_dabs_match(teacher, student, rng, **amount):
     assert advice["suggestion"]["is_predicted_to_match"] and advice["alternative"]["is_predicted_to_match"]
 
 
+def measure_swatches_that_disagree(teacher, student, palette, rng):
+    """Each pair of swatches shows other strengths, so weighing them runs its course."""
+    names = [paint["name"] for paint in palette["paints"]]
+    goal = real_color(palette, dict.fromkeys(names, 1), {name: rng.random() for name in names})
+    target = call(teacher, "POST", f"/palettes/{palette['id']}/targets", {"name": "goal", "color": goal, "tolerance": 0.1})
+    tubes = {name: {"dabs": 10_000, "dab_mg": 50} for name in names}
+    call(student, "PUT", f"/kits/{palette['id']}", {"spoonful_mg": 300, "tubes": tubes})
+    for _ in range(31):
+        strengths = {name: 4 ** rng.uniform(-1, 1) for name in names}
+        guess = {name: rng.randint(1, 20) for name in names}
+        for _ in range(2):
+            new = {"palette": palette["id"], "target": target["id"], "add": guess, "need_mg": 50_000}
+            path = "/mixtures/" + call(student, "POST", "/mixtures", new)["id"]
+            call(student, "POST", f"{path}/measurements", {"color": real_color(palette, strengths, guess)})
+    call(student, "POST", f"{path}/steps", {"add": guess})
+    call(student, "POST", f"{path}/undo")
+    call(student, "DELETE", path)
+    assert all(tube["measurements"] == 60 for tube in call(student, "GET", f"/kits/{palette['id']}")["tubes"].values())
+
+
 server = start()
 try:
     teacher, ann = sign_in("/login", "teacher"), sign_in("/join", "ann")
@@ -219,6 +239,7 @@ try:
         measure_with_tiny_coefficients(teacher, ann, random.Random(seed), need_mg=1_000_000)
     measure_where_any_dabs_match(teacher, ann, rng)
     measure_where_any_dabs_match(teacher, ann, rng, need_mg=1)
+    measure_swatches_that_disagree(teacher, sign_in("/join", "bo"), palette, rng)
     for route, seconds in slowest.items():
         print(f"{route}: at most {seconds * 1000:.0f} ms")
 
