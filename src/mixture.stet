@@ -298,7 +298,7 @@ pub fn Mixture.measure(edit self, measured: Color, now: Moment) {
   require measured.size == @target.color.size > 0
   claim fails == (old self).is_matched()
   claim identical(@recipe, old @recipe) and identical(@target, old @target)
-  claim identical(@forecasts, old @forecasts)
+  claim identical(@forecasts, old @forecasts) and identical(@last_measurement(), @measurement)
   claim if succeeds {
     @measurement is some(latest)
       and identical(latest.color, measured)
