@@ -12,7 +12,7 @@ import ./optics { Blend }
 import ./samples { earths, flesh, zorn }
 import ./target { Target }
 
-fn with_server(scene: fn()) {
+pub fn with_server(scene: fn()) {
   settings = ["TEACHER_NAME=teacher", "TEACHER_PASSWORD=teacher password"]
   scenarios.run(main, settings: settings, scene)
 }
