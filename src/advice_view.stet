@@ -1,7 +1,7 @@
 // Advice as it's sent to a student.
 import json { Json }
 import ./bench { Bench }
-import ./coach { Advice, Suggestion }
+import ./coach { Advice, Plan }
 import ./color { Color, Distance }
 import ./dabs { DabCount }
 import ./kit { Spoonful }
@@ -9,7 +9,7 @@ import ./named_step { dabs_by_name, KeptWeight, NamedStep, names_dabs }
 import ./mixture
 
 // `step` is the body to post as the next step, and `short_mg` is for the mixture after it.
-pub data SuggestionView is Json {
+pub data PlanView is Json {
   step: NamedStep,
   predicted_color: Color,
   predicted_distance: Distance,
@@ -28,8 +28,8 @@ pub data AdviceView is Json {
   action: Action,
   message: Text,
   is_stalled: Bool? = none,
-  suggestion: SuggestionView? = none,
-  alternative: SuggestionView? = none,
+  suggestion: PlanView? = none,
+  alternative: PlanView? = none,
 }
 
 pub fn advice_for(bench: Bench) -> AdviceView {
@@ -128,8 +128,8 @@ fn advice_view(bench: Bench, advice: Advice) -> AdviceView {
       message: "This recipe has no room for another step. Start a new mixture.",
     }
     :suggest(best, other) => {
-      suggestion = suggestion_view(bench, best)
-      alternative = other.map(plan => suggestion_view(bench, plan))
+      suggestion = plan_view(bench, best)
+      alternative = other.map(plan => plan_view(bench, plan))
       words = instructions(suggestion, alternative, bench.kit.spoonful_mg)
       is_stalled = bench.mixture.is_stalled()
       AdviceView {
@@ -144,8 +144,8 @@ fn advice_view(bench: Bench, advice: Advice) -> AdviceView {
 }
 
 // Every field of the view is the plan's, and there's a view just if there's a plan.
-spec fn shows(bench: Bench, shown: SuggestionView?, suggestion: Suggestion?) -> Bool {
-  plan = suggestion else return shown is none
+spec fn shows(bench: Bench, shown: PlanView?, given: Plan?) -> Bool {
+  plan = given else return shown is none
   shown is some(view)
     and view.step.keep_mg == plan.keep_mg
     and names_dabs(bench.palette, view.step.add, plan.counts)
@@ -162,11 +162,7 @@ spec fn short_words(opening: [u8], short_mg: Int?) -> [u8] {
 }
 
 // What comes before the dabs. It only speaks of a saving if there's one, and then it's exact.
-spec fn restart_words(
-  best: SuggestionView,
-  alternative: SuggestionView?,
-  spoonful_mg: Spoonful,
-) -> [u8] {
+spec fn restart_words(best: PlanView, alternative: PlanView?, spoonful_mg: Spoonful) -> [u8] {
   mg = best.step.keep_mg else return []
   saving = if alternative is some(other) { other.waste_mg - best.waste_mg } else { 0 }
   reason = if saving > 0 { "wastes " + signed_decimal(saving) + " mg less" } else { "gets closer" }
@@ -186,17 +182,17 @@ spec fn restart_words(
     + " mg, and set the rest aside. "
 }
 
-fn suggestion_view(bench: Bench, suggestion: Suggestion) -> SuggestionView {
-  SuggestionView {
+fn plan_view(bench: Bench, plan: Plan) -> PlanView {
+  PlanView {
     step: NamedStep {
-      keep_mg: suggestion.keep_mg.map(mg => KeptWeight(mg)),
-      add: dabs_by_name(bench.palette, suggestion.counts),
+      keep_mg: plan.keep_mg.map(mg => KeptWeight(mg)),
+      add: dabs_by_name(bench.palette, plan.counts),
     },
-    predicted_color: suggestion.color,
-    predicted_distance: suggestion.distance,
-    is_predicted_to_match: bench.mixture.target.accepts(suggestion.distance),
-    waste_mg: suggestion.waste_mg,
-    short_mg: bench.mixture.short_mg_at(suggestion.weight_mg),
+    predicted_color: plan.color,
+    predicted_distance: plan.distance,
+    is_predicted_to_match: bench.mixture.target.accepts(plan.distance),
+    waste_mg: plan.waste_mg,
+    short_mg: bench.mixture.short_mg_at(plan.weight_mg),
   }
 }
 
@@ -207,7 +203,7 @@ fn dabs_in_words(add: Map<Text, DabCount>) -> Text {
   add.map((name, count) => "{count.with_noun("dab", "dabs")} of {name}").join(" and ")
 }
 
-fn instructions(best: SuggestionView, alternative: SuggestionView?, spoonful_mg: Spoonful) -> Text {
+fn instructions(best: PlanView, alternative: PlanView?, spoonful_mg: Spoonful) -> Text {
   var text = "Add {dabs_in_words(best.step.add)}, then measure again."
   if best.step.keep_mg is some(mg) {
     reason = if alternative is some(other) and best.waste_mg < other.waste_mg {

@@ -7,8 +7,8 @@ import ./palette { Coefficient, Palette }
 import ./samples { earths, flesh, full_kit, zorn }
 import ./strengths { Strengths }
 
-fn plan(keep_mg: Int?, counts: [DabCount], distance: Distance, waste_mg: Int) -> Suggestion {
-  Suggestion { keep_mg, counts, color: flesh().color, distance, waste_mg, weight_mg: 9_000 }
+fn plan(keep_mg: Int?, counts: [DabCount], distance: Distance, waste_mg: Int) -> Plan {
+  Plan { keep_mg, counts, color: flesh().color, distance, waste_mg, weight_mg: 9_000 }
 }
 
 // The mixture weighs 8000 mg.

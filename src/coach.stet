@@ -10,10 +10,10 @@ import ./small_search
 // After this many, no other is shown, since the model could send her round in circles.
 const max_clean_starts = 2
 
-// A step to take, and the color and the distance from the target that it's predicted to give.
-// `waste_mg` is what the correction costs: the paint that's set aside, plus the paint that's added.
-// `weight_mg` is what the mixture would weigh afterward.
-pub data Suggestion {
+// A step that she could take, and the color and the distance from the target that it's predicted to
+// give. `waste_mg` is what the correction costs: the paint that's set aside, plus the paint that's
+// added. `weight_mg` is what the mixture would weigh afterward.
+pub data Plan {
   keep_mg: Int?,
   counts: List<DabCount>,
   color: Color,
@@ -22,18 +22,13 @@ pub data Suggestion {
   weight_mg: Int,
 } where 0 <= distance <= 100, waste_mg >= 0
 
-// `stuck` means that nothing in the kit was found to help enough. A suggestion comes with the one
+// `stuck` means that nothing in the kit was found to help enough. The best plan comes with the one
 // that it was weighed against, if any: a restart beside carrying on, or the reverse.
-pub type Advice =
-  | measure
-  | matched
-  | stuck
-  | out_of_steps
-  | suggest(best: Suggestion, alternative: Suggestion?)
+pub type Advice = measure | matched | stuck | out_of_steps | suggest(best: Plan, alternative: Plan?)
 
 // What a search is for: any plan that gets closer, or a full plan, which would match and leave her
 // at least the amount that she needs.
-type Aim = closer | full
+type Aim = any_gain | full
 
 pub fn advice(bench: Bench) -> Advice {
   claim (result is :matched) == bench.mixture.is_matched()
@@ -69,7 +64,7 @@ pub fn advice(bench: Bench) -> Advice {
 
   // If not, her advice is the choice that takes no account of an amount.
   claim every choice(_, _, aim, _) returned usual {
-    if aim == :closer {
+    if aim == :any_gain {
       identical(result, usual) or result is :suggest(best, _) and is_full(bench, best)
     }
   }
@@ -141,7 +136,7 @@ pub fn advice(bench: Bench) -> Advice {
 
   // This one doesn't depend on what the search finds. If up to four of her dabs would match, so
   // would the advice, and they don't beat it unless only the advice is full.
-  claim every plan: Suggestion {
+  claim every plan: Plan {
     if is_small_match(bench, plan) and result is :stuck | :suggest(_, _) {
       result is :suggest(best, _)
         and best.distance <= bench.mixture.target.tolerance
@@ -153,21 +148,21 @@ pub fn advice(bench: Bench) -> Advice {
 
   // She's only stuck, or told what to do, once both kinds of plan have been looked for.
   claim if result is :stuck | :suggest(_, _) {
-    helpful_steps(keep_mg: none, near_waste_mg: none) called
-      and helpful_steps(keep_mg: bench.kit.spoonful_mg, near_waste_mg: none) called
+    closer_plans(keep_mg: none, near_waste_mg: none) called
+      and closer_plans(keep_mg: bench.kit.spoonful_mg, near_waste_mg: none) called
   }
 
   claim if result is :stuck | :suggest(_, _) and bench.mixture.need_mg is not none {
-    full_steps(is_restart: false, to_beat: none) called
-      and full_steps(is_restart: true, to_beat: none) called
+    full_plans(is_restart: false, to_beat: none) called
+      and full_plans(is_restart: true, to_beat: none) called
   }
 
   latest = bench.mixture.measurement else return :measure
   if bench.mixture.is_matched() { return :matched }
   if bench.mixture.recipe.steps.size >= max_steps { return :out_of_steps }
 
-  var found = List<Suggestion>()
-  usual = choice(bench, latest, :closer, edit found)
+  var found = List<Plan>()
+  usual = choice(bench, latest, :any_gain, edit found)
   prove every predict returned plan {
     if plan.distance <= bench.mixture.target.tolerance { is_among(plan, found) }
   }
@@ -175,14 +170,14 @@ pub fn advice(bench: Bench) -> Advice {
   if bench.mixture.need_mg is none { return usual }
 
   // The usual search may have come upon full plans too.
-  var full_plans = full_plans_among(bench, found)
+  var full_found = full_plans_among(bench, found)
   prove every predict returned plan {
-    if is_full(bench, plan) { is_among(plan, full_plans) }
+    if is_full(bench, plan) { is_among(plan, full_found) }
   }
 
-  full = choice(bench, latest, :full, edit full_plans)
+  full = choice(bench, latest, :full, edit full_found)
   prove every predict returned plan {
-    if is_full(bench, plan) { is_among(plan, full_plans) }
+    if is_full(bench, plan) { is_among(plan, full_found) }
   }
 
   prove if full is :suggest(best, alternative) {
@@ -197,7 +192,7 @@ pub fn advice(bench: Bench) -> Advice {
 }
 
 // Searches both kinds, adds their plans to those that were found, and chooses among them all.
-fn choice(bench: Bench, latest: Measurement, aim: Aim, edit found: List<Suggestion>) -> Advice {
+fn choice(bench: Bench, latest: Measurement, aim: Aim, edit found: List<Plan>) -> Advice {
   proved require identical(bench.mixture.measurement, some(latest))
   proved require not bench.mixture.is_matched()
   proved require every each in found { is_option(bench, aim, each) }
@@ -205,12 +200,12 @@ fn choice(bench: Bench, latest: Measurement, aim: Aim, edit found: List<Suggesti
   claim is_fair_advice(bench, result, found)
   claim found.size >= (old found).size and identical(found[..(old found).size], old found)
   claim every predict returned plan { is_listed_if_wanted(bench, aim, plan, latest, found) }
-  claim every plan: Suggestion {
-    if aim == :closer and is_small_match(bench, plan) { is_among(plan, found) }
+  claim every plan: Plan {
+    if aim == :any_gain and is_small_match(bench, plan) { is_among(plan, found) }
   }
 
-  found += steps_for(bench, latest, aim, is_restart: false)
-  found += steps_for(bench, latest, aim, is_restart: true)
+  found += plans_for(bench, latest, aim, is_restart: false)
+  found += plans_for(bench, latest, aim, is_restart: true)
   carry_ons = found.filter(each => not each.is_restart())
   restarts = found.filter(each => each.is_restart())
   (best, alternative) = match (
@@ -225,25 +220,25 @@ fn choice(bench: Bench, latest: Measurement, aim: Aim, edit found: List<Suggesti
   if not bench.mixture.target.accepts(best.distance) { return :suggest(best, alternative) }
 
   prove is_fair_pair(bench, best, alternative, found)
-  (first, second) = after_closer_look(bench, latest, aim, best, alternative, edit found)
+  (first, second) = after_second_look(bench, latest, aim, best, alternative, edit found)
   prove every predict returned plan { is_listed_if_wanted(bench, aim, plan, latest, found) }
   if first.is_restart() == best.is_restart() { return :suggest(first, second) }
 
-  // The advice is now of the other kind, so it hasn't had a closer look of its own.
-  (winner, loser) = after_closer_look(bench, latest, aim, first, second, edit found)
+  // The advice is now of the other kind, so it hasn't had a second look of its own.
+  (winner, loser) = after_second_look(bench, latest, aim, first, second, edit found)
   prove every predict returned plan { is_listed_if_wanted(bench, aim, plan, latest, found) }
   :suggest(winner, loser)
 }
 
 // Searches the other kind again, adds its plans to those that were found, and chooses afresh.
-fn after_closer_look(
+fn after_second_look(
   bench: Bench,
   latest: Measurement,
   aim: Aim,
-  best: Suggestion,
-  alternative: Suggestion?,
-  edit found: List<Suggestion>,
-) -> (Suggestion, Suggestion?) {
+  best: Plan,
+  alternative: Plan?,
+  edit found: List<Plan>,
+) -> (Plan, Plan?) {
   proved require identical(bench.mixture.measurement, some(latest))
   proved require not bench.mixture.is_matched()
   proved require is_fair_pair(bench, best, alternative, found)
@@ -257,7 +252,7 @@ fn after_closer_look(
   claim found.size >= (old found).size and identical(found[..(old found).size], old found)
   claim every predict returned plan { is_listed_if_wanted(bench, aim, plan, latest, found) }
 
-  challengers = steps_for(bench, latest, aim, is_restart: not best.is_restart(), to_beat: best)
+  challengers = plans_for(bench, latest, aim, is_restart: not best.is_restart(), to_beat: best)
   found += challengers
   (first, second) = ranked(bench, best, stronger_rival(bench, latest, alternative, challengers))
   prove is_fair_pair(bench, first, second, found)
@@ -266,7 +261,7 @@ fn after_closer_look(
 
 // The advice is made of worthwhile plans that were found, in the right order, and does justice to
 // all the others.
-spec fn is_fair_advice(bench: Bench, given: Advice, found: [Suggestion]) -> Bool {
+spec fn is_fair_advice(bench: Bench, given: Advice, found: [Plan]) -> Bool {
   if not every each in found { is_represented(bench, each, given) } { return false }
   :suggest(best, alternative) = given else return given is :stuck
   if best.distance <= bench.mixture.target.tolerance {
@@ -287,12 +282,7 @@ spec fn is_fair_advice(bench: Bench, given: Advice, found: [Suggestion]) -> Bool
 }
 
 // Advice that would match, and its alternative, do justice to all the plans that have been found.
-spec fn is_fair_pair(
-  bench: Bench,
-  best: Suggestion,
-  alternative: Suggestion?,
-  found: [Suggestion],
-) -> Bool {
+spec fn is_fair_pair(bench: Bench, best: Plan, alternative: Plan?, found: [Plan]) -> Bool {
   tolerance = bench.mixture.target.tolerance
   is_ranked = if alternative is some(other) {
     is_among(other, found)
@@ -321,38 +311,33 @@ spec fn is_fair_pair(
 }
 
 // Puts the plan to advise first. The two are of different kinds.
-fn ranked(bench: Bench, plan: Suggestion, rival: Suggestion?) -> (Suggestion, Suggestion?) {
+fn ranked(bench: Bench, plan: Plan, rival: Plan?) -> (Plan, Plan?) {
   other = rival else return (plan, none)
   (restart, carry_on) = if plan.is_restart() { (plan, other) } else { (other, plan) }
   if prefers_restart(bench, restart, carry_on) { (restart, carry_on) } else { (carry_on, restart) }
 }
 
-// A known plan gives way to a match from the closer look that beats it, or to any match if it
+// A known plan gives way to a match from the second look that beats it, or to any match if it
 // wouldn't match itself.
-fn stronger_rival(
-  bench: Bench,
-  latest: Measurement,
-  rival: Suggestion?,
-  closer: [Suggestion],
-) -> Suggestion? {
-  known = rival else return best_of(bench, latest, closer)
+fn stronger_rival(bench: Bench, latest: Measurement, rival: Plan?, challengers: [Plan]) -> Plan? {
+  known = rival else return best_of(bench, latest, challengers)
   target = bench.mixture.target
-  stronger = closer.filter(each => {
+  stronger = challengers.filter(each => {
     target.accepts(each.distance) and (each.beats(known) or not target.accepts(known.distance))
   })
 
   best_of(bench, latest, stronger) else known
 }
 
-// The best step of a kind may spend paint on nearing the center of the tolerance, and so lose on
-// waste where a cheaper step of its kind would have won on both counts. That step is then advised,
+// The best plan of a kind may spend paint on nearing the center of the tolerance, and so lose on
+// waste where a cheaper plan of its kind would have won on both counts. That plan is then advised,
 // beside the one that it beat.
 fn unbeaten(
   bench: Bench,
-  take best: Suggestion,
-  take alternative: Suggestion?,
-  found: [Suggestion],
-) -> (Suggestion, Suggestion?) {
+  take best: Plan,
+  take alternative: Plan?,
+  found: [Plan],
+) -> (Plan, Plan?) {
   claim every each in found {
     each.is_restart() == result.0.is_restart() or not each.beats(result.0)
   }
@@ -375,24 +360,19 @@ fn unbeaten(
 }
 
 // Neither plan is outdone by one that was found.
-spec fn are_thrifty(
-  bench: Bench,
-  best: Suggestion,
-  alternative: Suggestion?,
-  found: [Suggestion],
-) -> Bool {
+spec fn are_thrifty(bench: Bench, best: Plan, alternative: Plan?, found: [Plan]) -> Bool {
   every each in found {
     not outdoes(bench, each, best) and not outdoes(bench, each, alternative)
   }
 }
 
-// Either the first choice stands, or a step that was found is shown beside one that it beats.
+// Either the first choice stands, or a plan that was found is shown beside one that it beats.
 spec fn stands_or_is_beaten(
-  winner: Suggestion,
-  loser: Suggestion?,
-  best: Suggestion,
-  alternative: Suggestion?,
-  found: [Suggestion],
+  winner: Plan,
+  loser: Plan?,
+  best: Plan,
+  alternative: Plan?,
+  found: [Plan],
 ) -> Bool {
   (identical(winner, best) and identical(loser, alternative))
     or (is_among(winner, found)
@@ -403,14 +383,14 @@ spec fn stands_or_is_beaten(
       and winner.is_restart() != other.is_restart())
 }
 
-fn Suggestion.is_restart(self) -> Bool { @keep_mg is not none }
+fn Plan.is_restart(self) -> Bool { @keep_mg is not none }
 
-fn Suggestion.beats(self, other: Suggestion) -> Bool {
+fn Plan.beats(self, other: Plan) -> Bool {
   @waste_mg < other.waste_mg and @distance <= other.distance
 }
 
-fn full_plans_among(bench: Bench, found: [Suggestion]) -> List<Suggestion> {
-  proved require every each in found { is_option(bench, :closer, each) }
+fn full_plans_among(bench: Bench, found: [Plan]) -> List<Plan> {
+  proved require every each in found { is_option(bench, :any_gain, each) }
   claim every each in result { is_option(bench, :full, each) }
   claim every each in found {
     if is_full(bench, each) { is_among(each, result) }
@@ -419,21 +399,21 @@ fn full_plans_among(bench: Bench, found: [Suggestion]) -> List<Suggestion> {
   found.filter(plan => fills_need(bench, plan))
 }
 
-fn fills_need(bench: Bench, plan: Suggestion) -> Bool {
+fn fills_need(bench: Bench, plan: Plan) -> Bool {
   claim if has_true_weight(bench, plan) { result == is_full(bench, plan) }
 
   bench.mixture.target.accepts(plan.distance) and bench.mixture.short_mg_at(plan.weight_mg) == 0
 }
 
 // It would match, and the paint that it keeps and adds comes to at least her amount.
-spec fn is_full(bench: Bench, plan: Suggestion) -> Bool {
+spec fn is_full(bench: Bench, plan: Plan) -> Bool {
   bench.mixture.need_mg is some(mg)
     and plan.distance <= bench.mixture.target.tolerance
     and bench.weight_after(plan.keep_mg, plan.counts) >= mg * 1_000
 }
 
 // It adds up to four of her dabs to her mixture, or to a spoonful of it, and would match.
-spec fn is_small_match(bench: Bench, plan: Suggestion) -> Bool {
+spec fn is_small_match(bench: Bench, plan: Plan) -> Bool {
   (plan.keep_mg is none or plan.keep_mg == bench.kit.spoonful_mg)
     and plan.counts.sum() <= 4
     and plan.distance <= bench.mixture.target.tolerance
@@ -441,27 +421,24 @@ spec fn is_small_match(bench: Bench, plan: Suggestion) -> Bool {
 }
 
 // The rules for choosing apply to every plan, or if she has an amount, among the full plans.
-spec fn competes(bench: Bench, plan: Suggestion) -> Bool {
+spec fn competes(bench: Bench, plan: Plan) -> Bool {
   bench.mixture.need_mg is none or is_full(bench, plan)
 }
 
-spec fn is_option(bench: Bench, aim: Aim, plan: Suggestion) -> Bool {
-  is_sound(bench, plan) and (aim == :closer or is_full(bench, plan))
+spec fn is_option(bench: Bench, aim: Aim, plan: Plan) -> Bool {
+  is_sound(bench, plan) and (aim == :any_gain or is_full(bench, plan))
 }
 
 // What a student is promised of every suggestion.
-spec fn is_sound(bench: Bench, suggestion: Suggestion) -> Bool {
-  leaves_some_out = if suggestion.keep_mg is some(mg) {
+spec fn is_sound(bench: Bench, plan: Plan) -> Bool {
+  leaves_some_out = if plan.keep_mg is some(mg) {
     0 <= mg * 1_000 < bench.mixture.recipe.held.sum()
-      and (mg == bench.kit.spoonful_mg
-        or is_full(bench, suggestion) and is_whole_spoonfuls(bench, mg))
+      and (mg == bench.kit.spoonful_mg or is_full(bench, plan) and is_whole_spoonfuls(bench, mg))
   } else {
     true
   }
 
-  leaves_some_out
-    and bench.mixture.measurement is some(latest)
-    and is_helpful(bench, latest, suggestion)
+  leaves_some_out and bench.mixture.measurement is some(latest) and is_helpful(bench, latest, plan)
 }
 
 // None at all counts only while she may still be shown a clean start.
@@ -471,61 +448,61 @@ spec fn is_whole_spoonfuls(bench: Bench, mg: Int) -> Bool {
 
 // Its waste is the paint that it sets aside plus the paint that it adds. The recipe's weights are
 // in micrograms, so nothing is rounded here.
-spec fn has_true_waste(bench: Bench, suggestion: Suggestion) -> Bool {
-  Suggestion { keep_mg, counts, waste_mg, .. } = suggestion
+spec fn has_true_waste(bench: Bench, plan: Plan) -> Bool {
+  Plan { keep_mg, counts, waste_mg, .. } = plan
   set_aside = if keep_mg is some(mg) { bench.mixture.recipe.held.sum() - mg * 1_000 } else { 0 }
   counts.size == bench.kit.tubes.size
     and waste_mg * 1_000 == set_aside + bench.kit.mg_of(counts) * 1_000
 }
 
 // Its weight is the paint that it keeps plus the paint that it adds.
-spec fn has_true_weight(bench: Bench, plan: Suggestion) -> Bool {
+spec fn has_true_weight(bench: Bench, plan: Plan) -> Bool {
   plan.weight_mg * 1_000 == bench.weight_after(plan.keep_mg, plan.counts)
 }
 
-spec fn is_allowed(bench: Bench, plan: Suggestion) -> Bool {
+spec fn is_allowed(bench: Bench, plan: Plan) -> Bool {
   mixture.allows_step(bench.mixture, bench.kit, plan.keep_mg, plan.counts)
 }
 
 // It takes whole dabs that she has, and its predicted color is closer than the measured one.
-spec fn is_helpful(bench: Bench, latest: Measurement, suggestion: Suggestion) -> Bool {
-  Suggestion { counts, distance, .. } = suggestion
+spec fn is_helpful(bench: Bench, latest: Measurement, plan: Plan) -> Bool {
+  Plan { counts, distance, .. } = plan
   counts.size == bench.kit.tubes.size
     and counts.any(count => count > 0)
     and (every paint, count in counts { 0 <= count <= bench.kit.tubes[paint].count })
-    and suggestion.color.size == bench.mixture.target.color.size > 0
-    and distance == color.distance(suggestion.color, bench.mixture.target.color)
+    and plan.color.size == bench.mixture.target.color.size > 0
+    and distance == color.distance(plan.color, bench.mixture.target.color)
     and distance < latest.distance
-    and has_true_waste(bench, suggestion)
-    and has_true_weight(bench, suggestion)
-    and has_true_color(bench, latest, suggestion)
+    and has_true_waste(bench, plan)
+    and has_true_weight(bench, plan)
+    and has_true_color(bench, latest, plan)
 }
 
 // Its color is the one that's predicted for its own portion and its own dabs.
-spec fn has_true_color(bench: Bench, latest: Measurement, suggestion: Suggestion) -> Bool {
-  Suggestion { keep_mg, counts, .. } = suggestion
+spec fn has_true_color(bench: Bench, latest: Measurement, plan: Plan) -> Bool {
+  Plan { keep_mg, counts, .. } = plan
   (keep_mg is none or keep_mg is some(mg) and bench.mixture.recipe.can_keep(mg))
-    and identical(suggestion.color, bench.predicted_color(latest, keep_mg, counts))
+    and identical(plan.color, bench.predicted_color(latest, keep_mg, counts))
 }
 
 // It would match, or it gains at least 0.5 or half the tolerance on her last measurement.
-spec fn makes_a_difference(bench: Bench, plan: Suggestion) -> Bool {
+spec fn makes_a_difference(bench: Bench, plan: Plan) -> Bool {
   latest = bench.mixture.measurement else return false
   (gain, tolerance) = (latest.distance - plan.distance, bench.mixture.target.tolerance)
   plan.distance <= tolerance or gain >= 0.5 or gain + gain >= tolerance
 }
 
 // It would match, or it makes the least gain and gets closer by enough to be worth its waste.
-spec fn is_worthwhile(bench: Bench, plan: Suggestion) -> Bool {
+spec fn is_worthwhile(bench: Bench, plan: Plan) -> Bool {
   bench.mixture.measurement is some(latest)
     and plan.distance < latest.distance
     and makes_a_difference(bench, plan)
     and (plan.distance <= bench.mixture.target.tolerance
-      or shortfall(bench, plan) < F64(latest.distance))
+      or cost_of_miss(bench, plan) < F64(latest.distance))
 }
 
 // The plan that's shown would match, but this one is of its kind, wastes less and is as close.
-spec fn outdoes(bench: Bench, plan: Suggestion, shown: Suggestion?) -> Bool {
+spec fn outdoes(bench: Bench, plan: Plan, shown: Plan?) -> Bool {
   shown is some(it)
     and it.distance <= bench.mixture.target.tolerance
     and (plan.keep_mg is none) == (it.keep_mg is none)
@@ -534,13 +511,9 @@ spec fn outdoes(bench: Bench, plan: Suggestion, shown: Suggestion?) -> Bool {
 }
 
 // A plan of this one's kind is shown if this one is worth its paint, and would match if this would.
-spec fn is_represented(bench: Bench, plan: Suggestion, given: Advice) -> Bool {
+spec fn is_represented(bench: Bench, plan: Plan, given: Advice) -> Bool {
   :suggest(best, alternative) = given else return not is_worthwhile(bench, plan)
-  shown: Suggestion? = if (plan.keep_mg is none) == (best.keep_mg is none) {
-    best
-  } else {
-    alternative
-  }
+  shown: Plan? = if (plan.keep_mg is none) == (best.keep_mg is none) { best } else { alternative }
 
   if plan.distance <= bench.mixture.target.tolerance {
     shown is some(it) and it.distance <= bench.mixture.target.tolerance
@@ -549,7 +522,7 @@ spec fn is_represented(bench: Bench, plan: Suggestion, given: Advice) -> Bool {
   }
 }
 
-fn prefers_restart(bench: Bench, restart: Suggestion, carry_on: Suggestion) -> Bool {
+fn prefers_restart(bench: Bench, restart: Plan, carry_on: Plan) -> Bool {
   match (
     bench.mixture.target.accepts(restart.distance),
     bench.mixture.target.accepts(carry_on.distance),
@@ -558,18 +531,18 @@ fn prefers_restart(bench: Bench, restart: Suggestion, carry_on: Suggestion) -> B
     (true, false) => true
     (false, true) => false
     (false, false) => (restart.waste_mg < carry_on.waste_mg or restart.distance < carry_on.distance)
-      and shortfall(bench, restart) < shortfall(bench, carry_on)
+      and cost_of_miss(bench, restart) < cost_of_miss(bench, carry_on)
   }
 }
 
-// The steps of one kind that the search for this aim finds. With `to_beat`, it's a closer look.
-fn steps_for(
+// The plans of one kind that the search for this aim finds. With `to_beat`, it's a second look.
+fn plans_for(
   bench: Bench,
   latest: Measurement,
   aim: Aim,
   is_restart: Bool,
-  to_beat: Suggestion? = none,
-) -> List<Suggestion> {
+  to_beat: Plan? = none,
+) -> List<Plan> {
   proved require identical(bench.mixture.measurement, some(latest))
   proved require not bench.mixture.is_matched()
   claim every each in result {
@@ -577,8 +550,8 @@ fn steps_for(
   }
 
   claim every predict returned plan { is_listed_if_wanted(bench, aim, plan, latest, result) }
-  claim every plan: Suggestion {
-    if aim == :closer
+  claim every plan: Plan {
+    if aim == :any_gain
         and to_beat is none
         and plan.is_restart() == is_restart
         and is_small_match(bench, plan) {
@@ -587,23 +560,18 @@ fn steps_for(
   }
 
   match aim {
-    :closer => {
-      // If a step of the other kind beats that one, it most likely wastes only a little less.
+    :any_gain => {
+      // If a plan of the other kind beats that one, it most likely wastes only a little less.
       keep_mg: Int? = if is_restart { bench.kit.spoonful_mg } else { none }
-      helpful_steps(bench, latest, keep_mg, near_waste_mg: to_beat.map(plan => plan.waste_mg - 1))
+      closer_plans(bench, latest, keep_mg, near_waste_mg: to_beat.map(plan => plan.waste_mg - 1))
     }
-    :full => full_steps(bench, latest, is_restart, to_beat)
+    :full => full_plans(bench, latest, is_restart, to_beat)
   }
 }
 
 // The full plans of one kind that the search finds. With `to_beat`, it looks only for those that
 // beat that plan.
-fn full_steps(
-  bench: Bench,
-  latest: Measurement,
-  is_restart: Bool,
-  to_beat: Suggestion?,
-) -> List<Suggestion> {
+fn full_plans(bench: Bench, latest: Measurement, is_restart: Bool, to_beat: Plan?) -> List<Plan> {
   proved require identical(bench.mixture.measurement, some(latest))
   proved require not bench.mixture.is_matched()
   claim every each in result {
@@ -623,7 +591,7 @@ fn full_steps(
     max_waste_mg: to_beat.map(plan => plan.waste_mg - 1),
   }
 
-  var full = List<Suggestion>()
+  var full = List<Plan>()
   for proposal in finder.proposals() {
     invariant every each in full {
       each.is_restart() == is_restart and is_option(bench, :full, each)
@@ -637,10 +605,10 @@ fn full_steps(
       is_whole_spoonfuls(bench, mg) and 0 <= mg * 1_000 < bench.mixture.recipe.held.sum()
     }
 
-    suggestion = predict(bench, latest, keep_mg, counts)
-    prove fills_need(bench, suggestion) == is_full(bench, suggestion)
-    prove if is_full(bench, suggestion) { is_helpful(bench, latest, suggestion) }
-    if fills_need(bench, suggestion) { full.push(suggestion) }
+    plan = predict(bench, latest, keep_mg, counts)
+    prove fills_need(bench, plan) == is_full(bench, plan)
+    prove if is_full(bench, plan) { is_helpful(bench, latest, plan) }
+    if fills_need(bench, plan) { full.push(plan) }
   }
 
   full
@@ -659,18 +627,18 @@ fn portions_to_keep(bench: Bench, is_restart: Bool) -> Portions? {
   if fewest <= most { Portions { each_mg, fewest, most } } else { none }
 }
 
-// The steps that the search finds which keep this much, and are predicted to get closer. With
+// The plans that the search finds which keep this much, and are predicted to get closer. With
 // `near_waste_mg`, it looks only for those that waste about that much, or a little less.
-fn helpful_steps(
+fn closer_plans(
   bench: Bench,
   latest: Measurement,
   keep_mg: Int?,
   near_waste_mg: Int? = none,
-) -> List<Suggestion> {
+) -> List<Plan> {
   claim every each in result { each.keep_mg == keep_mg and is_helpful(bench, latest, each) }
   claim if keep_mg is some(mg) and not result.is_empty() { bench.mixture.recipe.can_keep(mg) }
   claim every predict returned plan { is_listed_if_closer(plan, latest, result) }
-  claim every plan: Suggestion {
+  claim every plan: Plan {
     if near_waste_mg is none
         and plan.keep_mg == keep_mg
         and is_small_match(bench, plan)
@@ -699,7 +667,7 @@ fn helpful_steps(
     finder.proposals() + small_search.matches(bench, latest, keep_mg)
   }
 
-  prove every plan: Suggestion {
+  prove every plan: Plan {
     if near_waste_mg is none
         and plan.keep_mg == keep_mg
         and is_small_match(bench, plan)
@@ -708,10 +676,10 @@ fn helpful_steps(
     }
   }
 
-  var helpful = List<Suggestion>()
+  var helpful = List<Plan>()
   for at, counts in proposals {
     invariant are_weighed(bench, keep_mg, proposals[..at])
-    invariant every plan: Suggestion {
+    invariant every plan: Plan {
       if plan.keep_mg == keep_mg
           and is_helpful(bench, latest, plan)
           and proposals[..at].has(plan.counts) {
@@ -720,14 +688,14 @@ fn helpful_steps(
     }
 
     if not bench.kit.has(counts) or counts.all(count => count == 0) { continue }
-    suggestion = predict(bench, latest, keep_mg, counts)
-    prove every plan: Suggestion {
+    predicted = predict(bench, latest, keep_mg, counts)
+    prove every plan: Plan {
       if plan.keep_mg == keep_mg and plan.counts == counts and is_helpful(bench, latest, plan) {
-        identical(plan, suggestion)
+        identical(plan, predicted)
       }
     }
 
-    if suggestion.distance < latest.distance { helpful.push(suggestion) }
+    if predicted.distance < latest.distance { helpful.push(predicted) }
   }
 
   helpful
@@ -741,26 +709,26 @@ spec fn are_weighed(bench: Bench, keep_mg: Int?, proposed: [List<DabCount>]) -> 
   }
 }
 
-spec fn is_listed_if_closer(plan: Suggestion, latest: Measurement, plans: [Suggestion]) -> Bool {
+spec fn is_listed_if_closer(plan: Plan, latest: Measurement, plans: [Plan]) -> Bool {
   plan.distance >= latest.distance or is_among(plan, plans)
 }
 
 spec fn is_listed_if_wanted(
   bench: Bench,
   aim: Aim,
-  plan: Suggestion,
+  plan: Plan,
   latest: Measurement,
-  plans: [Suggestion],
+  plans: [Plan],
 ) -> Bool {
   (aim == :full and not is_full(bench, plan)) or is_listed_if_closer(plan, latest, plans)
 }
 
-spec fn is_among(plan: Suggestion, plans: [Suggestion]) -> Bool {
+spec fn is_among(plan: Plan, plans: [Plan]) -> Bool {
   any each in plans { identical(each, plan) }
 }
 
-// The best of one kind's steps, or none if no step is worth its paint.
-fn best_of(bench: Bench, latest: Measurement, helpful: [Suggestion]) -> Suggestion? {
+// The best of one kind's plans, or none if no plan is worth its paint.
+fn best_of(bench: Bench, latest: Measurement, helpful: [Plan]) -> Plan? {
   claim if result is some(chosen) { is_among(chosen, helpful) }
   claim if result is some(chosen) {
     chosen.distance <= bench.mixture.target.tolerance or gains_enough(bench, latest, chosen)
@@ -785,21 +753,21 @@ fn best_of(bench: Bench, latest: Measurement, helpful: [Suggestion]) -> Suggesti
   matching = helpful.filter(each => bench.mixture.target.accepts(each.distance))
   if matching.min_by(each => cost_of_match(bench, each)) is some(cheapest) { return cheapest }
   worthwhile = helpful.filter(each => gains_enough(bench, latest, each))
-  worthwhile.min_by(each => shortfall(bench, each))
+  worthwhile.min_by(each => cost_of_miss(bench, each))
 }
 
 // Whether a plan that wouldn't match is worth its paint.
-fn gains_enough(bench: Bench, latest: Measurement, plan: Suggestion) -> Bool {
+fn gains_enough(bench: Bench, latest: Measurement, plan: Plan) -> Bool {
   latest.distance - plan.distance >= bench.mixture.target.least_gain()
-    and shortfall(bench, plan) < F64(latest.distance)
+    and cost_of_miss(bench, plan) < F64(latest.distance)
 }
 
-fn predict(bench: Bench, latest: Measurement, keep_mg: Int?, counts: [DabCount]) -> Suggestion {
+fn predict(bench: Bench, latest: Measurement, keep_mg: Int?, counts: [DabCount]) -> Plan {
   claim has_true_waste(bench, result) and has_true_weight(bench, result)
 
   added_mg = bench.kit.dabs(counts).sum(each => each.mg())
   predicted = bench.predicted_color(latest, keep_mg, counts)
-  Suggestion {
+  Plan {
     keep_mg,
     counts,
     color: predicted,
@@ -811,19 +779,19 @@ fn predict(bench: Bench, latest: Measurement, keep_mg: Int?, counts: [DabCount])
 
 // A match at the edge of the tolerance often measures as a miss, so one at the center is worth up
 // to twice the paint. This is exact, so a plan always costs less than one that it beats.
-fn cost_of_match(bench: Bench, suggestion: Suggestion) -> i128 {
-  (edge, miss) = (i128(bench.mixture.target.tolerance.units), i128(suggestion.distance.units))
-  suggestion.waste_mg * (edge * edge + miss * miss)
+fn cost_of_match(bench: Bench, plan: Plan) -> i128 {
+  (edge, miss) = (i128(bench.mixture.target.tolerance.units), i128(plan.distance.units))
+  plan.waste_mg * (edge * edge + miss * miss)
 }
 
-proof fn beating_costs_less(bench: Bench, plan: Suggestion, other: Suggestion) {
+proof fn beating_costs_less(bench: Bench, plan: Plan, other: Plan) {
   claim if plan.beats(other) { cost_of_match(bench, plan) < cost_of_match(bench, other) }
 }
 
-// The distance that a step leaves, marked up for its waste, so that a color that's out of reach
+// The distance that a plan leaves, marked up for its waste, so that a color that's out of reach
 // doesn't use up the kit for ever smaller gains. Wasting the mixture's own weight has to gain 16%.
-fn shortfall(bench: Bench, suggestion: Suggestion) -> F64 {
-  F64(suggestion.distance) * (1.0 + F64(suggestion.waste_mg) / F64(weight_mg(bench))).pow(0.25)
+fn cost_of_miss(bench: Bench, plan: Plan) -> F64 {
+  F64(plan.distance) * (1.0 + F64(plan.waste_mg) / F64(weight_mg(bench))).pow(0.25)
 }
 
 fn set_aside_mg(bench: Bench, keep_mg: Int?) -> Int {

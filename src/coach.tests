@@ -104,7 +104,7 @@ fn first_lesson(
 }
 
 // Measures the mixture, and returns the advice, which has to be predicted to match.
-fn Bench.match_advised(edit self, measured: Color) -> Suggestion {
+fn Bench.match_advised(edit self, measured: Color) -> Plan {
   @measure(measured, Moment.epoch())
   :suggest(best, _) = advice(self) else panic("no suggestion")
   expect best.distance <= @mixture.target.tolerance
@@ -136,7 +136,7 @@ test "an addition that's cheaper and closer is advised over a restart with 4 whi
   expect bench.match_advised([0.3363, 0.5841, 0.7526]).keep_mg is none
 }
 
-// The first search's nearest addition just misses, and only the closer look finds one that matches.
+// The first search's nearest addition just misses, and only the second look finds one that matches.
 test "a restart isn't advised when an addition was found that would match for half the paint" {
   var bench = first_lesson(300, [0.15, 0.29, 0.63], 2, [11, 3, 7])
   bench.kit.tubes[0].count = 17
@@ -149,7 +149,7 @@ test "a restart isn't advised when an addition was found that would match for ha
 }
 
 // The first search finds a restart for 6200 mg, and an addition for 6300 mg that comes to 1.64. The
-// closer look finds one for 6150 mg that comes to 1.62.
+// second look finds one for 6150 mg that comes to 1.62.
 test "a restart's saving isn't reckoned against an addition that a cheaper, closer one beats" {
   var bench = first_lesson(2_000, [0.3833, 0.4493, 0.8143], 2, [17, 12, 2])
   bench.measure([0.2886, 0.5154, 0.7293], Moment.epoch())
@@ -168,7 +168,7 @@ test "the first lesson adds red, and restarts when that overshoots" {
 
 // Whether any dabs of her three paints, added to this much of the mixture, would waste less than
 // the advice and really come at least as close. It tries every combination.
-fn Bench.can_beat(self, advised: Suggestion, keep_mg: Int?) -> Bool {
+fn Bench.can_beat(self, advised: Plan, keep_mg: Int?) -> Bool {
   whole_mg = @mixture.recipe.weight() / 1_000
   kept_mg = keep_mg else whole_mg
   kept = @mixture.recipe.held.map(amount => F64(amount * kept_mg) / F64(@mixture.recipe.weight()))
@@ -198,8 +198,8 @@ fn drawn_lesson(edit rng: random.Rng) -> Bench {
   bench
 }
 
-// The first choice is a restart, and the closer look turns that into an addition.
-test "advice that the closer look changes gets a closer look of its own" {
+// The first choice is a restart, and the second look turns that into an addition.
+test "advice that the second look changes gets a second look of its own" {
   var bench = first_lesson(2_000, [0.4567, 0.6908, 0.8064], 2, [9, 1, 4])
   best = bench.match_advised([0.36093, 0.41707, 0.81002])
   expect not bench.can_beat(best, if best.keep_mg is none { 2_000 } else { none })
@@ -267,8 +267,8 @@ test "a match at the center is worth up to twice the waste of one at the edge" {
   expect best_of(bench, latest, [edge, plan_at(0, waste_mg: 1_001)])?.distance == 1
 }
 
-fn plan_at(distance: Distance, waste_mg: Int) -> Suggestion {
-  Suggestion { keep_mg: none, counts: [], color: [], distance, waste_mg, weight_mg: 0 }
+fn plan_at(distance: Distance, waste_mg: Int) -> Plan {
+  Plan { keep_mg: none, counts: [], color: [], distance, waste_mg, weight_mg: 0 }
 }
 
 // The advice for a new student of the first lesson, once she's measured her first dabs.
@@ -365,10 +365,10 @@ fn drawn_near_a_match(edit rng: random.Rng) -> Bench {
 }
 
 // Every plan of up to four of her dabs. Each dab is of some paint, or of one that's past the last.
-fn Bench.plans_of_four_dabs(self) -> List<Suggestion> {
+fn Bench.plans_of_four_dabs(self) -> List<Plan> {
   latest = @mixture.measurement else panic("it's been measured")
   (last, spoonful_mg) = (@kit.tubes.size, @kit.spoonful_mg)
-  var plans = List<Suggestion>()
+  var plans = List<Plan>()
   for a in 0..last {
     for b in a..=last {
       for c in b..=last {
@@ -408,7 +408,7 @@ const pale: Color = [0.6, 0.69, 0.86]
 const far_too_dark: Color = [0.0363, 0.0786, 0.5231]
 
 // Measures the mixture, and returns the advice's plans, which both have to be full.
-fn Bench.full_plans(edit self, measured: Color) -> (Suggestion, Suggestion?) {
+fn Bench.full_advice(edit self, measured: Color) -> (Plan, Plan?) {
   @measure(measured, Moment.epoch())
   :suggest(best, alternative) = advice(self) else panic("no suggestion")
   expect @would_be_full(best)
@@ -416,7 +416,7 @@ fn Bench.full_plans(edit self, measured: Color) -> (Suggestion, Suggestion?) {
   (best, alternative)
 }
 
-fn Bench.would_be_full(self, plan: Suggestion) -> Bool {
+fn Bench.would_be_full(self, plan: Plan) -> Bool {
   var after = copy self
   after.mixture.take_step(edit after.kit, plan.keep_mg, plan.counts)
   plan.distance <= @mixture.target.tolerance and after.mixture.short_mg() == 0
@@ -424,7 +424,7 @@ fn Bench.would_be_full(self, plan: Suggestion) -> Bool {
 
 test "needing 10,000 mg, she carries on to about that much, and not just with 2 red" {
   var bench = first_lesson(2_000, flesh().color, 1, [10, 4, 0], 10_000)
-  (best, _) = bench.full_plans([0.3954, 0.6619, 0.7784])
+  (best, _) = bench.full_advice([0.3954, 0.6619, 0.7784])
   expect best.keep_mg is none and best.weight_mg <= 11_000
 
   var plain = first_lesson(2_000, flesh().color, 1, [10, 4, 0])
@@ -434,14 +434,14 @@ test "needing 10,000 mg, she carries on to about that much, and not just with 2 
 
 test "needing 12,000 mg, she keeps two spoonfuls of a mixture that's too dark" {
   var bench = first_lesson(2_000, flesh().color, 1, [44, 16, 28], 12_000)
-  (best, alternative) = bench.full_plans([0.2685, 0.3558, 0.7535])
+  (best, alternative) = bench.full_advice([0.2685, 0.3558, 0.7535])
   expect best.keep_mg == 4_000 and best.waste_mg <= 17_000
   expect alternative is some(other) and other.keep_mg is none
 }
 
 test "needing 5000 mg, she adds 7 red, and the alternative leaves enough too" {
   var bench = first_lesson(2_000, flesh().color, 1, [40, 16, 0], 5_000)
-  (best, alternative) = bench.full_plans([0.3954, 0.6619, 0.7784])
+  (best, alternative) = bench.full_advice([0.3954, 0.6619, 0.7784])
   expect best.keep_mg is none and best.counts == [0, 0, 7]
   expect alternative is some(other) and other.keep_mg is not none and other.weight_mg >= 5_000
 }
@@ -449,7 +449,7 @@ test "needing 5000 mg, she adds 7 red, and the alternative leaves enough too" {
 test "she may start clean from less than a spoonful, and after one clean start" {
   var bench = first_lesson(2_000, pale, 1, [1, 0, 0], 3_000)
   bench.mixture.take_step(edit bench.kit, 0, [0, 9, 18])
-  expect bench.full_plans(far_too_dark).0.keep_mg == 0
+  expect bench.full_advice(far_too_dark).0.keep_mg == 0
 }
 
 test "after two clean starts no other is shown, so she's told to add all her white" {
@@ -465,7 +465,7 @@ test "after two clean starts, she may still restart from spoonfuls" {
   var bench = first_lesson(2_000, flesh().color, 1, [1, 0, 0], 12_000)
   bench.mixture.take_step(edit bench.kit, 0, [1, 0, 0])
   bench.mixture.take_step(edit bench.kit, 0, [44, 16, 28])
-  expect bench.full_plans([0.2685, 0.3558, 0.7535]).0.keep_mg == 4_000
+  expect bench.full_advice([0.2685, 0.3558, 0.7535]).0.keep_mg == 4_000
 }
 
 // Whether any dabs of her three paints, added to this much of the mixture, would really leave any

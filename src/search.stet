@@ -14,7 +14,7 @@ import ./target { Target }
 // Each weight that's tried is this many times the one before.
 const growth = 1.3
 
-// The weights that a closer look tries, as shares of the most that it may use.
+// The weights that a second look tries, as shares of the most that it may use.
 const shares_of_limit = [1.0, 0.97, 0.94, 0.91, 0.88]
 
 // How hard the solver is held to a weight: missing it by a tenth counts as 3 units of distance.
@@ -58,7 +58,7 @@ pub fn Search.proposals(self) -> List<List<DabCount>> {
   found.keys()
 }
 
-// A closer look at the nearest colors that this much paint can give, since `proposals` takes long
+// A second look at the nearest colors that this much paint can give, since `proposals` takes long
 // strides. Rounding to whole dabs may overshoot the limit, so it tries a little less paint too, and
 // a dab fewer of each paint where it does.
 pub fn Search.proposals_near(self, limit_mg: Int) -> List<List<DabCount>> {

@@ -50,14 +50,14 @@ test "it finds a match that's known to exist, at about its weight or less" (
   expect found is some(counts) and weight_of(counts) <= weight_of(added) * 13 / 10
 }
 
-test "a closer look finds the nearest color for its weight, and nothing if it has no weight" {
+test "a second look finds the nearest color for its weight, and nothing if it has no weight" {
   target = Target { name: "goal", color: blend_of([29, 8, 3, 0]).color() }
   finder = Search(zorn(), full_kit(), blend_of([10, 1, 3, 0]), target)
   expect finder.proposals_near(weight_of([19, 7, 0, 0])).has([19, 7, 0, 0])
   expect finder.proposals_near(each(0, -1)).is_empty()
 }
 
-test "where whole dabs overshoot its weight, a closer look also tries a dab fewer of each paint" {
+test "where whole dabs overshoot its weight, a second look also tries a dab fewer of each paint" {
   target = Target { name: "goal", color: blend_of([29, 8, 3, 0]).color() }
   finder = Search(zorn(), full_kit(), blend_of([10, 1, 3, 0]), target)
   proposals = finder.proposals_near(weight_of([19, 7, 0, 0]) - 1)

@@ -10,6 +10,6 @@ pub data Target is Json { name: Name, color: Color, tolerance: Tolerance = 1 }
 // Whether a color at this distance from the target counts as a match.
 pub fn Target.accepts(self, distance: Distance) -> Bool { distance <= @tolerance }
 
-// How much closer a step has to get if it won't match. Gains are whole hundredths, so half of an
+// How much closer a plan has to get if it won't match. Gains are whole hundredths, so half of an
 // odd tolerance is rounded up.
 pub fn Target.least_gain(self) -> Distance { min(0.5, Distance(@tolerance).div(2, :ceiling)) }
