@@ -34,8 +34,8 @@ pub fn Viewer.open<T>(self, stored: Private<T>) -> read T? {
   stored.read(@reader)
 }
 
-pub fn kit(state: State, viewer: Viewer, palette: Str) -> Kit? {
-  stored = try state.kits.get(viewer.key(palette))
+pub fn kit(state: State, viewer: Viewer, palette_id: Str) -> Kit? {
+  stored = try state.kits.get(viewer.key(palette_id))
   viewer.open(stored)
 }
 

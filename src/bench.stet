@@ -10,6 +10,8 @@ import ./strengths { Reading }
 
 pub data Bench { id: Text, palette: Palette, kit: Kit, mixture: Mixture }
 
+pub fn Bench.weight_mg(self) -> Int { @mixture.recipe.weight_mg() }
+
 pub fn Bench.take_step(edit self, step: NamedStep) {
   claim every counts: List<DabCount> {
     if stands_for((old self).palette, step.add, counts) {
@@ -76,8 +78,8 @@ pub spec fn Bench.undoes(self, was: Mixture, stocked: Kit) -> Bool {
     and @kit.strengths.forgets(stocked.strengths, @palette, @id, steps.size)
 }
 
-// What the mixture would weigh after this step, in micrograms.
-pub spec fn Bench.weight_after(self, keep_mg: Int?, counts: [DabCount]) -> Int {
+// What the mixture would weigh after this step.
+pub spec fn Bench.micrograms_after(self, keep_mg: Int?, counts: [DabCount]) -> Int {
   kept = if keep_mg is some(mg) { mg * 1_000 } else { @mixture.recipe.held.sum() }
   kept + @kit.mg_of(counts) * 1_000
 }

@@ -409,7 +409,7 @@ fn fills_need(bench: Bench, plan: Plan) -> Bool {
 spec fn is_full(bench: Bench, plan: Plan) -> Bool {
   bench.mixture.need_mg is some(mg)
     and plan.distance <= bench.mixture.target.tolerance
-    and bench.weight_after(plan.keep_mg, plan.counts) >= mg * 1_000
+    and bench.micrograms_after(plan.keep_mg, plan.counts) >= mg * 1_000
 }
 
 // It adds up to four of her dabs to her mixture, or to a spoonful of it, and would match.
@@ -457,7 +457,7 @@ spec fn has_true_waste(bench: Bench, plan: Plan) -> Bool {
 
 // Its weight is the paint that it keeps plus the paint that it adds.
 spec fn has_true_weight(bench: Bench, plan: Plan) -> Bool {
-  plan.weight_mg * 1_000 == bench.weight_after(plan.keep_mg, plan.counts)
+  plan.weight_mg * 1_000 == bench.micrograms_after(plan.keep_mg, plan.counts)
 }
 
 spec fn is_allowed(bench: Bench, plan: Plan) -> Bool {
@@ -585,7 +585,7 @@ fn full_plans(bench: Bench, latest: Measurement, is_restart: Bool, to_beat: Plan
   finder = FullSearch {
     search: Search(bench.palette, bench.kit, bench.kept_blend(latest, none), bench.mixture.target),
     portions,
-    mixture_mg: weight_mg(bench),
+    mixture_mg: bench.weight_mg(),
     need_mg,
     max_distance: to_beat?.distance else bench.mixture.target.tolerance,
     max_waste_mg: to_beat.map(plan => plan.waste_mg - 1),
@@ -618,12 +618,12 @@ fn full_plans(bench: Bench, latest: Measurement, is_restart: Bool, to_beat: Plan
 // the mixture, so there may be no way to restart once she's had her clean starts.
 fn portions_to_keep(bench: Bench, is_restart: Bool) -> Portions? {
   if not is_restart {
-    return Portions { each_mg: weight_mg(bench), fewest: 1, most: 1 }
+    return Portions { each_mg: bench.weight_mg(), fewest: 1, most: 1 }
   }
 
   each_mg = bench.kit.spoonful_mg
   fewest = if bench.mixture.recipe.clean_starts() < max_clean_starts { 0 } else { 1 }
-  most = weight_mg(bench).ceil_div(each_mg) - 1
+  most = bench.weight_mg().ceil_div(each_mg) - 1
   if fewest <= most { Portions { each_mg, fewest, most } } else { none }
 }
 
@@ -773,7 +773,7 @@ fn predict(bench: Bench, latest: Measurement, keep_mg: Int?, counts: [DabCount])
     color: predicted,
     distance: color.distance(predicted, bench.mixture.target.color),
     waste_mg: set_aside_mg(bench, keep_mg) + added_mg,
-    weight_mg: (keep_mg else weight_mg(bench)) + added_mg,
+    weight_mg: (keep_mg else bench.weight_mg()) + added_mg,
   }
 }
 
@@ -791,11 +791,9 @@ proof fn beating_costs_less(bench: Bench, plan: Plan, other: Plan) {
 // The distance that a plan leaves, marked up for its waste, so that a color that's out of reach
 // doesn't use up the kit for ever smaller gains. Wasting the mixture's own weight has to gain 16%.
 fn cost_of_miss(bench: Bench, plan: Plan) -> F64 {
-  F64(plan.distance) * (1.0 + F64(plan.waste_mg) / F64(weight_mg(bench))).pow(0.25)
+  F64(plan.distance) * (1.0 + F64(plan.waste_mg) / F64(bench.weight_mg())).pow(0.25)
 }
 
 fn set_aside_mg(bench: Bench, keep_mg: Int?) -> Int {
-  if keep_mg is some(mg) { weight_mg(bench) - mg } else { 0 }
+  if keep_mg is some(mg) { bench.weight_mg() - mg } else { 0 }
 }
-
-fn weight_mg(bench: Bench) -> Int { bench.mixture.recipe.weight() / 1_000 }

@@ -169,9 +169,9 @@ test "the first lesson adds red, and restarts when that overshoots" {
 // Whether any dabs of her three paints, added to this much of the mixture, would waste less than
 // the advice and really come at least as close. It tries every combination.
 fn Bench.can_beat(self, advised: Plan, keep_mg: Int?) -> Bool {
-  whole_mg = @mixture.recipe.weight() / 1_000
+  whole_mg = @weight_mg()
   kept_mg = keep_mg else whole_mg
-  kept = @mixture.recipe.held.map(amount => F64(amount * kept_mg) / F64(@mixture.recipe.weight()))
+  kept = @mixture.recipe.held.map(amount => F64(amount * kept_mg) / F64(@mixture.recipe.held.sum()))
   [white, ochre, red] = @kit.tubes else panic("she has three paints")
   for whites in 0..=white.count {
     for ochres in 0..=ochre.count {
@@ -376,9 +376,7 @@ fn Bench.plans_of_four_dabs(self) -> List<Plan> {
           counts = List.filled_by(last, paint => DabCount([a, b, c, d].count(it => it == paint)))
           if not @kit.has(counts) { continue }
           plans.push(predict(self, latest, none, counts))
-          if spoonful_mg < weight_mg(self) {
-            plans.push(predict(self, latest, spoonful_mg, counts))
-          }
+          if spoonful_mg < @weight_mg() { plans.push(predict(self, latest, spoonful_mg, counts)) }
         }
       }
     }
@@ -473,8 +471,8 @@ test "after two clean starts, she may still restart from spoonfuls" {
 // white lightens every band, so it stops taking white away once a band is far too dark.
 fn Bench.has_full_plan(self, kept_mg: Int, max_distance: Distance, max_waste_mg: Int) -> Bool {
   need_mg = @mixture.need_mg else 1
-  whole_mg = @mixture.recipe.weight() / 1_000
-  kept = @mixture.recipe.held.map(amount => F64(amount * kept_mg) / F64(@mixture.recipe.weight()))
+  whole_mg = @weight_mg()
+  kept = @mixture.recipe.held.map(amount => F64(amount * kept_mg) / F64(@mixture.recipe.held.sum()))
   too_dark = @mixture.target.color.map(shade => color.lightness(shade) - 2.0 * F64(max_distance))
   [white, ochre, red] = @kit.tubes else panic("she has three paints")
   for ochres in 0..=ochre.count {
@@ -501,7 +499,7 @@ fn Bench.kind_has_full_plan(
   max_distance: Distance,
   max_waste_mg: Int = Int.max_value(),
 ) -> Bool {
-  whole_mg = @mixture.recipe.weight() / 1_000
+  whole_mg = @weight_mg()
   if not is_restart { return @has_full_plan(whole_mg, max_distance, max_waste_mg) }
   for kept_mg in 0..whole_mg by @kit.spoonful_mg {
     if @has_full_plan(kept_mg, max_distance, max_waste_mg) { return true }
@@ -535,7 +533,7 @@ test "trying every combination of a small kit seldom finds a full plan that the 
       advised += 1
 
       // Trying every combination does find what's there.
-      kept_mg = best.keep_mg else weight_mg(bench)
+      kept_mg = best.keep_mg else bench.weight_mg()
       expect bench.has_full_plan(kept_mg, best.distance + 0.01, best.waste_mg)
 
       if alternative is none and bench.kind_has_full_plan(not best.is_restart(), tolerance) {
@@ -574,7 +572,7 @@ fn drawn_hard_lesson(edit rng: random.Rng, is_small: Bool, is_low: Bool) -> Benc
 
 // Whether carrying on, or keeping a spoonful, could come this close for no more than this waste.
 fn Bench.has_plan(self, max_distance: Distance, max_waste_mg: Int = Int.max_value()) -> Bool {
-  (whole_mg, spoonful_mg) = (weight_mg(self), @kit.spoonful_mg)
+  (whole_mg, spoonful_mg) = (@weight_mg(), @kit.spoonful_mg)
   @has_full_plan(whole_mg, max_distance, max_waste_mg)
     or spoonful_mg < whole_mg and @has_full_plan(spoonful_mg, max_distance, max_waste_mg)
 }
@@ -749,7 +747,7 @@ fn try_odd_case(
   expect bench.mixture.take_step(edit bench.kit, best.keep_mg, best.counts) succeeds
 
   // The recipe bears out the weight and the waste.
-  expect best.weight_mg * 1_000 == bench.mixture.recipe.weight()
+  expect best.weight_mg == bench.weight_mg()
   step = bench.mixture.recipe.steps[1]
   added_mg = step.move.dabs.sum(each => each.mg())
   expect best.waste_mg * 1_000 == step.set_aside.sum() + added_mg * 1_000

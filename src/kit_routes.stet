@@ -4,11 +4,11 @@ import json { Json }
 import server/http { Request, Response, SignedIn }
 import server/private_rows { Private }
 import server/verbs { Verbs }
-import ./access
+import ./access { Viewer }
 import ./dabs { DabCount, Dabs, DabWeight }
 import ./kit { Kit, Spoonful }
 import ./palette { Palette }
-import ./state { database }
+import ./state { database, State }
 import ./strengths { Strengths }
 
 pub fn add_routes(edit router: http.Router<Text>) {
@@ -39,23 +39,25 @@ fn kit_view(palette_id: Str, palette: Palette, kit: Kit) -> KitView {
 data SentTube is Json { dabs: DabCount, dab_mg: DabWeight }
 data SentKit is Json { spoonful_mg: Spoonful, tubes: Map<Text, SentTube> }
 
+// A handler's `palette` is named after the path's `:palette`, which the audit log shows.
 fn stock_kit(caller: SignedIn<Text>, request: Request, palette: Str, sent: SentKit) -> Response {
   database.write(request, caller, (state, tx) => {
-    viewer = access.writer_for(tx)
-    paints = error.found(state.palettes.get(palette))
-    var tubes = List.filled(paints.paints.size, Dabs {})
-    for name, tube in sent.tubes {
-      tubes[paints.position_of(name, field: "tubes")] = Dabs {
-        count: tube.dabs,
-        each_mg: tube.dab_mg,
-      }
-    }
-
-    strengths = access.kit(state, viewer, palette)?.strengths else Strengths(tubes.size)
-    kit = Kit { tubes, spoonful_mg: sent.spoonful_mg, strengths }
-    state.kits.put(viewer.key(palette), Private(tx.user_id, kit))
-    http.json_of(200, kit_view(palette, paints, kit))
+    http.json_of(200, record_kit(edit state, access.writer_for(tx), sent, palette_id: palette))
   })
+}
+
+fn record_kit(edit state: State, viewer: Viewer, sent: SentKit, palette_id: Str) -> KitView {
+  palette = error.found(state.palettes.get(palette_id))
+  var tubes = List.filled(palette.paints.size, Dabs {})
+  for name, tube in sent.tubes {
+    paint = palette.position_of(name, field: "tubes")
+    tubes[paint] = Dabs { count: tube.dabs, each_mg: tube.dab_mg }
+  }
+
+  strengths = access.kit(state, viewer, palette_id)?.strengths else Strengths(tubes.size)
+  kit = Kit { tubes, spoonful_mg: sent.spoonful_mg, strengths }
+  state.kits.put(viewer.key(palette_id), Private(viewer.student(), kit))
+  kit_view(palette_id, palette, kit)
 }
 
 fn show_kit(caller: SignedIn<Text>, request: Request, palette: Str) -> KitView {

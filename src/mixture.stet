@@ -85,7 +85,7 @@ fn Forecast.is_idle(self, after: Measurement?, target: Target) -> Bool {
 pub fn Mixture.short_mg(self) -> Int? {
   claim @is_short_by(result, @recipe.held.sum())
 
-  @short_mg_at(@recipe.weight() / 1_000)
+  @short_mg_at(@recipe.weight_mg())
 }
 
 // The same, if the mixture came to weigh this much.
@@ -101,7 +101,7 @@ pub spec fn Mixture.is_short_by(self, told_mg: Int?, micrograms: Int) -> Bool {
 
 // A mixture begins with the student's own first guess, so there's always a color to measure.
 pub fn start(
-  palette: Str,
+  palette_id: Str,
   target: Target,
   edit kit: Kit,
   counts: [DabCount],
@@ -109,7 +109,7 @@ pub fn start(
 ) -> Mixture {
   claim if succeeds { result.measurement is none and result.need_mg == need_mg }
 
-  var mixture = Mixture { palette, target, recipe: Recipe(kit.tubes.size), need_mg }
+  var mixture = Mixture { palette: palette_id, target, recipe: Recipe(kit.tubes.size), need_mg }
   mixture.take_step(edit kit, keep_mg: none, counts: counts)
   mixture
 }

@@ -36,12 +36,16 @@ pub fn Recipe.new(paint_count: Size) -> Recipe {
   Recipe { steps: [], held: List.filled(paint_count, 0) }
 }
 
-pub fn Recipe.weight(self) -> Int { @held.sum() }
+pub fn Recipe.weight_mg(self) -> Int {
+  claim result * 1_000 == @held.sum()
+
+  @held.sum() / 1_000
+}
 
 pub fn Recipe.clean_starts(self) -> Int { @steps.count(step => step.move.keep_mg == 0) }
 
 // Whether keeping this much would set some paint aside. Keeping none is a clean start.
-pub fn Recipe.can_keep(self, keep_mg: Int) -> Bool { 0 <= keep_mg < @weight().ceil_div(1_000) }
+pub fn Recipe.can_keep(self, keep_mg: Int) -> Bool { 0 <= keep_mg < @weight_mg() }
 
 // How much of each paint is left once all but `keep_mg` has been set aside.
 pub fn Recipe.portion(self, keep_mg: Int?) -> List<Micrograms> {
@@ -54,30 +58,30 @@ pub fn Recipe.portion(self, keep_mg: Int?) -> List<Micrograms> {
   scaled_down(@held, mg * 1_000)
 }
 
-// The part weighs exactly `weight`, and has each paint's share of that to within a microgram.
-pub spec fn is_portion(part: [Micrograms], whole: [Micrograms], weight: Int) -> Bool {
-  part.size == whole.size and part.sum() == weight and every paint in 0..whole.size {
-    -whole.sum() < part[paint] * whole.sum() - whole[paint] * weight < whole.sum()
+// The part weighs exactly this much, and has each paint's share of that to within a microgram.
+pub spec fn is_portion(part: [Micrograms], whole: [Micrograms], micrograms: Int) -> Bool {
+  part.size == whole.size and part.sum() == micrograms and every paint in 0..whole.size {
+    -whole.sum() < part[paint] * whole.sum() - whole[paint] * micrograms < whole.sum()
   }
 }
 
 // What one paint loses by rounding down is carried to the next, so the total is exact.
-fn scaled_down(amounts: [Micrograms], weight: Int) -> List<Micrograms> {
-  require 0 <= weight < amounts.sum()
-  claim is_portion(result, amounts, weight)
+fn scaled_down(amounts: [Micrograms], micrograms: Int) -> List<Micrograms> {
+  require 0 <= micrograms < amounts.sum()
+  claim is_portion(result, amounts, micrograms)
   claim every paint in 0..amounts.size { result[paint] <= amounts[paint] }
 
   total = i128(amounts.sum())
   var shares = List<Micrograms>(), carry = i128(0)
   for at, amount in amounts {
     invariant shares.size == at and 0 <= carry < total
-    invariant shares.sum() * total + carry == weight * amounts[..at].sum()
+    invariant shares.sum() * total + carry == micrograms * amounts[..at].sum()
     invariant every paint in 0..at {
       shares[paint] <= amounts[paint]
-        and -total < shares[paint] * total - amounts[paint] * weight < total
+        and -total < shares[paint] * total - amounts[paint] * micrograms < total
     }
 
-    due = i128(weight) * amount + carry
+    due = i128(micrograms) * amount + carry
     shares.push(Int(due / total))
     carry = due % total
   }

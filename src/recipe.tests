@@ -34,9 +34,9 @@ test "the heaviest mixture can be divided" {
   var recipe = Recipe(16)
   for _ in 0..200 { recipe.record(Move { dabs: dabs_of([10_000; 16], 10_000) }) }
   recipe.record(Move { keep_mg: 319_999_999_999, dabs: dabs_of([0; 16], 0) })
-  expect recipe.weight() == 319_999_999_999_000
+  expect recipe.weight_mg() == 319_999_999_999
   _ = recipe.take_back()
-  expect recipe.weight() == 320_000_000_000_000
+  expect recipe.weight_mg() == 320_000_000_000
 }
 
 data Attempt { keep_mg: u16, counts: [DabCount; 3], each_mg: DabWeight }
@@ -53,7 +53,7 @@ test "the weights agree with a kitchen scale" (attempts: List<Attempt>) {
 
     in_bowl_mg += attempt.counts.sum(count => count * attempt.each_mg)
     recipe.record(move)
-    expect recipe.weight() == in_bowl_mg * 1_000
+    expect recipe.weight_mg() == in_bowl_mg and recipe.held.sum() == in_bowl_mg * 1_000
     expect recipe.steps.sum(step => step.set_aside.sum()) == set_aside_mg * 1_000
   }
 }

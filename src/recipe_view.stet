@@ -29,7 +29,7 @@ pub data RecipeView is Json {
 
 pub fn recipe_view(palette: Palette, recipe: Recipe) -> RecipeView {
   require palette.paints.size == recipe.held.size
-  claim result.weight_mg == milligrams(recipe.weight())
+  claim result.weight_mg == milligrams(recipe.held.sum())
   claim every at, paint in palette.paints {
     result.paints.get(paint.name) == account_view(recipe, at)
   }
@@ -38,7 +38,7 @@ pub fn recipe_view(palette: Palette, recipe: Recipe) -> RecipeView {
     and every at, step in recipe.steps { shows_step(palette, result.steps[at], step) }
 
   RecipeView {
-    weight_mg: milligrams(recipe.weight()),
+    weight_mg: Milligrams(recipe.weight_mg()),
     paints: palette.by_name(paint => account_view(recipe, paint)),
     steps: recipe.steps.map(step => step_view(palette, step)),
   }
