@@ -1,7 +1,8 @@
 // Advice as it's sent to a student.
 import json { Json }
 import ./bench { Bench }
-import ./coach { Advice, Plan }
+import ./coach { Advice }
+import ./coach/plan { Plan }
 import ./color { Color, Distance }
 import ./dabs { DabCount }
 import ./kit { Spoonful }

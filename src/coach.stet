@@ -1,7 +1,15 @@
 // Decides what to tell a student to do next.
 import ./bench { Bench }
-import ./color { Color, Distance }
-import ./dabs { DabCount }
+import ./coach/plan { fills_need, Plan, predict, set_aside_mg }
+import ./coach/promises {
+  competes, is_allowed, is_full, is_helpful, is_represented, is_small_match, is_sound,
+  is_whole_spoonfuls, is_worthwhile, makes_a_difference, outdoes,
+}
+import ./coach/proof_terms {
+  are_thrifty, are_weighed, is_among, is_fair_advice, is_fair_pair, is_listed_if_closer,
+  is_listed_if_wanted, is_option, stands_or_is_beaten,
+}
+import ./coach/scoring { beating_costs_less, best_of, cost_of_match, prefers_restart }
 import ./full_search { FullSearch, Portions, Proposal }
 import ./mixture { max_steps, Measurement }
 import ./search { Search }
@@ -10,25 +18,13 @@ import ./small_search
 // After this many, no other is shown, since the model could send her round in circles.
 const max_clean_starts = 2
 
-// A step that she could take, and the color and the distance from the target that it's predicted to
-// give. `waste_mg` is what the correction costs: the paint that's set aside, plus the paint that's
-// added. `weight_mg` is what the mixture would weigh afterward.
-pub data Plan {
-  keep_mg: Int?,
-  counts: List<DabCount>,
-  color: Color,
-  distance: Distance,
-  waste_mg: Int,
-  weight_mg: Int,
-} where 0 <= distance <= 100, waste_mg >= 0
-
 // `stuck` means that nothing in the kit was found to help enough. The best plan comes with the one
 // that it was weighed against, if any: a restart beside carrying on, or the reverse.
 pub type Advice = measure | matched | stuck | out_of_steps | suggest(best: Plan, alternative: Plan?)
 
 // What a search is for: any plan that gets closer, or a full plan, which would match and leave her
 // at least the amount that she needs.
-type Aim = any_gain | full
+pub type Aim = any_gain | full
 
 pub fn advice(bench: Bench) -> Advice {
   claim (result is :matched) == bench.mixture.is_matched()
@@ -259,57 +255,6 @@ fn after_second_look(
   unbeaten(bench, first, second, found)
 }
 
-// The advice is made of worthwhile plans that were found, in the right order, and does justice to
-// all the others.
-spec fn is_fair_advice(bench: Bench, given: Advice, found: [Plan]) -> Bool {
-  if not every each in found { is_represented(bench, each, given) } { return false }
-  :suggest(best, alternative) = given else return given is :stuck
-  if best.distance <= bench.mixture.target.tolerance {
-    return is_fair_pair(bench, best, alternative, found) and every each in found {
-      each.is_restart() == best.is_restart() or not each.beats(best)
-    }
-  }
-
-  is_among(best, found)
-    and is_worthwhile(bench, best)
-    and (every each in found { each.distance > bench.mixture.target.tolerance })
-    and if alternative is some(other) {
-      is_among(other, found)
-        and is_worthwhile(bench, other)
-        and other.is_restart() != best.is_restart()
-        and (other.is_restart() or best.waste_mg < other.waste_mg or best.distance < other.distance)
-    }
-}
-
-// Advice that would match, and its alternative, do justice to all the plans that have been found.
-spec fn is_fair_pair(bench: Bench, best: Plan, alternative: Plan?, found: [Plan]) -> Bool {
-  tolerance = bench.mixture.target.tolerance
-  is_ranked = if alternative is some(other) {
-    is_among(other, found)
-      and is_worthwhile(bench, other)
-      and other.is_restart() != best.is_restart()
-      and (other.distance > tolerance
-        or best.waste_mg < other.waste_mg
-        or (best.waste_mg == other.waste_mg and other.is_restart()))
-  } else {
-    true
-  }
-
-  best.distance <= tolerance
-    and is_among(best, found)
-    and is_ranked
-    and are_thrifty(bench, best, alternative, found)
-    and every each in found {
-      is_sound(bench, each)
-        and (each.is_restart() == best.is_restart()
-          or if alternative is some(other) {
-            each.distance > tolerance or other.distance <= tolerance
-          } else {
-            not is_worthwhile(bench, each)
-          })
-    }
-}
-
 // Puts the plan to advise first. The two are of different kinds.
 fn ranked(bench: Bench, plan: Plan, rival: Plan?) -> (Plan, Plan?) {
   other = rival else return (plan, none)
@@ -359,36 +304,6 @@ fn unbeaten(
   }
 }
 
-// Neither plan is outdone by one that was found.
-spec fn are_thrifty(bench: Bench, best: Plan, alternative: Plan?, found: [Plan]) -> Bool {
-  every each in found {
-    not outdoes(bench, each, best) and not outdoes(bench, each, alternative)
-  }
-}
-
-// Either the first choice stands, or a plan that was found is shown beside one that it beats.
-spec fn stands_or_is_beaten(
-  winner: Plan,
-  loser: Plan?,
-  best: Plan,
-  alternative: Plan?,
-  found: [Plan],
-) -> Bool {
-  (identical(winner, best) and identical(loser, alternative))
-    or (is_among(winner, found)
-      and loser is some(other)
-      and (identical(other, best) or is_among(other, found))
-      and other.distance <= best.distance
-      and winner.beats(other)
-      and winner.is_restart() != other.is_restart())
-}
-
-fn Plan.is_restart(self) -> Bool { @keep_mg is not none }
-
-fn Plan.beats(self, other: Plan) -> Bool {
-  @waste_mg < other.waste_mg and @distance <= other.distance
-}
-
 fn full_plans_among(bench: Bench, found: [Plan]) -> List<Plan> {
   proved require every each in found { is_option(bench, :any_gain, each) }
   claim every each in result { is_option(bench, :full, each) }
@@ -397,142 +312,6 @@ fn full_plans_among(bench: Bench, found: [Plan]) -> List<Plan> {
   }
 
   found.filter(plan => fills_need(bench, plan))
-}
-
-fn fills_need(bench: Bench, plan: Plan) -> Bool {
-  claim if has_true_weight(bench, plan) { result == is_full(bench, plan) }
-
-  bench.mixture.target.accepts(plan.distance) and bench.mixture.short_mg_at(plan.weight_mg) == 0
-}
-
-// It would match, and the paint that it keeps and adds comes to at least her amount.
-spec fn is_full(bench: Bench, plan: Plan) -> Bool {
-  bench.mixture.need_mg is some(mg)
-    and plan.distance <= bench.mixture.target.tolerance
-    and bench.micrograms_after(plan.keep_mg, plan.counts) >= mg * 1_000
-}
-
-// It adds up to four of her dabs to her mixture, or to a spoonful of it, and would match.
-spec fn is_small_match(bench: Bench, plan: Plan) -> Bool {
-  (plan.keep_mg is none or plan.keep_mg == bench.kit.spoonful_mg)
-    and plan.counts.sum() <= 4
-    and plan.distance <= bench.mixture.target.tolerance
-    and is_sound(bench, plan)
-}
-
-// The rules for choosing apply to every plan, or if she has an amount, among the full plans.
-spec fn competes(bench: Bench, plan: Plan) -> Bool {
-  bench.mixture.need_mg is none or is_full(bench, plan)
-}
-
-spec fn is_option(bench: Bench, aim: Aim, plan: Plan) -> Bool {
-  is_sound(bench, plan) and (aim == :any_gain or is_full(bench, plan))
-}
-
-// What a student is promised of every suggestion.
-spec fn is_sound(bench: Bench, plan: Plan) -> Bool {
-  leaves_some_out = if plan.keep_mg is some(mg) {
-    0 <= mg * 1_000 < bench.mixture.recipe.held.sum()
-      and (mg == bench.kit.spoonful_mg or is_full(bench, plan) and is_whole_spoonfuls(bench, mg))
-  } else {
-    true
-  }
-
-  leaves_some_out and bench.mixture.measurement is some(latest) and is_helpful(bench, latest, plan)
-}
-
-// None at all counts only while she may still be shown a clean start.
-spec fn is_whole_spoonfuls(bench: Bench, mg: Int) -> Bool {
-  mg % bench.kit.spoonful_mg == 0 and (mg > 0 or bench.mixture.recipe.clean_starts() < 2)
-}
-
-// Its waste is the paint that it sets aside plus the paint that it adds. The recipe's weights are
-// in micrograms, so nothing is rounded here.
-spec fn has_true_waste(bench: Bench, plan: Plan) -> Bool {
-  Plan { keep_mg, counts, waste_mg, .. } = plan
-  set_aside = if keep_mg is some(mg) { bench.mixture.recipe.held.sum() - mg * 1_000 } else { 0 }
-  counts.size == bench.kit.tubes.size
-    and waste_mg * 1_000 == set_aside + bench.kit.mg_of(counts) * 1_000
-}
-
-// Its weight is the paint that it keeps plus the paint that it adds.
-spec fn has_true_weight(bench: Bench, plan: Plan) -> Bool {
-  plan.weight_mg * 1_000 == bench.micrograms_after(plan.keep_mg, plan.counts)
-}
-
-spec fn is_allowed(bench: Bench, plan: Plan) -> Bool {
-  mixture.allows_step(bench.mixture, bench.kit, plan.keep_mg, plan.counts)
-}
-
-// It takes whole dabs that she has, and its predicted color is closer than the measured one.
-spec fn is_helpful(bench: Bench, latest: Measurement, plan: Plan) -> Bool {
-  Plan { counts, distance, .. } = plan
-  counts.size == bench.kit.tubes.size
-    and counts.any(count => count > 0)
-    and (every paint, count in counts { 0 <= count <= bench.kit.tubes[paint].count })
-    and plan.color.size == bench.mixture.target.color.size > 0
-    and distance == color.distance(plan.color, bench.mixture.target.color)
-    and distance < latest.distance
-    and has_true_waste(bench, plan)
-    and has_true_weight(bench, plan)
-    and has_true_color(bench, latest, plan)
-}
-
-// Its color is the one that's predicted for its own portion and its own dabs.
-spec fn has_true_color(bench: Bench, latest: Measurement, plan: Plan) -> Bool {
-  Plan { keep_mg, counts, .. } = plan
-  (keep_mg is none or keep_mg is some(mg) and bench.mixture.recipe.can_keep(mg))
-    and identical(plan.color, bench.predicted_color(latest, keep_mg, counts))
-}
-
-// It would match, or it gains at least 0.5 or half the tolerance on her last measurement.
-spec fn makes_a_difference(bench: Bench, plan: Plan) -> Bool {
-  latest = bench.mixture.measurement else return false
-  (gain, tolerance) = (latest.distance - plan.distance, bench.mixture.target.tolerance)
-  plan.distance <= tolerance or gain >= 0.5 or gain + gain >= tolerance
-}
-
-// It would match, or it makes the least gain and gets closer by enough to be worth its waste.
-spec fn is_worthwhile(bench: Bench, plan: Plan) -> Bool {
-  bench.mixture.measurement is some(latest)
-    and plan.distance < latest.distance
-    and makes_a_difference(bench, plan)
-    and (plan.distance <= bench.mixture.target.tolerance
-      or cost_of_miss(bench, plan) < F64(latest.distance))
-}
-
-// The plan that's shown would match, but this one is of its kind, wastes less and is as close.
-spec fn outdoes(bench: Bench, plan: Plan, shown: Plan?) -> Bool {
-  shown is some(it)
-    and it.distance <= bench.mixture.target.tolerance
-    and (plan.keep_mg is none) == (it.keep_mg is none)
-    and plan.waste_mg < it.waste_mg
-    and plan.distance <= it.distance
-}
-
-// A plan of this one's kind is shown if this one is worth its paint, and would match if this would.
-spec fn is_represented(bench: Bench, plan: Plan, given: Advice) -> Bool {
-  :suggest(best, alternative) = given else return not is_worthwhile(bench, plan)
-  shown: Plan? = if (plan.keep_mg is none) == (best.keep_mg is none) { best } else { alternative }
-
-  if plan.distance <= bench.mixture.target.tolerance {
-    shown is some(it) and it.distance <= bench.mixture.target.tolerance
-  } else {
-    shown is not none or not is_worthwhile(bench, plan)
-  }
-}
-
-fn prefers_restart(bench: Bench, restart: Plan, carry_on: Plan) -> Bool {
-  match (
-    bench.mixture.target.accepts(restart.distance),
-    bench.mixture.target.accepts(carry_on.distance),
-  ) {
-    (true, true) => restart.waste_mg < carry_on.waste_mg
-    (true, false) => true
-    (false, true) => false
-    (false, false) => (restart.waste_mg < carry_on.waste_mg or restart.distance < carry_on.distance)
-      and cost_of_miss(bench, restart) < cost_of_miss(bench, carry_on)
-  }
 }
 
 // The plans of one kind that the search for this aim finds. With `to_beat`, it's a second look.
@@ -699,101 +478,4 @@ fn closer_plans(
   }
 
   helpful
-}
-
-spec fn are_weighed(bench: Bench, keep_mg: Int?, proposed: [List<DabCount>]) -> Bool {
-  every counts in proposed {
-    if bench.kit.has(counts) and counts.any(count => count > 0) {
-      any predict returned plan { plan.keep_mg == keep_mg and plan.counts == counts }
-    }
-  }
-}
-
-spec fn is_listed_if_closer(plan: Plan, latest: Measurement, plans: [Plan]) -> Bool {
-  plan.distance >= latest.distance or is_among(plan, plans)
-}
-
-spec fn is_listed_if_wanted(
-  bench: Bench,
-  aim: Aim,
-  plan: Plan,
-  latest: Measurement,
-  plans: [Plan],
-) -> Bool {
-  (aim == :full and not is_full(bench, plan)) or is_listed_if_closer(plan, latest, plans)
-}
-
-spec fn is_among(plan: Plan, plans: [Plan]) -> Bool {
-  any each in plans { identical(each, plan) }
-}
-
-// The best of one kind's plans, or none if no plan is worth its paint.
-fn best_of(bench: Bench, latest: Measurement, helpful: [Plan]) -> Plan? {
-  claim if result is some(chosen) { is_among(chosen, helpful) }
-  claim if result is some(chosen) {
-    chosen.distance <= bench.mixture.target.tolerance or gains_enough(bench, latest, chosen)
-  }
-
-  claim every each in helpful {
-    if each.distance <= bench.mixture.target.tolerance {
-      result is some(chosen) and chosen.distance <= bench.mixture.target.tolerance
-    } else if gains_enough(bench, latest, each) {
-      result is not none
-    }
-  }
-
-  claim every each in helpful { not outdoes(bench, each, result) }
-
-  prove every each in helpful {
-    every other in helpful {
-      if each.beats(other) { cost_of_match(bench, each) < cost_of_match(bench, other) }
-    }
-  }
-
-  matching = helpful.filter(each => bench.mixture.target.accepts(each.distance))
-  if matching.min_by(each => cost_of_match(bench, each)) is some(cheapest) { return cheapest }
-  worthwhile = helpful.filter(each => gains_enough(bench, latest, each))
-  worthwhile.min_by(each => cost_of_miss(bench, each))
-}
-
-// Whether a plan that wouldn't match is worth its paint.
-fn gains_enough(bench: Bench, latest: Measurement, plan: Plan) -> Bool {
-  latest.distance - plan.distance >= bench.mixture.target.least_gain()
-    and cost_of_miss(bench, plan) < F64(latest.distance)
-}
-
-fn predict(bench: Bench, latest: Measurement, keep_mg: Int?, counts: [DabCount]) -> Plan {
-  claim has_true_waste(bench, result) and has_true_weight(bench, result)
-
-  added_mg = bench.kit.dabs(counts).sum(each => each.mg())
-  predicted = bench.predicted_color(latest, keep_mg, counts)
-  Plan {
-    keep_mg,
-    counts,
-    color: predicted,
-    distance: color.distance(predicted, bench.mixture.target.color),
-    waste_mg: set_aside_mg(bench, keep_mg) + added_mg,
-    weight_mg: (keep_mg else bench.weight_mg()) + added_mg,
-  }
-}
-
-// A match at the edge of the tolerance often measures as a miss, so one at the center is worth up
-// to twice the paint. This is exact, so a plan always costs less than one that it beats.
-fn cost_of_match(bench: Bench, plan: Plan) -> i128 {
-  (edge, miss) = (i128(bench.mixture.target.tolerance.units), i128(plan.distance.units))
-  plan.waste_mg * (edge * edge + miss * miss)
-}
-
-proof fn beating_costs_less(bench: Bench, plan: Plan, other: Plan) {
-  claim if plan.beats(other) { cost_of_match(bench, plan) < cost_of_match(bench, other) }
-}
-
-// The distance that a plan leaves, marked up for its waste, so that a color that's out of reach
-// doesn't use up the kit for ever smaller gains. Wasting the mixture's own weight has to gain 16%.
-fn cost_of_miss(bench: Bench, plan: Plan) -> F64 {
-  F64(plan.distance) * (1.0 + F64(plan.waste_mg) / F64(bench.weight_mg())).pow(0.25)
-}
-
-fn set_aside_mg(bench: Bench, keep_mg: Int?) -> Int {
-  if keep_mg is some(mg) { bench.weight_mg() - mg } else { 0 }
 }

@@ -1,5 +1,6 @@
 import random
-import ./dabs { Dabs }
+import ./color { Color, Distance }
+import ./dabs { DabCount, Dabs }
 import ./kit { Kit, Spoonful }
 import ./optics { Blend }
 import ./palette { Coefficient, Paint, Palette }
@@ -225,50 +226,6 @@ test "trying every combination of a small kit seldom beats advice that would mat
 
   expect beaten_by_other_kind == 0
   expect beaten_by_either <= 39
-}
-
-// The claims on `advice` take `shortfall`'s word for what's worth its paint.
-test "a plan that misses, and wastes the mixture's own weight, has to gain 16%" {
-  bench = measured(full_kit(), flesh(), [10, 0, 0, 0])
-  latest = Measurement { color: flesh().color, distance: 10, measured_at: Moment.epoch() }
-  expect best_of(bench, latest, [plan_at(8.40, waste_mg: 2_000)]) is not none
-  expect best_of(bench, latest, [plan_at(8.41, waste_mg: 2_000)]) is none
-  expect best_of(bench, latest, [
-    plan_at(5, waste_mg: 2_000),
-    plan_at(5.5, waste_mg: 200),
-  ])?.waste_mg == 200
-}
-
-test "a plan that misses has to gain 0.5, or half the tolerance if that's less" {
-  tolerances: [(Tolerance, Distance); 7] = [
-    (0.1, 0.05),
-    (0.11, 0.06),
-    (0.25, 0.13),
-    (0.98, 0.49),
-    (0.99, 0.5),
-    (1.01, 0.5),
-    (20, 0.5),
-  ]
-  for (tolerance, least_gain) in tolerances {
-    bench = measured(full_kit(), Target { ..flesh(), tolerance }, [10, 0, 0, 0])
-    latest = Measurement { color: flesh().color, distance: 30, measured_at: Moment.epoch() }
-    enough = plan_at(30 - least_gain, waste_mg: 10)
-    cheaper_but_short = plan_at(enough.distance + 0.01, waste_mg: 1)
-    expect best_of(bench, latest, [cheaper_but_short]) is none
-    expect best_of(bench, latest, [cheaper_but_short, enough])?.waste_mg == 10
-  }
-}
-
-test "a match at the center is worth up to twice the waste of one at the edge" {
-  bench = measured(full_kit(), flesh(), [10, 0, 0, 0])
-  latest = bench.mixture.measurement else panic("it's been measured")
-  edge = plan_at(1, waste_mg: 500)
-  expect best_of(bench, latest, [edge, plan_at(0, waste_mg: 999)])?.distance == 0
-  expect best_of(bench, latest, [edge, plan_at(0, waste_mg: 1_001)])?.distance == 1
-}
-
-fn plan_at(distance: Distance, waste_mg: Int) -> Plan {
-  Plan { keep_mg: none, counts: [], color: [], distance, waste_mg, weight_mg: 0 }
 }
 
 // The advice for a new student of the first lesson, once she's measured her first dabs.
