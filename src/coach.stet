@@ -1,30 +1,18 @@
 // Decides what to tell a student to do next.
 import ./bench { Bench }
-import ./coach/plan { fills_need, Plan, predict, set_aside_mg }
+import ./coach/choosing { choice }
+import ./coach/finding { closer_plans, full_plans, full_plans_among }
+import ./coach/plan { Plan, predict }
 import ./coach/promises {
-  competes, is_allowed, is_full, is_helpful, is_represented, is_small_match, is_sound,
-  is_whole_spoonfuls, is_worthwhile, makes_a_difference, outdoes,
+  competes, is_allowed, is_full, is_represented, is_small_match, is_sound, is_worthwhile,
+  makes_a_difference, outdoes,
 }
-import ./coach/proof_terms {
-  are_thrifty, are_weighed, is_among, is_fair_advice, is_fair_pair, is_listed_if_closer,
-  is_listed_if_wanted, is_option, stands_or_is_beaten,
-}
-import ./coach/scoring { beating_costs_less, best_of, cost_of_match, prefers_restart }
-import ./full_search { FullSearch, Portions, Proposal }
-import ./mixture { max_steps, Measurement }
-import ./search { Search }
-import ./small_search
-
-// After this many, no other is shown, since the model could send her round in circles.
-const max_clean_starts = 2
+import ./coach/proof_terms { is_among }
+import ./mixture { max_steps }
 
 // `stuck` means that nothing in the kit was found to help enough. The best plan comes with the one
 // that it was weighed against, if any: a restart beside carrying on, or the reverse.
 pub type Advice = measure | matched | stuck | out_of_steps | suggest(best: Plan, alternative: Plan?)
-
-// What a search is for: any plan that gets closer, or a full plan, which would match and leave her
-// at least the amount that she needs.
-pub type Aim = any_gain | full
 
 pub fn advice(bench: Bench) -> Advice {
   claim (result is :matched) == bench.mixture.is_matched()
@@ -185,297 +173,4 @@ pub fn advice(bench: Bench) -> Advice {
   }
 
   if full is :stuck { usual } else { full }
-}
-
-// Searches both kinds, adds their plans to those that were found, and chooses among them all.
-fn choice(bench: Bench, latest: Measurement, aim: Aim, edit found: List<Plan>) -> Advice {
-  proved require identical(bench.mixture.measurement, some(latest))
-  proved require not bench.mixture.is_matched()
-  proved require every each in found { is_option(bench, aim, each) }
-  claim every each in found { is_option(bench, aim, each) }
-  claim is_fair_advice(bench, result, found)
-  claim found.size >= (old found).size and identical(found[..(old found).size], old found)
-  claim every predict returned plan { is_listed_if_wanted(bench, aim, plan, latest, found) }
-  claim every plan: Plan {
-    if aim == :any_gain and is_small_match(bench, plan) { is_among(plan, found) }
-  }
-
-  found += plans_for(bench, latest, aim, is_restart: false)
-  found += plans_for(bench, latest, aim, is_restart: true)
-  carry_ons = found.filter(each => not each.is_restart())
-  restarts = found.filter(each => each.is_restart())
-  (best, alternative) = match (
-    best_of(bench, latest, carry_ons),
-    best_of(bench, latest, restarts),
-  ) {
-    (some(carry_on), restart) => ranked(bench, carry_on, restart)
-    (none, some(restart)) => ranked(bench, restart, none)
-    (none, none) => return :stuck
-  }
-
-  if not bench.mixture.target.accepts(best.distance) { return :suggest(best, alternative) }
-
-  prove is_fair_pair(bench, best, alternative, found)
-  (first, second) = after_second_look(bench, latest, aim, best, alternative, edit found)
-  prove every predict returned plan { is_listed_if_wanted(bench, aim, plan, latest, found) }
-  if first.is_restart() == best.is_restart() { return :suggest(first, second) }
-
-  // The advice is now of the other kind, so it hasn't had a second look of its own.
-  (winner, loser) = after_second_look(bench, latest, aim, first, second, edit found)
-  prove every predict returned plan { is_listed_if_wanted(bench, aim, plan, latest, found) }
-  :suggest(winner, loser)
-}
-
-// Searches the other kind again, adds its plans to those that were found, and chooses afresh.
-fn after_second_look(
-  bench: Bench,
-  latest: Measurement,
-  aim: Aim,
-  best: Plan,
-  alternative: Plan?,
-  edit found: List<Plan>,
-) -> (Plan, Plan?) {
-  proved require identical(bench.mixture.measurement, some(latest))
-  proved require not bench.mixture.is_matched()
-  proved require is_fair_pair(bench, best, alternative, found)
-  proved require every each in found { is_option(bench, aim, each) }
-  claim every each in found { is_option(bench, aim, each) }
-  claim is_fair_pair(bench, result.0, result.1, found)
-  claim every each in found {
-    each.is_restart() == result.0.is_restart() or not each.beats(result.0)
-  }
-
-  claim found.size >= (old found).size and identical(found[..(old found).size], old found)
-  claim every predict returned plan { is_listed_if_wanted(bench, aim, plan, latest, found) }
-
-  challengers = plans_for(bench, latest, aim, is_restart: not best.is_restart(), to_beat: best)
-  found += challengers
-  (first, second) = ranked(bench, best, stronger_rival(bench, latest, alternative, challengers))
-  prove is_fair_pair(bench, first, second, found)
-  unbeaten(bench, first, second, found)
-}
-
-// Puts the plan to advise first. The two are of different kinds.
-fn ranked(bench: Bench, plan: Plan, rival: Plan?) -> (Plan, Plan?) {
-  other = rival else return (plan, none)
-  (restart, carry_on) = if plan.is_restart() { (plan, other) } else { (other, plan) }
-  if prefers_restart(bench, restart, carry_on) { (restart, carry_on) } else { (carry_on, restart) }
-}
-
-// A known plan gives way to a match from the second look that beats it, or to any match if it
-// wouldn't match itself.
-fn stronger_rival(bench: Bench, latest: Measurement, rival: Plan?, challengers: [Plan]) -> Plan? {
-  known = rival else return best_of(bench, latest, challengers)
-  target = bench.mixture.target
-  stronger = challengers.filter(each => {
-    target.accepts(each.distance) and (each.beats(known) or not target.accepts(known.distance))
-  })
-
-  best_of(bench, latest, stronger) else known
-}
-
-// The best plan of a kind may spend paint on nearing the center of the tolerance, and so lose on
-// waste where a cheaper plan of its kind would have won on both counts. That plan is then advised,
-// beside the one that it beat.
-fn unbeaten(
-  bench: Bench,
-  take best: Plan,
-  take alternative: Plan?,
-  found: [Plan],
-) -> (Plan, Plan?) {
-  claim every each in found {
-    each.is_restart() == result.0.is_restart() or not each.beats(result.0)
-  }
-
-  claim stands_or_is_beaten(result.0, result.1, old best, old alternative, found)
-  claim if are_thrifty(bench, old best, old alternative, found) {
-    are_thrifty(bench, result.0, result.1, found)
-  }
-
-  loop {
-    rivals = found.filter(each => each.is_restart() != best.is_restart() and each.beats(best))
-    better = rivals.min_by(each => cost_of_match(bench, each)) else return (best, alternative)
-    prove every each in found { not outdoes(bench, each, better) } by {
-      beating_costs_less(bench, each, better)
-    }
-
-    alternative = best
-    best = better
-  }
-}
-
-fn full_plans_among(bench: Bench, found: [Plan]) -> List<Plan> {
-  proved require every each in found { is_option(bench, :any_gain, each) }
-  claim every each in result { is_option(bench, :full, each) }
-  claim every each in found {
-    if is_full(bench, each) { is_among(each, result) }
-  }
-
-  found.filter(plan => fills_need(bench, plan))
-}
-
-// The plans of one kind that the search for this aim finds. With `to_beat`, it's a second look.
-fn plans_for(
-  bench: Bench,
-  latest: Measurement,
-  aim: Aim,
-  is_restart: Bool,
-  to_beat: Plan? = none,
-) -> List<Plan> {
-  proved require identical(bench.mixture.measurement, some(latest))
-  proved require not bench.mixture.is_matched()
-  claim every each in result {
-    each.is_restart() == is_restart and is_option(bench, aim, each)
-  }
-
-  claim every predict returned plan { is_listed_if_wanted(bench, aim, plan, latest, result) }
-  claim every plan: Plan {
-    if aim == :any_gain
-        and to_beat is none
-        and plan.is_restart() == is_restart
-        and is_small_match(bench, plan) {
-      is_among(plan, result)
-    }
-  }
-
-  match aim {
-    :any_gain => {
-      // If a plan of the other kind beats that one, it most likely wastes only a little less.
-      keep_mg: Int? = if is_restart { bench.kit.spoonful_mg } else { none }
-      closer_plans(bench, latest, keep_mg, near_waste_mg: to_beat.map(plan => plan.waste_mg - 1))
-    }
-    :full => full_plans(bench, latest, is_restart, to_beat)
-  }
-}
-
-// The full plans of one kind that the search finds. With `to_beat`, it looks only for those that
-// beat that plan.
-fn full_plans(bench: Bench, latest: Measurement, is_restart: Bool, to_beat: Plan?) -> List<Plan> {
-  proved require identical(bench.mixture.measurement, some(latest))
-  proved require not bench.mixture.is_matched()
-  claim every each in result {
-    each.is_restart() == is_restart and is_option(bench, :full, each)
-  }
-
-  claim every predict returned plan { is_listed_if_wanted(bench, :full, plan, latest, result) }
-
-  need_mg = bench.mixture.need_mg else return []
-  portions = portions_to_keep(bench, is_restart) else return []
-  finder = FullSearch {
-    search: Search(bench.palette, bench.kit, bench.kept_blend(latest, none), bench.mixture.target),
-    portions,
-    mixture_mg: bench.weight_mg(),
-    need_mg,
-    max_distance: to_beat?.distance else bench.mixture.target.tolerance,
-    max_waste_mg: to_beat.map(plan => plan.waste_mg - 1),
-  }
-
-  var full = List<Plan>()
-  for proposal in finder.proposals() {
-    invariant every each in full {
-      each.is_restart() == is_restart and is_option(bench, :full, each)
-    }
-
-    Proposal { kept, counts } = proposal
-    if not portions.fewest <= kept <= portions.most { continue }
-    if not bench.kit.has(counts) or counts.all(count => count == 0) { continue }
-    keep_mg: Int? = if is_restart { kept * portions.each_mg } else { none }
-    prove if keep_mg is some(mg) {
-      is_whole_spoonfuls(bench, mg) and 0 <= mg * 1_000 < bench.mixture.recipe.held.sum()
-    }
-
-    plan = predict(bench, latest, keep_mg, counts)
-    prove fills_need(bench, plan) == is_full(bench, plan)
-    prove if is_full(bench, plan) { is_helpful(bench, latest, plan) }
-    if fills_need(bench, plan) { full.push(plan) }
-  }
-
-  full
-}
-
-// Carrying on keeps the mixture in one piece. A restart keeps whole spoonfuls that weigh less than
-// the mixture, so there may be no way to restart once she's had her clean starts.
-fn portions_to_keep(bench: Bench, is_restart: Bool) -> Portions? {
-  if not is_restart {
-    return Portions { each_mg: bench.weight_mg(), fewest: 1, most: 1 }
-  }
-
-  each_mg = bench.kit.spoonful_mg
-  fewest = if bench.mixture.recipe.clean_starts() < max_clean_starts { 0 } else { 1 }
-  most = bench.weight_mg().ceil_div(each_mg) - 1
-  if fewest <= most { Portions { each_mg, fewest, most } } else { none }
-}
-
-// The plans that the search finds which keep this much, and are predicted to get closer. With
-// `near_waste_mg`, it looks only for those that waste about that much, or a little less.
-fn closer_plans(
-  bench: Bench,
-  latest: Measurement,
-  keep_mg: Int?,
-  near_waste_mg: Int? = none,
-) -> List<Plan> {
-  claim every each in result { each.keep_mg == keep_mg and is_helpful(bench, latest, each) }
-  claim if keep_mg is some(mg) and not result.is_empty() { bench.mixture.recipe.can_keep(mg) }
-  claim every predict returned plan { is_listed_if_closer(plan, latest, result) }
-  claim every plan: Plan {
-    if near_waste_mg is none
-        and plan.keep_mg == keep_mg
-        and is_small_match(bench, plan)
-        and identical(bench.mixture.measurement, some(latest)) {
-      is_among(plan, result)
-    }
-  }
-
-  // It searches unless the mixture is too small to keep that much, and weighs each proposal that
-  // she has the dabs for.
-  claim if near_waste_mg is none
-      and (keep_mg is none
-        or keep_mg is some(mg) and 0 < mg * 1_000 < bench.mixture.recipe.held.sum()) {
-    Search.proposals called
-  }
-
-  claim after Search.proposals returned proposed { are_weighed(bench, keep_mg, proposed) }
-  claim after Search.proposals_near returned proposed { are_weighed(bench, keep_mg, proposed) }
-
-  if keep_mg is some(mg) and not bench.mixture.recipe.can_keep(mg) { return [] }
-  kept = bench.kept_blend(latest, keep_mg)
-  finder = Search(bench.palette, bench.kit, kept, bench.mixture.target)
-  proposals = if near_waste_mg is some(mg) {
-    finder.proposals_near(mg - set_aside_mg(bench, keep_mg))
-  } else {
-    finder.proposals() + small_search.matches(bench, latest, keep_mg)
-  }
-
-  prove every plan: Plan {
-    if near_waste_mg is none
-        and plan.keep_mg == keep_mg
-        and is_small_match(bench, plan)
-        and identical(bench.mixture.measurement, some(latest)) {
-      proposals.has(plan.counts)
-    }
-  }
-
-  var helpful = List<Plan>()
-  for at, counts in proposals {
-    invariant are_weighed(bench, keep_mg, proposals[..at])
-    invariant every plan: Plan {
-      if plan.keep_mg == keep_mg
-          and is_helpful(bench, latest, plan)
-          and proposals[..at].has(plan.counts) {
-        is_among(plan, helpful)
-      }
-    }
-
-    if not bench.kit.has(counts) or counts.all(count => count == 0) { continue }
-    predicted = predict(bench, latest, keep_mg, counts)
-    prove every plan: Plan {
-      if plan.keep_mg == keep_mg and plan.counts == counts and is_helpful(bench, latest, plan) {
-        identical(plan, predicted)
-      }
-    }
-
-    if predicted.distance < latest.distance { helpful.push(predicted) }
-  }
-
-  helpful
 }

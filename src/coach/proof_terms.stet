@@ -1,9 +1,10 @@
 // Terms that only serve the proof of `coach.advice`. They carry facts from one of its helpers to
 // the next, and a student is promised nothing here.
 import ../bench { Bench }
-import ../coach { Advice, Aim }
+import ../coach { Advice }
 import ../dabs { DabCount }
 import ../mixture { Measurement }
+import ./finding { Aim }
 import ./plan { Plan, predict }
 import ./promises { is_full, is_represented, is_sound, is_worthwhile, outdoes }
 
