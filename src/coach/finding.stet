@@ -5,8 +5,10 @@ import ../mixture { Measurement }
 import ../search { Search }
 import ../small_search
 import ./plan { fills_need, Plan, predict, set_aside_mg }
-import ./promises { is_full, is_helpful, is_small_match, is_whole_spoonfuls }
-import ./proof_terms { are_weighed, is_among, is_listed_if_closer, is_listed_if_wanted, is_option }
+import ./promises { is_candidate, is_full, is_small_match, is_whole_spoonfuls }
+import ./proof_terms {
+  are_weighed, has_small_matches, is_among, is_awaiting_plan, is_listed_if_wanted, suits_aim,
+}
 
 // After this many, no other is shown, since the model could send her round in circles.
 const max_clean_starts = 2
@@ -15,7 +17,7 @@ const max_clean_starts = 2
 // at least the amount that she needs.
 pub type Aim = any_gain | full
 
-// The plans of one kind that the search for this aim finds. With `to_beat`, it's a second look.
+// The plans of one kind that the searches for this aim find. With `to_beat`, it's a second look.
 pub fn plans_for(
   bench: Bench,
   latest: Measurement,
@@ -23,121 +25,102 @@ pub fn plans_for(
   is_restart: Bool,
   to_beat: Plan? = none,
 ) -> List<Plan> {
-  proved require identical(bench.mixture.measurement, some(latest))
-  proved require not bench.mixture.is_matched()
+  proved require is_awaiting_plan(bench, latest)
   claim every each in result {
-    each.is_restart() == is_restart and is_option(bench, aim, each)
+    each.is_restart() == is_restart and suits_aim(bench, aim, each)
   }
 
-  claim every predict returned plan { is_listed_if_wanted(bench, aim, plan, latest, result) }
-  claim every plan: Plan {
-    if aim == :any_gain
-        and to_beat is none
-        and plan.is_restart() == is_restart
-        and is_small_match(bench, plan) {
-      is_among(plan, result)
-    }
-  }
+  claim every predict returned plan { is_listed_if_wanted(bench, aim, plan, result) }
+  claim if aim == :any_gain and to_beat is none { has_small_matches(bench, is_restart, result) }
 
   match aim {
-    :any_gain => {
-      // If a plan of the other kind beats that one, it most likely wastes only a little less.
-      keep_mg: Int? = if is_restart { bench.kit.spoonful_mg } else { none }
-      closer_plans(bench, latest, keep_mg, near_waste_mg: to_beat.map(plan => plan.waste_mg - 1))
-    }
+    :any_gain => closer_plans(bench, latest, is_restart, to_beat)
     :full => full_plans(bench, latest, is_restart, to_beat)
   }
 }
 
-// The plans that the search finds which keep this much, and are predicted to get closer. With
-// `near_waste_mg`, it looks only for those that waste about that much, or a little less.
+// The plans of one kind that search.stet and small_search.stet find, which are predicted to get
+// closer. A restart keeps one spoonful.
 pub fn closer_plans(
   bench: Bench,
   latest: Measurement,
-  keep_mg: Int?,
-  near_waste_mg: Int? = none,
+  is_restart: Bool,
+  to_beat: Plan?,
 ) -> List<Plan> {
-  claim every each in result { each.keep_mg == keep_mg and is_helpful(bench, latest, each) }
-  claim if keep_mg is some(mg) and not result.is_empty() { bench.mixture.recipe.can_keep(mg) }
-  claim every predict returned plan { is_listed_if_closer(plan, latest, result) }
-  claim every plan: Plan {
-    if near_waste_mg is none
-        and plan.keep_mg == keep_mg
-        and is_small_match(bench, plan)
-        and identical(bench.mixture.measurement, some(latest)) {
-      is_among(plan, result)
-    }
+  proved require is_awaiting_plan(bench, latest)
+  claim every each in result {
+    each.is_restart() == is_restart and is_candidate(bench, each)
   }
 
-  // It searches unless the mixture is too small to keep that much, and weighs each proposal that
-  // she has the dabs for.
-  claim if near_waste_mg is none
-      and (keep_mg is none
-        or keep_mg is some(mg) and 0 < mg * 1_000 < bench.mixture.recipe.held.sum()) {
+  claim every predict returned plan { is_listed_if_wanted(bench, :any_gain, plan, result) }
+  claim if to_beat is none { has_small_matches(bench, is_restart, result) }
+
+  // It searches unless the mixture is too small to restart, and weighs each proposal that she has
+  // the dabs for.
+  spec portion = if is_restart { some(bench.kit.spoonful_mg) } else { none }
+  claim if to_beat is none
+      and (not is_restart or bench.kit.spoonful_mg * 1_000 < bench.mixture.recipe.held.sum()) {
     Search.proposals called
   }
 
-  claim after Search.proposals returned proposed { are_weighed(bench, keep_mg, proposed) }
-  claim after Search.proposals_near returned proposed { are_weighed(bench, keep_mg, proposed) }
+  claim after Search.proposals returned proposed { are_weighed(bench, portion, proposed) }
+  claim after Search.proposals_near returned proposed { are_weighed(bench, portion, proposed) }
 
+  keep_mg: Int? = if is_restart { bench.kit.spoonful_mg } else { none }
   if keep_mg is some(mg) and not bench.mixture.recipe.can_keep(mg) { return [] }
-  kept = bench.kept_blend(latest, keep_mg)
-  finder = Search(bench.palette, bench.kit, kept, bench.mixture.target)
-  proposals = if near_waste_mg is some(mg) {
-    finder.proposals_near(mg - set_aside_mg(bench, keep_mg))
+  finder = Search(bench.palette, bench.kit, bench.kept_blend(latest, keep_mg), bench.mixture.target)
+  proposals = if to_beat is some(rival) {
+    // If a plan beats that one, it most likely wastes only a little less.
+    finder.proposals_near(rival.waste_mg - 1 - set_aside_mg(bench, keep_mg))
   } else {
     finder.proposals() + small_search.matches(bench, latest, keep_mg)
   }
 
   prove every plan: Plan {
-    if near_waste_mg is none
-        and plan.keep_mg == keep_mg
-        and is_small_match(bench, plan)
-        and identical(bench.mixture.measurement, some(latest)) {
+    if to_beat is none and plan.keep_mg == keep_mg and is_small_match(bench, plan) {
       proposals.has(plan.counts)
     }
   }
 
-  var helpful = List<Plan>()
+  var plans = List<Plan>()
   for at, counts in proposals {
     invariant are_weighed(bench, keep_mg, proposals[..at])
     invariant every plan: Plan {
       if plan.keep_mg == keep_mg
-          and is_helpful(bench, latest, plan)
+          and is_candidate(bench, plan)
           and proposals[..at].has(plan.counts) {
-        is_among(plan, helpful)
+        is_among(plan, plans)
       }
     }
 
     if not bench.kit.has(counts) or counts.all(count => count == 0) { continue }
     predicted = predict(bench, latest, keep_mg, counts)
     prove every plan: Plan {
-      if plan.keep_mg == keep_mg and plan.counts == counts and is_helpful(bench, latest, plan) {
+      if plan.keep_mg == keep_mg and plan.counts == counts and is_candidate(bench, plan) {
         identical(plan, predicted)
       }
     }
 
-    if predicted.distance < latest.distance { helpful.push(predicted) }
+    if predicted.distance < latest.distance { plans.push(predicted) }
   }
 
-  helpful
+  plans
 }
 
-// The full plans of one kind that the search finds. With `to_beat`, it looks only for those that
-// beat that plan.
+// The full plans of one kind that full_search.stet finds. With `to_beat`, it looks only for those
+// that beat that plan.
 pub fn full_plans(
   bench: Bench,
   latest: Measurement,
   is_restart: Bool,
   to_beat: Plan?,
 ) -> List<Plan> {
-  proved require identical(bench.mixture.measurement, some(latest))
-  proved require not bench.mixture.is_matched()
+  proved require is_awaiting_plan(bench, latest)
   claim every each in result {
-    each.is_restart() == is_restart and is_option(bench, :full, each)
+    each.is_restart() == is_restart and suits_aim(bench, :full, each)
   }
 
-  claim every predict returned plan { is_listed_if_wanted(bench, :full, plan, latest, result) }
+  claim every predict returned plan { is_listed_if_wanted(bench, :full, plan, result) }
 
   need_mg = bench.mixture.need_mg else return []
   portions = portions_to_keep(bench, is_restart) else return []
@@ -153,7 +136,7 @@ pub fn full_plans(
   var full = List<Plan>()
   for proposal in finder.proposals() {
     invariant every each in full {
-      each.is_restart() == is_restart and is_option(bench, :full, each)
+      each.is_restart() == is_restart and suits_aim(bench, :full, each)
     }
 
     Proposal { kept, counts } = proposal
@@ -166,7 +149,7 @@ pub fn full_plans(
 
     plan = predict(bench, latest, keep_mg, counts)
     prove fills_need(bench, plan) == is_full(bench, plan)
-    prove if is_full(bench, plan) { is_helpful(bench, latest, plan) }
+    prove if is_full(bench, plan) { is_candidate(bench, plan) }
     if fills_need(bench, plan) { full.push(plan) }
   }
 
@@ -187,8 +170,8 @@ fn portions_to_keep(bench: Bench, is_restart: Bool) -> Portions? {
 }
 
 pub fn full_plans_among(bench: Bench, found: [Plan]) -> List<Plan> {
-  proved require every each in found { is_option(bench, :any_gain, each) }
-  claim every each in result { is_option(bench, :full, each) }
+  proved require every each in found { suits_aim(bench, :any_gain, each) }
+  claim every each in result { suits_aim(bench, :full, each) }
   claim every each in found {
     if is_full(bench, each) { is_among(each, result) }
   }

@@ -6,30 +6,38 @@ import ../dabs { DabCount }
 import ../mixture { Measurement }
 import ./finding { Aim }
 import ./plan { Plan, predict }
-import ./promises { is_full, is_represented, is_sound, is_worthwhile, outdoes }
+import ./promises {
+  gets_closer, is_candidate, is_full, is_represented, is_small_match, is_worthwhile, outdoes,
+}
 
 pub spec fn is_among(plan: Plan, plans: [Plan]) -> Bool {
   any each in plans { identical(each, plan) }
 }
 
-pub spec fn is_option(bench: Bench, aim: Aim, plan: Plan) -> Bool {
-  is_sound(bench, plan) and (aim == :any_gain or is_full(bench, plan))
+// This is her mixture's measurement, and it doesn't match.
+pub spec fn is_awaiting_plan(bench: Bench, latest: Measurement) -> Bool {
+  identical(bench.mixture.measurement, some(latest)) and not bench.mixture.is_matched()
 }
 
-pub spec fn is_listed_if_closer(plan: Plan, latest: Measurement, plans: [Plan]) -> Bool {
-  plan.distance >= latest.distance or is_among(plan, plans)
+pub spec fn suits_aim(bench: Bench, aim: Aim, plan: Plan) -> Bool {
+  is_candidate(bench, plan) and (aim == :any_gain or is_full(bench, plan))
 }
 
-pub spec fn is_listed_if_wanted(
-  bench: Bench,
-  aim: Aim,
-  plan: Plan,
-  latest: Measurement,
-  plans: [Plan],
-) -> Bool {
-  (aim == :full and not is_full(bench, plan)) or is_listed_if_closer(plan, latest, plans)
+// The plan is in the list, unless a search with this aim has no use for it.
+pub spec fn is_listed_if_wanted(bench: Bench, aim: Aim, plan: Plan, plans: [Plan]) -> Bool {
+  (aim == :full and not is_full(bench, plan))
+    or not gets_closer(bench, plan)
+    or is_among(plan, plans)
 }
 
+// The list has every small match of this kind.
+pub spec fn has_small_matches(bench: Bench, is_restart: Bool, plans: [Plan]) -> Bool {
+  every plan: Plan {
+    if plan.is_restart() == is_restart and is_small_match(bench, plan) { is_among(plan, plans) }
+  }
+}
+
+// Each proposal that she has the dabs for has been made into a plan.
 pub spec fn are_weighed(bench: Bench, keep_mg: Int?, proposed: [List<DabCount>]) -> Bool {
   every counts in proposed {
     if bench.kit.has(counts) and counts.any(count => count > 0) {
@@ -79,7 +87,7 @@ pub spec fn is_fair_pair(bench: Bench, best: Plan, alternative: Plan?, found: [P
     and is_ranked
     and are_thrifty(bench, best, alternative, found)
     and every each in found {
-      is_sound(bench, each)
+      gets_closer(bench, each)
         and (each.is_restart() == best.is_restart()
           or if alternative is some(other) {
             each.distance > tolerance or other.distance <= tolerance

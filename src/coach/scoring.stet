@@ -6,13 +6,13 @@ import ./promises { outdoes }
 import ./proof_terms { is_among }
 
 // The best of one kind's plans, or none if no plan is worth its paint.
-pub fn best_of(bench: Bench, latest: Measurement, helpful: [Plan]) -> Plan? {
-  claim if result is some(chosen) { is_among(chosen, helpful) }
+pub fn best_of(bench: Bench, latest: Measurement, plans: [Plan]) -> Plan? {
+  claim if result is some(chosen) { is_among(chosen, plans) }
   claim if result is some(chosen) {
     chosen.distance <= bench.mixture.target.tolerance or gains_enough(bench, latest, chosen)
   }
 
-  claim every each in helpful {
+  claim every each in plans {
     if each.distance <= bench.mixture.target.tolerance {
       result is some(chosen) and chosen.distance <= bench.mixture.target.tolerance
     } else if gains_enough(bench, latest, each) {
@@ -20,17 +20,17 @@ pub fn best_of(bench: Bench, latest: Measurement, helpful: [Plan]) -> Plan? {
     }
   }
 
-  claim every each in helpful { not outdoes(bench, each, result) }
+  claim every each in plans { not outdoes(bench, each, result) }
 
-  prove every each in helpful {
-    every other in helpful {
+  prove every each in plans {
+    every other in plans {
       if each.beats(other) { cost_of_match(bench, each) < cost_of_match(bench, other) }
     }
   }
 
-  matching = helpful.filter(each => bench.mixture.target.accepts(each.distance))
+  matching = plans.filter(each => bench.mixture.target.accepts(each.distance))
   if matching.min_by(each => cost_of_match(bench, each)) is some(cheapest) { return cheapest }
-  worthwhile = helpful.filter(each => gains_enough(bench, latest, each))
+  worthwhile = plans.filter(each => gains_enough(bench, latest, each))
   worthwhile.min_by(each => cost_of_miss(bench, each))
 }
 
