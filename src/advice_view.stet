@@ -67,7 +67,15 @@ pub fn ends_as_short_as_shown(edit bench: Bench, takes_alternative: Bool) -> Boo
   plan = (if takes_alternative { alternative } else { some(best) }) else return true
   reply = advice_view(bench, given)
   shown = (if takes_alternative { reply.alternative } else { reply.suggestion }) else return false
-  bench.mixture.take_step(edit bench.kit, plan.keep_mg, plan.counts) catch _ { return false }
+  bench.mixture.take_step(
+    edit bench.kit,
+    plan.keep_mg,
+    plan.counts,
+    shown.is_predicted_to_match,
+  ) catch _ {
+    return false
+  }
+
   bench.mixture.short_mg() == shown.short_mg
 }
 
@@ -88,7 +96,11 @@ fn advice_view(bench: Bench, advice: Advice) -> AdviceView {
 
   // She's warned just when she's told to use more paint after two idle steps.
   claim result.is_stalled
-    == if advice is :suggest(_, _) and bench.mixture.is_stalled() { some(true) } else { none }
+    == if advice is :suggest(_, _) and bench.mixture.progress.is_stalled(bench.mixture.target) {
+      some(true)
+    } else {
+      none
+    }
 
   // The message says what the reply's own fields do.
   claim if result.suggestion is some(best) {
@@ -132,7 +144,7 @@ fn advice_view(bench: Bench, advice: Advice) -> AdviceView {
       suggestion = plan_view(bench, best)
       alternative = other.map(plan => plan_view(bench, plan))
       words = instructions(suggestion, alternative, bench.kit.spoonful_mg)
-      is_stalled = bench.mixture.is_stalled()
+      is_stalled = bench.mixture.progress.is_stalled(bench.mixture.target)
       AdviceView {
         action: if best.keep_mg is none { :add } else { :restart },
         message: if is_stalled { stall_warning + words } else { words },

@@ -22,29 +22,31 @@ pub fn Bench.take_step(edit self, step: NamedStep) {
   claim if succeeds { @ends_with_step(step.keep_mg, step.add) }
 
   claim if succeeds and counts_in(old @palette, step.add) returns added {
-    @mixture.forecasts.last()?.is_match == (old self).predicts_match(step.keep_mg, added)
+    @mixture.progress.notes.last()?.was_predicted_to_match
+      == (old self).predicts_match(step.keep_mg, added)
   }
 
   counts = counts_in(@palette, step.add)
+  @mixture.check_step(@kit, step.keep_mg, counts)
   is_predicted_to_match = @predicts_match(step.keep_mg, counts)
   @mixture.take_step(edit @kit, step.keep_mg, counts, is_predicted_to_match)
 }
 
-// A step that adds nothing leaves the color as it was, and one that she can't take has no color.
+// Whether a step that she's allowed to take should match, going by the measurement that it follows.
+// One that adds nothing leaves the color as it was.
 fn Bench.predicts_match(self, keep_mg: Int?, counts: [DabCount]) -> Bool {
   claim if mixture.allows_step(@mixture, @kit, keep_mg, counts) {
     result
-      == (@mixture.last_measurement() is some(before)
+      == (@mixture.progress.last_measurement is some(before)
         and counts.any(count => count > 0)
         and color.distance(@predicted_color(before, keep_mg, counts), @mixture.target.color)
           <= @mixture.target.tolerance)
   }
 
-  latest = @mixture.last_measurement() else return false
-  if not @kit.has(counts) or counts.all(count => count == 0) { return false }
-  if keep_mg is some(mg) and not @mixture.recipe.can_keep(mg) { return false }
+  before = @mixture.progress.last_measurement else return false
+  if counts.all(count => count == 0) { return false }
   target = @mixture.target
-  target.accepts(color.distance(@predicted_color(latest, keep_mg, counts), target.color))
+  target.accepts(color.distance(@predicted_color(before, keep_mg, counts), target.color))
 }
 
 // The recipe's last step keeps this much, and has just these dabs.

@@ -2,6 +2,7 @@ import random
 import ./color { Color, Distance }
 import ./dabs { DabCount, Dabs }
 import ./kit { Kit, Spoonful }
+import ./named_step { dabs_by_name, KeptWeight, NamedStep }
 import ./optics { Blend }
 import ./palette { Coefficient, Paint, Palette }
 import ./samples { drawn_palette, earths, flesh, full_kit, zorn }
@@ -27,6 +28,14 @@ fn real_color(weights: [F64], truth: [F64]) -> Color {
 
 fn Bench.real_color(self, truth: [F64]) -> Color {
   real_color(@mixture.recipe.held.map(amount => F64(amount)), truth)
+}
+
+// Records a step as the route does.
+fn Bench.record(edit self, keep_mg: Int?, counts: [DabCount]) {
+  @take_step(NamedStep {
+    keep_mg: keep_mg.map(mg => KeptWeight(mg)),
+    add: dabs_by_name(@palette, counts),
+  })
 }
 
 fn begin(
@@ -56,7 +65,7 @@ fn Bench.follow(edit self, truth: [F64], noise: F64, edit rng: random.Rng) -> Ad
     )
     last = advice(self)
     :suggest(best, _) = last else return last
-    @mixture.take_step(edit @kit, best.keep_mg, best.counts)
+    @record(best.keep_mg, best.counts)
   }
 }
 
@@ -163,7 +172,7 @@ test "the first lesson adds red, and restarts when that overshoots" {
   var bench = first_lesson(2_000, flesh().color, 1, [40, 16, 0])
   first = bench.match_advised([0.395, 0.662, 0.778])
   expect first.keep_mg is none and first.counts == [0, 0, 7]
-  bench.mixture.take_step(edit bench.kit, none, first.counts)
+  bench.record(none, first.counts)
   expect bench.match_advised([0.277, 0.374, 0.753]).keep_mg == 2_000
 }
 
@@ -373,7 +382,7 @@ fn Bench.full_advice(edit self, measured: Color) -> (Plan, Plan?) {
 
 fn Bench.would_be_full(self, plan: Plan) -> Bool {
   var after = copy self
-  after.mixture.take_step(edit after.kit, plan.keep_mg, plan.counts)
+  after.record(plan.keep_mg, plan.counts)
   plan.distance <= @mixture.target.tolerance and after.mixture.short_mg() == 0
 }
 
@@ -403,14 +412,14 @@ test "needing 5000 mg, she adds 7 red, and the alternative leaves enough too" {
 
 test "she may start clean from less than a spoonful, and after one clean start" {
   var bench = first_lesson(2_000, pale, 1, [1, 0, 0], 3_000)
-  bench.mixture.take_step(edit bench.kit, 0, [0, 9, 18])
+  bench.record(0, [0, 9, 18])
   expect bench.full_advice(far_too_dark).0.keep_mg == 0
 }
 
 test "after two clean starts no other is shown, so she's told to add all her white" {
   var bench = first_lesson(2_000, pale, 1, [1, 0, 0], 3_000)
-  bench.mixture.take_step(edit bench.kit, 0, [1, 0, 0])
-  bench.mixture.take_step(edit bench.kit, 0, [0, 10, 20])
+  bench.record(0, [1, 0, 0])
+  bench.record(0, [0, 10, 20])
   bench.measure(far_too_dark, Moment.epoch())
   :suggest(best, none) = advice(bench) else panic("not just one plan")
   expect best.keep_mg is none and best.counts == [198, 0, 0] and best.distance > 1
@@ -418,8 +427,8 @@ test "after two clean starts no other is shown, so she's told to add all her whi
 
 test "after two clean starts, she may still restart from spoonfuls" {
   var bench = first_lesson(2_000, flesh().color, 1, [1, 0, 0], 12_000)
-  bench.mixture.take_step(edit bench.kit, 0, [1, 0, 0])
-  bench.mixture.take_step(edit bench.kit, 0, [44, 16, 28])
+  bench.record(0, [1, 0, 0])
+  bench.record(0, [44, 16, 28])
   expect bench.full_advice([0.2685, 0.3558, 0.7535]).0.keep_mg == 4_000
 }
 
@@ -588,7 +597,7 @@ test "with only paints that would make it worse, the student is stuck" {
 
 test "nothing is suggested that a full recipe couldn't record" {
   var bench = begin(full_kit(), flesh(), [1, 0, 0, 0])
-  for _ in 1..200 { bench.mixture.take_step(edit bench.kit, none, [1, 0, 0, 0]) }
+  for _ in 1..200 { bench.record(none, [1, 0, 0, 0]) }
   bench.measure(bench.real_color(as_teachers), Moment.epoch())
   expect advice(bench) is :out_of_steps
 }
@@ -597,7 +606,7 @@ test "with the teacher's own paints, a prediction comes true" (counts: [u8; 4]) 
   var bench = measured(full_kit(), flesh(), [Int(counts[0]) + 1, counts[1], counts[2], counts[3]])
   :suggest(best, _) = advice(bench) else return
   before = color.distance(bench.real_color(as_teachers), flesh().color)
-  bench.mixture.take_step(edit bench.kit, best.keep_mg, best.counts)
+  bench.record(best.keep_mg, best.counts)
   expect color.distance(bench.real_color(as_teachers), best.color) <= 0.02
   expect color.distance(bench.real_color(as_teachers), flesh().color) < before
 }
@@ -614,7 +623,7 @@ test "with paints as strong as she's learned, both plans' predictions come true"
   :suggest(best, some(other)) = advice(bench) else panic("no choice")
   for plan in [best, other] {
     var after = copy bench
-    after.mixture.take_step(edit after.kit, plan.keep_mg, plan.counts)
+    after.record(plan.keep_mg, plan.counts)
     expect color.distance(after.real_color(learned), plan.color) <= 0.01
   }
 }
@@ -701,7 +710,7 @@ fn try_odd_case(
   bench.measure(colors[1], Moment.epoch())
   :suggest(best, _) = advice(bench) else return
   expect color.distance(best.color, colors[0]) < color.distance(colors[1], colors[0])
-  expect bench.mixture.take_step(edit bench.kit, best.keep_mg, best.counts) succeeds
+  expect bench.record(best.keep_mg, best.counts) succeeds
 
   // The recipe bears out the weight and the waste.
   expect best.weight_mg == bench.weight_mg()

@@ -14,8 +14,9 @@
 // - A student is shown a plan that would miss or leave her short when the coach has found one that
 //   would do neither, or is shown a third clean start. Claims on `coach.advice` rule those out.
 // - A student is told to use more paint, with no warning, after two steps that should have matched
-//   and changed too little. The claims on `advice_view`, `Mixture.is_stalled` and
-//   `Bench.take_step` rule that out.
+//   and changed too little. The claims on `advice_view`, `Progress.is_stalled` and
+//   `Bench.take_step` rule that out, and the fourth claim below stops a route from going round
+//   them.
 // - A reply misstates the advice or how short she'd be, or suggests a step that would be refused.
 //   The claims in advice_view.stet, and on a mixture's and a saved recipe's replies, rule those
 //   out.
@@ -46,12 +47,14 @@ import server/private_rows
 import server/saved_state
 import ./access
 import ./accounts
+import ./bench
+import ./kit
 import ./kit_routes
+import ./mixture
 import ./mixture_routes
 import ./palette_routes
 import ./recipe_routes
 import ./state { database, teacher_role }
-import ./kit
 
 // A student's row can only be read for her, once she's signed in or in a change that's made for
 // her.
@@ -62,6 +65,9 @@ claim never uses kit.Kit.use_up except [mixture_routes.record_start, mixture_rou
 
 // They only go back in the one that's proved to save the recipe without them.
 claim never uses kit.Kit.put_back except [mixture_routes.record_undo]
+
+// Any step after her first dabs is noted with the model's prediction, which the warning needs.
+claim never uses mixture.Mixture.take_step except [mixture.start, bench.Bench.take_step]
 
 fn add_routes(edit router: http.Router<Text>) {
   accounts.add_routes(edit router)

@@ -5,6 +5,8 @@ import server/store
 import ./color { Color, Distance }
 import ./dabs { DabCount, Dabs }
 import ./kit { Kit }
+import ./mixture_v1 { MixtureV1 }
+import ./progress { Progress, StepNote }
 import ./recipe { Move, Recipe, Step }
 import ./target { Target }
 
@@ -16,9 +18,6 @@ pub type Need = Int where 1 <= it <= 1_000_000, "must be from 1 to 1000000"
 // `distance` is from the target.
 pub data Measurement is Json { color: Color, distance: Distance, measured_at: Moment }
 
-// The measurement that a step followed, and whether the step was then predicted to match.
-pub data Forecast { before: Measurement?, is_match: Bool }
-
 // It has its own copy of the target, which the teacher may withdraw. `measurement` is of the
 // mixture as it is now, so it's none after each step or undo.
 pub type Mixture {
@@ -27,11 +26,10 @@ pub type Mixture {
   pub readonly recipe: Recipe,
   pub readonly measurement: Measurement? = none,
   pub readonly need_mg: Need? = none,
-  // One for each step, in order, except for any first steps that an earlier version recorded.
-  pub readonly forecasts: List<Forecast> = [],
-  // After an undo, the measurement that the undone step followed. It gets no advice of its own.
-  before_undo: Measurement? = none,
+  pub readonly progress: Progress = Progress {},
 }
+  // Whenever she can be advised, the warning goes by the same measurement as the advice.
+  claim @measurement is none or @progress.last_measurement == @measurement
   // Only a measurement can confirm a match.
   claim every method except [measure] {
     if @is_matched() { (old self).is_matched() }
@@ -42,7 +40,14 @@ pub type Mixture {
     if (old self).is_matched() { identical(self, old self) }
   }
 
-pub Mixture is store.Row
+pub Mixture is store.Row {
+  version = 2
+  fn upgrade(take old: MixtureV1) -> Mixture {
+    progress = old.progress()
+    MixtureV1 { palette, target, recipe, measurement, need_mg, .. } = take old
+    Mixture { palette, target, recipe, measurement, need_mg, progress }
+  }
+}
 
 // The measurement that showed a match, if there's been one.
 pub fn Mixture.confirmation(self) -> Measurement? {
@@ -51,35 +56,6 @@ pub fn Mixture.confirmation(self) -> Measurement? {
 }
 
 pub fn Mixture.is_matched(self) -> Bool { @confirmation() is not none }
-
-// The measurement that her next step would follow. A step that she took back doesn't count.
-pub fn Mixture.last_measurement(self) -> Measurement? { @measurement else @before_undo }
-
-// Whether her last two steps were both idle.
-pub fn Mixture.is_stalled(self) -> Bool {
-  // It goes by the measurements before, between and after the two steps. A gap is less than the
-  // least gain if it's under both 0.5 and half the tolerance.
-  claim result
-    == (@forecasts.size >= 2
-      and @forecasts[@forecasts.size - 2] is Forecast { before: some(first), is_match: true }
-      and @forecasts[@forecasts.size - 1] is Forecast { before: some(second), is_match: true }
-      and @measurement is some(third)
-      and every (was, now) in [(first, second), (second, third)] {
-        gap = max(now.distance - was.distance, was.distance - now.distance)
-        now.distance > @target.tolerance and gap < 0.5 and gap + gap < @target.tolerance
-      })
-
-  [earlier, later] = @forecasts.last_items(2) else return false
-  earlier.is_idle(later.before, @target) and later.is_idle(@measurement, @target)
-}
-
-// The step was predicted to match, but it missed, and changed her distance by too little to see.
-fn Forecast.is_idle(self, after: Measurement?, target: Target) -> Bool {
-  (some(was), some(now)) = (@before, after) else return false
-  @is_match
-    and not target.accepts(now.distance)
-    and (now.distance - was.distance).abs() < target.least_gain()
-}
 
 // How much more paint she needs than the mixture holds, or none if it has no amount.
 pub fn Mixture.short_mg(self) -> Int? {
@@ -110,17 +86,18 @@ pub fn start(
   claim if succeeds { result.measurement is none and result.need_mg == need_mg }
 
   var mixture = Mixture { palette: palette_id, target, recipe: Recipe(kit.tubes.size), need_mg }
-  mixture.take_step(edit kit, keep_mg: none, counts: counts)
+  mixture.take_step(edit kit, keep_mg: none, counts: counts, is_predicted_to_match: false)
   mixture
 }
 
 // Records what the student did, whether or not it was suggested, and takes the dabs from her kit.
+// The prediction needs her palette, so `Bench.take_step` makes it.
 pub fn Mixture.take_step(
   edit self,
   edit kit: Kit,
   keep_mg: Int?,
   counts: [DabCount],
-  is_predicted_to_match: Bool = false,
+  is_predicted_to_match: Bool,
 ) {
   require counts.size == kit.tubes.size == @recipe.held.size
   claim succeeds == allows_step(old self, old kit, keep_mg, counts)
@@ -132,12 +109,12 @@ pub fn Mixture.take_step(
   }
 
   claim if succeeds {
-    @last_measurement() is none
-      and identical(
-        @forecasts,
-        old @forecasts
-          + [Forecast { before: (old self).last_measurement(), is_match: is_predicted_to_match }],
-      )
+    note = StepNote {
+      before: old @progress.last_measurement,
+      was_predicted_to_match: is_predicted_to_match,
+    }
+
+    @progress.last_measurement is none and identical(@progress.notes, old @progress.notes + [note])
   }
 
   // It then weighs what was kept plus what was added.
@@ -164,6 +141,17 @@ pub fn Mixture.take_step(
     accounts_for(@recipe.steps[old @recipe.steps.size..], old kit, kit)
   }
 
+  @check_step(kit, keep_mg, counts)
+  @recipe.record(Move { keep_mg, dabs: kit.dabs(counts) })
+  @measurement = none
+  @progress.note_step(is_predicted_to_match)
+  kit.use_up(counts)
+}
+
+// Refuses a step that her mixture or her kit doesn't allow.
+pub fn Mixture.check_step(self, kit: Kit, keep_mg: Int?, counts: [DabCount]) {
+  claim succeeds == allows_step(self, kit, keep_mg, counts)
+
   @check_unfinished()
   if @recipe.steps.size >= max_steps {
     fail error.conflict("a mixture has at most {max_steps} steps", code: "too_many_steps")
@@ -181,12 +169,6 @@ pub fn Mixture.take_step(
   if not kit.has(counts) {
     fail error.conflict("your kit doesn't have that many dabs", code: "not_enough_paint")
   }
-
-  @recipe.record(Move { keep_mg, dabs: kit.dabs(counts) })
-  @forecasts.push(Forecast { before: @last_measurement(), is_match: is_predicted_to_match })
-  @measurement = none
-  @before_undo = none
-  kit.use_up(counts)
 }
 
 // Each tube has lost exactly these steps' dabs, which were recorded at that tube's weight.
@@ -228,9 +210,9 @@ pub fn Mixture.undo(edit self, edit kit: Kit) {
   }
 
   // As far as the warning goes, it's as if she had never recorded the step.
-  claim if succeeds and (old @forecasts).last() is some(undone) {
-    identical(@forecasts + [undone], old @forecasts)
-      and identical(@last_measurement(), undone.before)
+  claim if succeeds and (old @progress.notes).last() is some(undone) {
+    identical(@progress.notes + [undone], old @progress.notes)
+      and identical(@progress.last_measurement, undone.before)
   }
 
   @check_unfinished()
@@ -246,8 +228,8 @@ pub fn Mixture.undo(edit self, edit kit: Kit) {
   }
 
   kit.put_back(@recipe.take_back().dabs)
-  @before_undo = @forecasts.pop()?.before
   @measurement = none
+  @progress.undo()
 }
 
 pub spec fn allows_undo(mixed: Mixture, kit: Kit) -> Bool {
@@ -279,6 +261,7 @@ pub fn undo_reverses_step(
   stocked: Kit,
   keep_mg: Int?,
   counts: [DabCount],
+  is_predicted_to_match: Bool,
   measured: Color?,
   now: Moment,
 ) -> Bool {
@@ -286,7 +269,7 @@ pub fn undo_reverses_step(
   claim succeeds and result
 
   var mixed = copy was, kit = copy stocked
-  mixed.take_step(edit kit, keep_mg, counts) catch _ { return true }
+  mixed.take_step(edit kit, keep_mg, counts, is_predicted_to_match) catch _ { return true }
   if measured is some(color) { mixed.measure(color, now) }
   if mixed.is_matched() { return true }
   mixed.undo(edit kit)
@@ -298,7 +281,8 @@ pub fn Mixture.measure(edit self, measured: Color, now: Moment) {
   require measured.size == @target.color.size > 0
   claim fails == (old self).is_matched()
   claim identical(@recipe, old @recipe) and identical(@target, old @target)
-  claim identical(@forecasts, old @forecasts) and identical(@last_measurement(), @measurement)
+  claim identical(@progress.notes, old @progress.notes)
+  claim if succeeds { identical(@progress.last_measurement, @measurement) }
   claim if succeeds {
     @measurement is some(latest)
       and identical(latest.color, measured)
@@ -309,6 +293,7 @@ pub fn Mixture.measure(edit self, measured: Color, now: Moment) {
   @check_unfinished()
   distance = color.distance(measured, @target.color)
   @measurement = Measurement { color: measured, distance, measured_at: now }
+  @progress.last_measurement = @measurement
 }
 
 fn Mixture.check_unfinished(self) {

@@ -89,7 +89,7 @@ test "a saved recipe never changes, though it may be deleted" {
 fn two_steps(palette: Str, target: Target, keep_mg: Int?, counts: [DabCount]) -> Mixture {
   var kit = full_kit()
   var mixed = mixture.start(palette, target, edit kit, [1, 0, 0, 0])
-  mixed.take_step(edit kit, keep_mg, counts)
+  mixed.take_step(edit kit, keep_mg, counts, is_predicted_to_match: false)
   mixed
 }
 
@@ -110,7 +110,7 @@ test "a mixture keeps its target, amount and steps" {
 
 test "a mixture loses only one step at a time" {
   var kit = full_kit(), before = atelier(), mixed = two_steps("zorn", flesh(), 100, [0, 0, 0, 0])
-  mixed.take_step(edit kit, 50, [0, 0, 0, 0])
+  mixed.take_step(edit kit, 50, [0, 0, 0, 0], is_predicted_to_match: false)
   before.put_first(mixed)
   one_back = two_steps("zorn", flesh(), 100, [0, 0, 0, 0])
   expect rule_broken(before, "ann", state => state.put_first(one_back)) is none
