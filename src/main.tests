@@ -26,82 +26,11 @@ fn log_in(name: Str) -> TestClient {
     .with_login(anonymous().post("/login", "name={name}&password={name}+password", :form))
 }
 
-test "a teacher publishes a palette, which outlasts a crash and which students can read"
-    with scenarios {
-  with_server(() => {
-    (teacher, ann) = (log_in("teacher"), sign_up("ann"))
-    expect ann.post("/palettes", json.encode(zorn())).status() == 403
-    expect teacher.post("/palettes", json.encode(zorn())).status() == 201
-
-    kill()
-    start([])
-    expect anonymous().get("/palettes").status() == 401
-    listed = ann.get("/palettes")
-    expect listed.int_at("items.size") == 1
-    expect listed.json_at("items.0.paints") == json.encode(zorn().paints)
-  })
-}
-
-test "a palette that couldn't be mixed is refused" with scenarios {
-  with_server(() => {
-    teacher = log_in("teacher")
-    gray = `{"name":"gray","absorption":[1],"scattering":[1]}`
-    for paints in [
-      "",
-      "{gray},{gray}",
-      `{"name":"negative","absorption":[-1],"scattering":[2]}`,
-      `{"name":"clear","absorption":[0],"scattering":[0]}`,
-      `{"name":"uneven","absorption":[1],"scattering":[1,1]}`,
-      `{"name":"two bands","absorption":[1,1],"scattering":[1,1]}`,
-    ] {
-      body = `{"name":"Grays","bands":["all"],"paints":[` + paints + "]}"
-      expect teacher.post("/palettes", body).status() == 400
-    }
-  })
-}
-
-test "a teacher sets a target in a palette's bands, and can withdraw it" with scenarios {
-  with_server(() => {
-    (teacher, ann) = (log_in("teacher"), sign_up("ann"))
-    palette = teacher.post("/palettes", json.encode(zorn())).text_at("id")
-    targets = "/palettes/{palette}/targets"
-    gray = `{"name":"gray","color":[0.2,0.2,0.2]}`
-    expect ann.post(targets, gray).status() == 403
-    expect teacher.post("/palettes/unknown/targets", gray).status() == 404
-    expect teacher.post(targets, `{"name":"gray","color":[0.2,0.2]}`).status() == 400
-    expect teacher.post(targets, `{"name":"gray","color":[20,20,20]}`).status() == 400
-
-    id = teacher.post(targets, gray).text_at("id")
-    expect ann.get(targets).json_at("items.0.tolerance") == "1.00"
-    expect ann.delete("{targets}/{id}").status() == 403
-    expect teacher.delete("{targets}/{id}").status() == 204
-    expect ann.get(targets).int_at("items.size") == 0
-  })
-}
-
 const kit_json = """
   \{"spoonful_mg": 2000, "tubes": \{
     "white": \{"dabs": 500, "dab_mg": 200}, "ochre": \{"dabs": 500, "dab_mg": 100},
     "red": \{"dabs": 500, "dab_mg": 50}, "black": \{"dabs": 500, "dab_mg": 20}}}
   """
-
-test "a student says which of a palette's paints she has" with scenarios {
-  with_server(() => {
-    (ann, bo) = (sign_up("ann"), sign_up("bo"))
-    palette = log_in("teacher").post("/palettes", json.encode(zorn())).text_at("id")
-    kit = "/kits/{palette}"
-    expect ann.put("/kits/unknown", kit_json).status() == 404
-    expect ann.put(kit, kit_json.replace("ochre", "umber")).text_at("field") == "tubes.umber"
-    expect ann.put(kit, kit_json.replace("500", "0.5")).status() == 400
-    expect ann.put(kit, kit_json).status() == 200
-    expect ann.get(kit).int_at("tubes.red.dab_mg") == 50
-    expect bo.get(kit).status() == 404
-
-    expect ann.put(kit, `{"spoonful_mg":900,"tubes":{"red":{"dabs":0,"dab_mg":5}}}`).status() == 200
-    expect ann.get(kit).int_at("tubes.red.dabs") == 0
-    expect not ann.get(kit).contains("white")
-  })
-}
 
 // The ids of Zorn's palette and of a target in it.
 data Lesson { palette: Text, target: Text }
@@ -124,153 +53,12 @@ fn Lesson.begin(self, student: TestClient, add: Str) -> Text {
   "/mixtures/" + @start(student, add).text_at("id")
 }
 
-test "a mixture's recipe shows every addition and every portion set aside" with scenarios {
-  with_server(() => {
-    (lesson, ann) = (set_lesson(log_in("teacher")), sign_up("ann"))
-    mixture = lesson.begin(ann, `{"white":10,"ochre":10}`)
-    expect ann.post("{mixture}/steps", `{"keep_mg":1000,"add":{"red":2}}`).status() == 201
-
-    // Other dabs from now on don't change what was recorded.
-    expect ann.get(lesson.kit()).int_at("tubes.red.dabs") == 498
-    _ = ann.put(lesson.kit(), kit_json.replace("50}", "70}"))
-    shown = ann.get(mixture)
-    expect shown.json_at("recipe.weight_mg") == "1100.000"
-    expect shown.json_at("recipe.paints.white")
-      == `{"added_mg":2000.000,"set_aside_mg":1333.334,"in_mixture_mg":666.666}`
-    expect shown.json_at("recipe.steps.1.set_aside_mg") == `{"white":1333.334,"ochre":666.666}`
-    expect shown.json_at("recipe.steps.1.add") == `{"red":{"dabs":2,"dab_mg":50}}`
-
-    expect ann.get("/mixtures").text_at("items.0.target") == "flesh"
-    expect ann.delete(mixture).status() == 204
-    expect ann.get(mixture).status() == 404
-  })
-}
-
-test "a step that couldn't have been made is refused, and changes nothing" with scenarios {
-  with_server(() => {
-    (lesson, ann) = (set_lesson(log_in("teacher")), sign_up("ann"))
-    expect lesson.start(ann, `{"white":1}`).text_at("error") == "no_kit"
-    mixture = lesson.begin(ann, `{"white":10}`)
-    before = (ann.get(mixture).body, ann.get(lesson.kit()).body)
-    expect lesson.start(ann, `{"white":0}`).status() == 400
-    for (step, status) in [
-      (`{}`, 400),
-      (`{"add":{"red":1.5}}`, 400),
-      (`{"add":{"red":-1}}`, 400),
-      (`{"add":{"umber":1}}`, 400),
-      (`{"keep_mg":0}`, 400),
-      (`{"keep_mg":0,"add":{"red":0}}`, 400),
-      (`{"keep_mg":-1,"add":{"red":1}}`, 400),
-      (`{"keep_mg":0,"add":{"white":491}}`, 409),
-      (`{"keep_mg":2000}`, 409),
-      (`{"keep_mg":100,"add":{"red":1,"white":491}}`, 409),
-    ] {
-      expect ann.post("{mixture}/steps", step).status() == status
-    }
-
-    expect (ann.get(mixture).body, ann.get(lesson.kit()).body) == before
-  })
-}
-
-test "a clean start sets everything aside, and keeps the recipe and what's been learned"
-    with scenarios {
-  with_server(() => {
-    (lesson, ann) = (set_lesson(log_in("teacher")), sign_up("ann"))
-    mixture = lesson.begin(ann, `{"white":10,"black":5}`)
-    _ = measure(ann, mixture, [0.37, 0.37, 0.36])
-    learned = strength(ann, lesson, "black")
-
-    clean = ann.post("{mixture}/steps", `{"keep_mg":0,"add":{"white":1}}`)
-    expect clean.status() == 201 and clean.json_at("recipe.weight_mg") == "200.000"
-    expect clean.int_at("recipe.steps.1.keep_mg") == 0
-    expect clean.json_at("recipe.steps.1.set_aside_mg") == `{"white":2000.000,"black":100.000}`
-    expect clean.json_at("recipe.paints.black")
-      == `{"added_mg":100.000,"set_aside_mg":100.000,"in_mixture_mg":0.000}`
-
-    expect ann.get("{mixture}/advice").text_at("action") == "measure"
-    _ = measure(ann, mixture, [0.87, 0.9, 0.9])
-    expect learned > 1.0 and strength(ann, lesson, "black") == learned
-  })
-}
-
-test "two mixtures can't both have the last of a paint" with scenarios {
-  with_server(() => {
-    (lesson, ann) = (set_lesson(log_in("teacher")), sign_up("ann"))
-    mixtures = [lesson.begin(ann, `{"white":1}`), lesson.begin(ann, `{"white":1}`)]
-    statuses = simulate(only: [], () => {
-      tasks.map_index(2, i => ann.post("{mixtures[i]}/steps", `{"add":{"red":300}}`).status())
-    })
-
-    expect statuses.sorted() == [201, 409]
-    expect ann.get(lesson.kit()).int_at("tubes.red.dabs") == 200
-  })
-}
-
 fn add_red(student: TestClient, mixture: Str, key: Int) -> Reply {
   student.with_header("idempotency-key", "key-{key}").post("{mixture}/steps", `{"add":{"red":1}}`)
 }
 
-// This runs many times, each with a different crash, power loss or disk fault.
-test "whatever fails, a step is kept once it's acknowledged, and a retry doesn't count it twice"
-    with scenarios {
-  set_time_limit(120s)
-  with_server(() => {
-    (lesson, ann) = (set_lesson(log_in("teacher")), sign_up("ann"))
-    mixture = lesson.begin(ann, `{"white":10}`)
-    replies = simulate(() => tasks.map_index(3, key => add_red(ann, mixture, key)))
-    saved = ann.get(mixture).int_at("recipe.steps.size") - 1
-    expect saved >= replies.count(reply => reply.end is :status(201))
-    expect ann.get(lesson.kit()).int_at("tubes.red.dabs") == 500 - saved
-
-    for key in 0..3 { expect add_red(ann, mixture, key).status() == 201 }
-    expect ann.get(mixture).int_at("recipe.steps.size") == 4
-    expect ann.get(lesson.kit()).int_at("tubes.red.dabs") == 497
-  })
-}
-
 fn measure(student: TestClient, mixture: Str, color: [F64]) -> Reply {
   student.post("{mixture}/measurements", json.object().put("color", color).finish())
-}
-
-test "only a measurement confirms a match, and then the recipe is saved for good" with scenarios {
-  with_server(() => {
-    (teacher, ann) = (log_in("teacher"), sign_up("ann"))
-    lesson = set_lesson(teacher)
-    mixture = lesson.begin(ann, `{"white":10,"ochre":4}`)
-    recipe = mixture.replace("mixtures", "recipes")
-    expect measure(ann, mixture, [0.34, 0.51]).status() == 400
-    expect measure(ann, mixture, [0.34, 0.51, 1.01]).status() == 400
-    expect measure(ann, mixture, [0.37, 0.65, 0.77]).json_at("is_matched") == "false"
-
-    // These are the right amounts, but nobody has measured them yet.
-    expect not ann.post("{mixture}/steps", `{"add":{"red":2}}`).contains("measured_at")
-    expect ann.get(recipe).status() == 404 and ann.get("/recipes").int_at("items.size") == 0
-    expect measure(ann, mixture, flesh().color).json_at("is_matched") == "true"
-
-    saved = ann.get(recipe)
-    expect saved.json_at("confirmed_by.distance") == "0.00"
-    expect ann.post("{mixture}/steps", `{"add":{"red":2}}`).text_at("error") == "matched"
-    expect teacher.delete("/palettes/{lesson.palette}/targets/{lesson.target}").status() == 204
-    power_loss()
-    start([])
-    expect ann.get(recipe).body == saved.body and ann.get("/recipes").int_at("items.size") == 1
-  })
-}
-
-test "when a match and a step race, the recipe is the one that was confirmed" with scenarios {
-  with_server(() => {
-    (lesson, ann) = (set_lesson(log_in("teacher")), sign_up("ann"))
-    mixture = lesson.begin(ann, `{"white":10}`)
-    replies = simulate(only: [], () => {
-      tasks.map_index(2, i => {
-        if i == 0 { measure(ann, mixture, flesh().color) } else { add_red(ann, mixture, 0) }
-      })
-    })
-
-    saved = ann.get(mixture.replace("mixtures", "recipes"))
-    expect saved.json_at("recipe") == replies[0].json_at("recipe")
-    expect saved.int_at("recipe.steps.size") == if replies[1].status() == 201 { 2 } else { 1 }
-  })
 }
 
 test "a student's measurements revise her own strengths, until she has them forgotten"
@@ -294,21 +82,6 @@ test "a student's measurements revise her own strengths, until she has them forg
     expect strength(ann, lesson, "black") > 1.0
     _ = ann.delete(mixture)
     expect strength(ann, lesson, "black") == 1.0
-  })
-}
-
-// No claim covers this, since a stored rule can't tell a lost dab from a restock.
-test "measuring, forgetting strengths and deleting a mixture leave every tube as it was"
-    with scenarios {
-  with_server(() => {
-    (lesson, ann) = (set_lesson(log_in("teacher")), sign_up("ann"))
-    mixture = lesson.begin(ann, `{"white":10,"ochre":3,"red":2,"black":1}`)
-    before = ann.get(lesson.kit()).body
-    expect measure(ann, mixture, [0.3, 0.4, 0.6]).status() == 201
-    expect ann.delete("{lesson.kit()}/strengths").status() == 204
-    expect measure(ann, mixture, flesh().color).status() == 201
-    expect ann.delete(mixture).status() == 204
-    expect ann.get(lesson.kit()).body == before
   })
 }
 

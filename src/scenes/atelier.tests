@@ -48,6 +48,18 @@ pub fn earths_student(name: Str, goal: Color = flesh().color) -> Student {
     .enroll(name, earths_kit())
 }
 
+// 500 dabs of each of Zorn's paints.
+pub const zorn_kit = """
+  \{"spoonful_mg": 2000, "tubes": \{
+    "white": \{"dabs": 500, "dab_mg": 200}, "ochre": \{"dabs": 500, "dab_mg": 100},
+    "red": \{"dabs": 500, "dab_mg": 50}, "black": \{"dabs": 500, "dab_mg": 20}}}
+  """
+
+pub fn zorn_lesson(teacher: TestClient) -> Lesson { set_lesson(teacher, zorn(), flesh()) }
+
+// A new student with Zorn's palette and that kit, whose target is flesh.
+pub fn zorn_student(name: Str) -> Student { zorn_lesson(log_in("teacher")).enroll(name, zorn_kit) }
+
 pub fn Student.kit_path(self) -> Text { "/kits/{@lesson.palette}" }
 
 pub fn Student.kit(self) -> Reply { @client.get(@kit_path()) }
@@ -115,6 +127,9 @@ pub fn Bowl.step(self, body: Str) -> Reply { @client.post("{@path()}/steps", bod
 pub fn Bowl.add(self, dabs: Str) {
   expect @step(json.object().raw("add", dabs).finish()).status() == 201
 }
+
+// A step of one red, which is safe to retry with the same key.
+pub fn Bowl.add_red(self, key: Int) -> Reply { @with_key("key-{key}").step(`{"add":{"red":1}}`) }
 
 pub fn Bowl.measure(self, color: [F64]) -> Reply {
   @client.post("{@path()}/measurements", json.object().put("color", color).finish())
