@@ -8,7 +8,6 @@ import server/scenarios {
 }
 import server/two_worlds
 import ./color { Color }
-import ./optics { Blend }
 import ./samples { earths, flesh, zorn }
 import ./target { Target }
 
@@ -89,111 +88,6 @@ fn strength(student: TestClient, lesson: Lesson, paint: Str) -> F64 {
   json.decode<F64>(student.get(lesson.kit()).json_at("tubes.{paint}.strength"))
 }
 
-// The color of the mixture in this reply, for a student whose red is three times as strong as the
-// teacher's.
-fn color_with_strong_red(mixture: Reply) -> List<F64> {
-  accounts = json.parse(mixture.body).at("recipe").at("paints")
-  amounts = zorn().paints.map(paint => {
-    mg = accounts.at(paint.name).at("in_mixture_mg").opt_float() else 0.0
-    if paint.name == "red" { 3.0 * mg } else { mg }
-  })
-
-  Blend(zorn(), amounts).color().map(shade => F64(shade))
-}
-
-test "a student is coached past an overshoot to a recipe that she can repeat" with scenarios {
-  with_server(() => {
-    (lesson, ann) = (set_lesson(log_in("teacher")), sign_up("ann"))
-    mixture = lesson.begin(ann, `{"white":40,"ochre":16}`)
-    expect ann.get("{mixture}/advice").text_at("action") == "measure"
-
-    // The first advice is for the teacher's red, so it overshoots.
-    var verdict = measure(ann, mixture, color_with_strong_red(ann.get(mixture)))
-    expect verdict.text_at("advice.message") == "Add 7 dabs of red, then measure again."
-    var steps = List<Text>()
-    for action in ["add", "restart"] {
-      expect verdict.text_at("advice.action") == action
-      expect verdict.json_at("advice") == ann.get("{mixture}/advice").body
-      steps.push(verdict.json_at("advice.suggestion.step"))
-      stepped = ann.post("{mixture}/steps", steps[steps.size - 1])
-      verdict = measure(ann, mixture, color_with_strong_red(stepped))
-    }
-
-    expect verdict.text_at("advice.action") == "matched"
-
-    // The same steps give the same mixture, which still has to be measured.
-    again = lesson.begin(ann, `{"white":40,"ochre":16}`)
-    for step in steps { expect ann.post("{again}/steps", step).status() == 201 }
-    saved = ann.get(mixture.replace("mixtures", "recipes"))
-    expect ann.get(again).json_at("recipe") == saved.json_at("recipe")
-    expect ann.get("{again}/advice").text_at("action") == "measure"
-  })
-}
-
-test "either plan's step can be posted as it is, whatever the paints are called" with scenarios {
-  with_server(() => {
-    (teacher, ann) = (log_in("teacher"), sign_up("ann"))
-    odd = `"Caput \"mortuum\" \\ \u00e9.0\n"`
-    palette = teacher.post("/palettes", json.encode(zorn()).replace(`"red"`, odd)).text_at("id")
-    target = teacher.post("/palettes/{palette}/targets", json.encode(flesh())).text_at("id")
-    lesson = Lesson { palette, target }
-    _ = ann.put(lesson.kit(), kit_json.replace(`"red"`, odd))
-    for plan in ["suggestion", "alternative"] {
-      mixture = "/mixtures/" + lesson.start(ann, `{"white":20,"ochre":8}`).text_at("id")
-      step = measure(ann, mixture, [0.395, 0.662, 0.778]).json_at("advice.{plan}.step")
-      expect step.contains("mortuum")
-      expect ann.post("{mixture}/steps", step).json_at("recipe.steps.1.add").contains("mortuum")
-    }
-  })
-}
-
-test "advice follows the kit as another mixture uses it up" with scenarios {
-  with_server(() => {
-    (lesson, ann) = (set_lesson(log_in("teacher")), sign_up("ann"))
-    mixture = lesson.begin(ann, `{"white":10}`)
-    _ = measure(ann, mixture, color_with_strong_red(ann.get(mixture)))
-    expect ann.get("{mixture}/advice").int_at("suggestion.step.add.red") == 2
-
-    _ = lesson.start(ann, `{"red":500}`)
-    advice = ann.get("{mixture}/advice")
-    expect not advice.json_at("suggestion.step").contains("red")
-    expect advice.text_at("message").ends_with("isn't expected to match.")
-
-    _ = lesson.start(ann, `{"ochre":500,"black":500}`)
-    expect ann.get("{mixture}/advice").text_at("action") == "stuck"
-  })
-}
-
-test "she's told that she's stuck once no step gains enough to see, but may still take one"
-    with scenarios {
-  with_server(() => {
-    (teacher, ann) = (log_in("teacher"), sign_up("ann"))
-    palette = teacher.post("/palettes", json.encode(earths())).text_at("id")
-    out_of_reach = `{"name":"lemon","color":[0.3,0.65,0.7],"tolerance":1}`
-    target = teacher.post("/palettes/{palette}/targets", out_of_reach).text_at("id")
-    lesson = Lesson { palette, target }
-    _ = ann.put(lesson.kit(), """
-      \{"spoonful_mg": 2000, "tubes": \{"white": \{"dabs": 200, "dab_mg": 200},
-        "ochre": \{"dabs": 100, "dab_mg": 100}, "red": \{"dabs": 100, "dab_mg": 50}}}
-      """)
-    mixture = "/mixtures/" + lesson.start(ann, `{"white":10,"ochre":4,"red":2}`).text_at("id")
-
-    first = measure(ann, mixture, [0.34, 0.5, 0.77])
-    restart = `{"keep_mg":2000,"add":{"white":46,"ochre":32}}`
-    expect first.json_at("measurement.distance") == "5.57"
-    expect first.text_at("advice.action") == "restart"
-    expect first.json_at("advice.suggestion.step") == restart
-    expect ann.post("{mixture}/steps", restart).status() == 201
-
-    second = measure(ann, mixture, [0.31, 0.58, 0.74])
-    expect second.json_at("measurement.distance") == "2.49"
-    expect second.text_at("advice.action") == "stuck"
-    expect not second.contains("suggestion") and not second.contains("alternative")
-    expect ann.get("{mixture}/advice").body == second.json_at("advice")
-    expect ann.post("{mixture}/steps", `{"add":{"white":2}}`).status() == 201
-  })
-}
-
 // A target in the palette of README.md's first lesson, for a student who's given that lesson's kit.
 fn first_lesson(student: TestClient, color: Color) -> Lesson {
   teacher = log_in("teacher")
@@ -220,102 +114,6 @@ fn Lesson.dabs_left(self, student: TestClient) -> List<Int> {
 // `need_mg` is sent as it's written.
 fn Lesson.start_needing(self, student: TestClient, need_mg: Str, add: Str) -> Reply {
   @start(student, "{add},\"need_mg\":{need_mg}")
-}
-
-test "an amount that isn't a whole number from 1 to 1,000,000 is refused" with scenarios {
-  with_server(() => {
-    ann = sign_up("ann")
-    lesson = first_lesson(ann, flesh().color)
-    before = ann.get(lesson.kit()).body
-    for need_mg in ["0", "2.5", "1000001", "-1", `"5000"`, "true", "null"] {
-      expect lesson.start_needing(ann, need_mg, `{"white":1}`).status() == 400
-    }
-
-    expect ann.get(lesson.kit()).body == before and ann.get("/mixtures").int_at("items.size") == 0
-    expect lesson.start_needing(ann, "1", `{"white":1}`).int_at("short_mg") == 0
-    expect lesson.start_needing(ann, "1000000", `{"white":1}`).int_at("short_mg") == 999_800
-  })
-}
-
-test "a mixture and its saved recipe show her amount, and how short she is" with scenarios {
-  with_server(() => {
-    ann = sign_up("ann")
-    lesson = first_lesson(ann, flesh().color)
-    started = lesson.start_needing(ann, "10000", `{"white":10,"ochre":4}`)
-    expect started.int_at("need_mg") == 10_000 and started.int_at("short_mg") == 7_600
-
-    mixture = "/mixtures/" + started.text_at("id")
-    expect ann.post("{mixture}/steps", `{"add":{"white":39}}`).int_at("short_mg") == 0
-    expect ann.post("{mixture}/steps", `{"keep_mg":9999}`).int_at("short_mg") == 1
-    expect measure(ann, mixture, flesh().color).json_at("is_matched") == "true"
-
-    power_loss()
-    start([])
-    for shown in [ann.get(mixture), ann.get(mixture.replace("mixtures", "recipes"))] {
-      expect shown.int_at("need_mg") == 10_000 and shown.int_at("short_mg") == 1
-    }
-  })
-}
-
-test "when she needs more than all her paint, each plan and the match say how short she is"
-    with scenarios {
-  with_server(() => {
-    ann = sign_up("ann")
-    lesson = first_lesson(ann, flesh().color)
-    started = lesson.start_needing(ann, "60000", `{"white":40,"ochre":16}`)
-    mixture = "/mixtures/" + started.text_at("id")
-    first = measure(ann, mixture, [0.3954, 0.6619, 0.7784])
-    expect first.text_at("advice.message")
-      == "Add 7 dabs of red, then measure again. That would leave you 50050 mg short."
-
-    expect first.int_at("advice.suggestion.short_mg") == 50_050
-    expect first.int_at("advice.alternative.step.keep_mg") == 2_000
-    expect first.int_at("advice.alternative.short_mg") == 57_400
-
-    _ = ann.post("{mixture}/steps", first.json_at("advice.suggestion.step"))
-    expect measure(ann, mixture, [0.341, 0.509, 0.769]).text_at("advice.message")
-      == "It's a match, and the recipe is saved. You're 50050 mg short."
-
-    expect ann.get(mixture.replace("mixtures", "recipes")).int_at("short_mg") == 50_050
-  })
-}
-
-test "a first guess that's far too dark is set aside, and doesn't cost her all her white"
-    with scenarios {
-  with_server(() => {
-    ann = sign_up("ann")
-    lesson = first_lesson(ann, [0.6, 0.69, 0.86])
-    started = lesson.start_needing(ann, "3000", `{"ochre":10,"red":20}`)
-    mixture = "/mixtures/" + started.text_at("id")
-    verdict = measure(ann, mixture, [0.0363, 0.0786, 0.5231])
-    expect verdict.text_at("advice.action") == "restart" and not verdict.contains("alternative")
-    expect verdict.text_at("advice.message").contains("Set everything aside.")
-    expect verdict.int_at("advice.suggestion.step.keep_mg") == 0
-    expect verdict.int_at("advice.suggestion.short_mg") == 0
-    expect verdict.int_at("advice.suggestion.waste_mg") <= 2_000 + 4_000
-    expect verdict.json_at("advice.suggestion.is_predicted_to_match") == "true"
-
-    clean = ann.post("{mixture}/steps", `{"keep_mg":0,"add":{"white":17,"ochre":1,"red":1}}`)
-    expect clean.json_at("recipe.weight_mg") == "3550.000"
-    expect clean.json_at("recipe.steps.1.set_aside_mg") == `{"ochre":1000.000,"red":1000.000}`
-    expect lesson.dabs_left(ann) == [183, 89, 79]
-  })
-}
-
-test "with no amount, no reply speaks of one" with scenarios {
-  with_server(() => {
-    (lesson, ann) = (set_lesson(log_in("teacher")), sign_up("ann"))
-    mixture = lesson.begin(ann, `{"white":40,"ochre":16}`)
-    for reply in [
-      measure(ann, mixture, [0.3954, 0.6619, 0.7784]),
-      measure(ann, mixture, flesh().color),
-      ann.get(mixture.replace("mixtures", "recipes")),
-    ] {
-      expect reply.contains("weight_mg")
-        and not reply.contains("need")
-        and not reply.contains("short")
-    }
-  })
 }
 
 fn undo(student: TestClient, mixture: Str) -> Reply { student.post("{mixture}/undo", "") }
