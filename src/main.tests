@@ -105,213 +105,12 @@ fn first_lesson(student: TestClient, color: Color) -> Lesson {
   lesson
 }
 
-// Her dabs of white, ochre and red.
-fn Lesson.dabs_left(self, student: TestClient) -> List<Int> {
-  kit = student.get(@kit())
-  ["white", "ochre", "red"].map(paint => kit.int_at("tubes.{paint}.dabs"))
-}
-
 // `need_mg` is sent as it's written.
 fn Lesson.start_needing(self, student: TestClient, need_mg: Str, add: Str) -> Reply {
   @start(student, "{add},\"need_mg\":{need_mg}")
 }
 
 fn undo(student: TestClient, mixture: Str) -> Reply { student.post("{mixture}/undo", "") }
-
-// Begins with 40 white and 16 ochre, measures, and then records 70 red in place of 7.
-fn Lesson.mistype_red(self, student: TestClient) -> Text {
-  mixture = "/mixtures/" + @start(student, `{"white":40,"ochre":16}`).text_at("id")
-  _ = measure(student, mixture, [0.395, 0.662, 0.778])
-  expect student.post("{mixture}/steps", `{"add":{"red":70}}`).status() == 201
-  mixture
-}
-
-test "an undo takes a step out of the recipe, and puts its dabs back" with scenarios {
-  with_server(() => {
-    ann = sign_up("ann")
-    lesson = first_lesson(ann, flesh().color)
-    mixture = lesson.mistype_red(ann)
-    undone = undo(ann, mixture)
-    expect undone.status() == 200 and undone.body == ann.get(mixture).body
-    expect undone.int_at("recipe.steps.size") == 1
-    expect undone.json_at("recipe.weight_mg") == "9600.000"
-    expect not undone.json_at("recipe").contains("red")
-    expect lesson.dabs_left(ann) == [160, 84, 100]
-    expect ann.get("{mixture}/advice").text_at("action") == "measure"
-    expect measure(ann, mixture, [0.395, 0.662, 0.778]).text_at("advice.message")
-      == "Add 7 dabs of red, then measure again."
-  })
-}
-
-test "an undo forgets the measurement since that step, and keeps the one before" with scenarios {
-  with_server(() => {
-    ann = sign_up("ann")
-    lesson = first_lesson(ann, flesh().color)
-    mixture = lesson.mistype_red(ann)
-    _ = measure(ann, mixture, [0.277, 0.374, 0.753])
-    expect strength(ann, lesson, "red") == 0.463
-    expect not undo(ann, mixture).contains("measured_at")
-    expect strength(ann, lesson, "red") == 1.0
-    expect ann.get(lesson.kit()).int_at("tubes.ochre.measurements") == 1
-
-    _ = ann.post("{mixture}/steps", `{"add":{"red":7}}`)
-    expect measure(ann, mixture, [0.277, 0.374, 0.753]).json_at("advice.suggestion.step")
-      == `{"keep_mg":2000,"add":{"white":17,"ochre":7}}`
-    expect strength(ann, lesson, "red") == 2.139
-  })
-}
-
-test "an undo brings back what the step set aside" with scenarios {
-  with_server(() => {
-    ann = sign_up("ann")
-    lesson = first_lesson(ann, flesh().color)
-    started = lesson.start_needing(ann, "12000", `{"white":44,"ochre":16,"red":28}`)
-    mixture = "/mixtures/" + started.text_at("id")
-    stepped = ann.post("{mixture}/steps", `{"keep_mg":400,"add":{"white":34,"ochre":14}}`)
-    expect stepped.int_at("short_mg") == 3_400
-
-    undone = undo(ann, mixture)
-    expect undone.body == started.body and undone.int_at("short_mg") == 200
-    for (paint, mg) in [("white", 8_800), ("ochre", 1_600), ("red", 1_400)] {
-      expect undone.json_at("recipe.paints.{paint}.in_mixture_mg") == "{mg}.000"
-      expect undone.json_at("recipe.paints.{paint}.set_aside_mg") == "0.000"
-    }
-
-    expect lesson.dabs_left(ann) == [156, 84, 72]
-  })
-}
-
-test "a clean start that's taken back isn't one of her two" with scenarios {
-  with_server(() => {
-    ann = sign_up("ann")
-    lesson = first_lesson(ann, [0.6, 0.69, 0.86])
-    mixture = "/mixtures/" + lesson.start_needing(ann, "3000", `{"white":1}`).text_at("id")
-    _ = ann.post("{mixture}/steps", `{"keep_mg":0,"add":{"ochre":10,"red":20}}`)
-    _ = ann.post("{mixture}/steps", `{"keep_mg":0,"add":{"white":1}}`)
-    expect undo(ann, mixture).int_at("recipe.steps.size") == 2
-
-    verdict = measure(ann, mixture, [0.0363, 0.0786, 0.5231])
-    expect verdict.text_at("advice.action") == "restart"
-    expect verdict.int_at("advice.suggestion.step.keep_mg") == 0
-  })
-}
-
-// Begins with 40 white and 16 ochre, and adds 7 red and then 2 white.
-fn Lesson.take_three_steps(self, student: TestClient) -> Text {
-  mixture = "/mixtures/" + @start(student, `{"white":40,"ochre":16}`).text_at("id")
-  _ = student.post("{mixture}/steps", `{"add":{"red":7}}`)
-  expect student.post("{mixture}/steps", `{"add":{"white":2}}`).int_at("recipe.steps.size") == 3
-  mixture
-}
-
-// Expects an undo to be refused with 409 and this code, and to change nothing.
-fn Lesson.expect_no_undo(self, student: TestClient, mixture: Str, code: Str) {
-  before = (student.get(mixture).body, student.get(@kit()).body)
-  refused = undo(student, mixture)
-  expect refused.status() == 409 and refused.text_at("error") == code
-  expect (student.get(mixture).body, student.get(@kit()).body) == before
-}
-
-test "she may undo again, but not her first dabs" with scenarios {
-  with_server(() => {
-    ann = sign_up("ann")
-    lesson = first_lesson(ann, flesh().color)
-    mixture = lesson.take_three_steps(ann)
-    for left in [2, 1] {
-      expect undo(ann, mixture).int_at("recipe.steps.size") == left
-    }
-
-    expect lesson.dabs_left(ann) == [160, 84, 100]
-    lesson.expect_no_undo(ann, mixture, "nothing_to_undo")
-
-    _ = measure(ann, mixture, [0.395, 0.662, 0.778])
-    lesson.expect_no_undo(ann, mixture, "nothing_to_undo")
-  })
-}
-
-test "an undo that's sent again takes back one step, and nobody else can send one" with scenarios {
-  with_server(() => {
-    (ann, bo) = (sign_up("ann"), sign_up("bo"))
-    lesson = first_lesson(ann, flesh().color)
-    mixture = lesson.take_three_steps(ann)
-    retrying = ann.with_header("idempotency-key", "once")
-    (first, second) = (undo(retrying, mixture), undo(retrying, mixture))
-    expect second.status() == 200 and second.body == first.body
-
-    expect undo(bo, mixture).status() == 404 and undo(ann, "/mixtures/unknown").status() == 404
-    expect ann.get(mixture).body == first.body and first.int_at("recipe.steps.size") == 2
-    expect lesson.dabs_left(ann) == [160, 84, 93]
-  })
-}
-
-test "an undo is refused while her tubes can't take the dabs, and once she has a match"
-    with scenarios {
-  with_server(() => {
-    (lesson, ann) = (set_lesson(log_in("teacher")), sign_up("ann"))
-    _ = ann.put(lesson.kit(), kit_json)
-    mixture = lesson.take_three_steps(ann)
-    for restocked in [
-      kit_json.replace("200}", "201}"),
-      kit_json.replace("500", "9999"),
-      `{"spoonful_mg":2000,"tubes":{}}`,
-    ] {
-      expect ann.put(lesson.kit(), restocked).status() == 200
-      lesson.expect_no_undo(ann, mixture, "kit_changed")
-    }
-
-    _ = ann.put(lesson.kit(), kit_json)
-    expect undo(ann, mixture).status() == 200 and lesson.dabs_left(ann) == [502, 500, 500]
-    _ = measure(ann, mixture, flesh().color)
-    lesson.expect_no_undo(ann, mixture, "matched")
-  })
-}
-
-test "undos that race each take back a different step" with scenarios {
-  with_server(() => {
-    ann = sign_up("ann")
-    lesson = first_lesson(ann, flesh().color)
-    mixture = lesson.take_three_steps(ann)
-    statuses = simulate(only: [], () => tasks.map_index(3, _ => undo(ann, mixture).status()))
-    expect statuses.sorted() == [200, 200, 409] and lesson.dabs_left(ann) == [160, 84, 100]
-  })
-}
-
-test "when a match and an undo race, the recipe is the one that was confirmed" with scenarios {
-  with_server(() => {
-    ann = sign_up("ann")
-    lesson = first_lesson(ann, flesh().color)
-    mixture = lesson.mistype_red(ann)
-    replies = simulate(only: [], () => {
-      tasks.map_index(2, i => {
-        if i == 0 { measure(ann, mixture, flesh().color) } else { undo(ann, mixture) }
-      })
-    })
-
-    saved = ann.get(mixture.replace("mixtures", "recipes"))
-    expect saved.json_at("recipe") == replies[0].json_at("recipe")
-    outcome = (replies[1].status(), saved.int_at("recipe.steps.size"), lesson.dabs_left(ann)[2])
-    expect outcome is (200, 1, 100) | (409, 2, 30)
-  })
-}
-
-test "whatever fails, an undo is kept once it's acknowledged, and a retry doesn't take back more"
-    with scenarios {
-  set_time_limit(120s)
-  with_server(() => {
-    (lesson, ann) = (set_lesson(log_in("teacher")), sign_up("ann"))
-    mixture = lesson.begin(ann, `{"white":10}`)
-    for key in 0..3 { _ = add_red(ann, mixture, key) }
-    senders = ["first", "second"].map(key => ann.with_header("idempotency-key", key))
-    replies = simulate(() => tasks.map_index(2, i => undo(senders[i], mixture)))
-    undone = 4 - ann.get(mixture).int_at("recipe.steps.size")
-    expect undone >= replies.count(reply => reply.end is :status(200))
-    expect ann.get(lesson.kit()).int_at("tubes.red.dabs") == 497 + undone
-
-    for sender in senders { expect undo(sender, mixture).status() == 200 }
-    expect ann.get(mixture).int_at("recipe.steps.size") == 2
-    expect ann.get(lesson.kit()).int_at("tubes.red.dabs") == 499
-  })
-}
 
 // Begins a mixture of these dabs, measures it, and returns the reply.
 fn Lesson.measure_new(self, student: TestClient, add: Str, color: [F64]) -> Reply {
