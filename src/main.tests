@@ -7,9 +7,7 @@ import server/scenarios {
   Reply, TestClient, anonymous, as_user, day, kill, power_loss, start, wait,
 }
 import server/two_worlds
-import ./color { Color }
 import ./samples { earths, flesh, zorn }
-import ./target { Target }
 
 pub fn with_server(scene: fn()) {
   settings = ["TEACHER_NAME=teacher", "TEACHER_PASSWORD=teacher password"]
@@ -60,208 +58,12 @@ fn measure(student: TestClient, mixture: Str, color: [F64]) -> Reply {
   student.post("{mixture}/measurements", json.object().put("color", color).finish())
 }
 
-test "a student's measurements revise her own strengths, until she has them forgotten"
-    with scenarios {
-  with_server(() => {
-    (lesson, ann, bo) = (set_lesson(log_in("teacher")), sign_up("ann"), sign_up("bo"))
-    _ = bo.put(lesson.kit(), kit_json)
-    mixture = lesson.begin(ann, `{"white":10,"black":5}`)
-
-    // The teacher's paints would reflect about 0.49.
-    _ = measure(ann, mixture, [0.37, 0.37, 0.36])
-    expect strength(ann, lesson, "black") / strength(ann, lesson, "white") > 1.9
-    expect strength(bo, lesson, "black") == 1.0
-
-    // Restocking keeps what's been learned.
-    expect ann.put(lesson.kit(), kit_json).int_at("tubes.black.measurements") == 1
-    expect ann.delete("{lesson.kit()}/strengths").status() == 204
-    expect strength(ann, lesson, "black") == 1.0
-
-    _ = measure(ann, mixture, [0.37, 0.37, 0.36])
-    expect strength(ann, lesson, "black") > 1.0
-    _ = ann.delete(mixture)
-    expect strength(ann, lesson, "black") == 1.0
-  })
-}
-
-fn strength(student: TestClient, lesson: Lesson, paint: Str) -> F64 {
-  json.decode<F64>(student.get(lesson.kit()).json_at("tubes.{paint}.strength"))
-}
-
-// A target in the palette of README.md's first lesson, for a student who's given that lesson's kit.
-fn first_lesson(student: TestClient, color: Color) -> Lesson {
-  teacher = log_in("teacher")
-  palette = teacher.post("/palettes", json.encode(earths())).text_at("id")
-  goal = json.encode(Target { name: "goal", color })
-  lesson = Lesson {
-    palette,
-    target: teacher.post("/palettes/{palette}/targets", goal).text_at("id"),
-  }
-
-  _ = student.put(lesson.kit(), """
-    \{"spoonful_mg": 2000, "tubes": \{"white": \{"dabs": 200, "dab_mg": 200},
-      "ochre": \{"dabs": 100, "dab_mg": 100}, "red": \{"dabs": 100, "dab_mg": 50}}}
-    """)
-  lesson
-}
-
 // `need_mg` is sent as it's written.
 fn Lesson.start_needing(self, student: TestClient, need_mg: Str, add: Str) -> Reply {
   @start(student, "{add},\"need_mg\":{need_mg}")
 }
 
 fn undo(student: TestClient, mixture: Str) -> Reply { student.post("{mixture}/undo", "") }
-
-// Begins a mixture of these dabs, measures it, and returns the reply.
-fn Lesson.measure_new(self, student: TestClient, add: Str, color: [F64]) -> Reply {
-  measure(student, "/mixtures/" + @start(student, add).text_at("id"), color)
-}
-
-// The strength of her white, ochre and red, and how many measurements each rests on.
-fn Lesson.learned(self, student: TestClient) -> List<(F64, Int)> {
-  kit = student.get(@kit())
-  ["white", "ochre", "red"].map(paint => {
-    (strength(student, self, paint), kit.int_at("tubes.{paint}.measurements"))
-  })
-}
-
-test "deleting a mixture doesn't lose the measurements that mistaken steps pushed out"
-    with scenarios {
-  set_time_limit(120s)
-  with_server(() => {
-    ann = sign_up("ann")
-    lesson = first_lesson(ann, flesh().color)
-    _ = ann.put(lesson.kit(), """
-      \{"spoonful_mg": 2000, "tubes": \{"white": \{"dabs": 10000, "dab_mg": 200},
-        "ochre": \{"dabs": 10000, "dab_mg": 100}, "red": \{"dabs": 10000, "dab_mg": 50}}}
-      """)
-    for _ in 0..3 {
-      _ = lesson.measure_new(ann, `{"white":40,"ochre":16,"red":7}`, [0.277, 0.374, 0.753])
-    }
-
-    for _ in 0..57 {
-      _ = lesson.measure_new(ann, `{"white":40,"ochre":16}`, [0.395, 0.662, 0.778])
-    }
-
-    before = lesson.learned(ann)
-    expect before[2] == (2.138, 3)
-
-    unmeasured = "/mixtures/" + lesson.start(ann, `{"white":1}`).text_at("id")
-    for takes_steps_back in [true, false] {
-      mistaken = "/mixtures/" + lesson.start(ann, `{"white":40,"ochre":16}`).text_at("id")
-      for _ in 0..3 {
-        _ = ann.post("{mistaken}/steps", `{"add":{"red":70}}`)
-        expect measure(ann, mistaken, [0.277, 0.374, 0.753]).status() == 201
-      }
-
-      expect ann.delete(if takes_steps_back { unmeasured } else { mistaken }).status() == 204
-      if takes_steps_back {
-        for _ in 0..3 { _ = undo(ann, mistaken) }
-      }
-
-      expect lesson.learned(ann) == before
-    }
-  })
-}
-
-const teachers_red = [0.345, 0.516, 0.769]
-const fivefold_red = [0.236, 0.311, 0.74]
-const eightfold_red = [0.194, 0.248, 0.723]
-
-// Measures three mixtures of the same dabs, of which one disagrees. Returns her red's strength.
-fn Lesson.measure_three(self, student: TestClient, two: [F64], one: [F64], odd_one: Int) -> F64 {
-  for turn in 0..3 {
-    color = if turn == odd_one { one } else { two }
-    expect @measure_new(student, `{"white":40,"ochre":16,"red":7}`, color).status() == 201
-  }
-
-  strength(student, self, "red")
-}
-
-test "two measurements of a strong red outweigh a bad swatch, so she isn't told to overshoot"
-    with scenarios {
-  odd_one = each(0..3)
-  with_server(() => {
-    ann = sign_up("ann")
-    lesson = first_lesson(ann, flesh().color)
-    expect 2.8 <= lesson.measure_three(ann, fivefold_red, teachers_red, odd_one) <= 3.0
-    fourth = lesson.measure_new(ann, `{"white":40,"ochre":16}`, [0.395, 0.662, 0.778])
-    expect 1 <= fourth.int_at("advice.suggestion.step.add.red") <= 3
-  })
-}
-
-test "two measurements outweigh one if her red is stronger still, or is the teacher's"
-    with scenarios {
-  odd_one = each(0..3)
-  with_server(() => {
-    (ann, bo) = (sign_up("ann"), sign_up("bo"))
-    (anns, bos) = (first_lesson(ann, flesh().color), first_lesson(bo, flesh().color))
-    expect 3.8 <= anns.measure_three(ann, eightfold_red, teachers_red, odd_one) <= 4.1
-    expect 0.95 <= bos.measure_three(bo, teachers_red, fivefold_red, odd_one) <= 1.05
-  })
-}
-
-const warning = "Your last two steps changed too little. Your paints may not reach this color, "
-  + "so ask your teacher before you use more. "
-
-// Expects the advice in this reply to be to add paint, with the warning or without.
-fn expect_warning(verdict: Reply, is_stalled: Bool) {
-  expect verdict.text_at("advice.action") == "add"
-  opening = if is_stalled { warning + "Add " } else { "Add " }
-  expect verdict.text_at("advice.message").starts_with(opening)
-  expect verdict.contains("is_stalled") == is_stalled
-  if is_stalled { expect verdict.json_at("advice.is_stalled") == "true" }
-}
-
-fn add_and_measure(student: TestClient, mixture: Str, add: Str, color: [F64]) -> Reply {
-  expect student.post("{mixture}/steps", "\{\"add\":{add}}").status() == 201
-  measure(student, mixture, color)
-}
-
-test "she's warned while her last two steps should have matched, and changed too little"
-    with scenarios {
-  with_server(() => {
-    ann = sign_up("ann")
-    lesson = first_lesson(ann, flesh().color)
-    first = lesson.measure_new(ann, `{"white":40,"ochre":16}`, [0.395, 0.662, 0.731])
-    mixture = "/mixtures/" + first.text_at("id")
-    (at_1_19, at_1_15) = ([0.347, 0.512, 0.728], [0.348, 0.509, 0.73])
-    for (add, color) in [
-      (`{"white":12,"ochre":4,"red":10}`, [0.345, 0.508, 0.728]),
-      (`{"white":13,"ochre":5,"red":2}`, at_1_19),
-    ] {
-      expect_warning(add_and_measure(ann, mixture, add, color), is_stalled: false)
-    }
-
-    last_step = `{"white":18,"ochre":6,"red":4}`
-    stalled = add_and_measure(ann, mixture, last_step, at_1_15)
-    expect_warning(stalled, is_stalled: true)
-    expect ann.get("{mixture}/advice").body == stalled.json_at("advice")
-    power_loss()
-    start([])
-    expect ann.get("{mixture}/advice").body == stalled.json_at("advice")
-
-    // A measurement that she replaces doesn't count, and nor does a step that she takes back.
-    expect not measure(ann, mixture, [0.37, 0.56, 0.73]).json_at("advice").contains("is_stalled")
-    expect_warning(measure(ann, mixture, at_1_15), is_stalled: true)
-    _ = undo(ann, mixture)
-    expect_warning(measure(ann, mixture, at_1_19), is_stalled: false)
-    expect_warning(add_and_measure(ann, mixture, last_step, at_1_15), is_stalled: true)
-  })
-}
-
-test "steps that wouldn't have been predicted to match bring no warning" with scenarios {
-  with_server(() => {
-    ann = sign_up("ann")
-    lesson = first_lesson(ann, flesh().color)
-    first = lesson.measure_new(ann, `{"white":40,"ochre":16}`, [0.395, 0.662, 0.778])
-    mixture = "/mixtures/" + first.text_at("id")
-    _ = add_and_measure(ann, mixture, `{"white":1}`, [0.399, 0.665, 0.78])
-    verdict = add_and_measure(ann, mixture, `{"white":1}`, [0.403, 0.667, 0.782])
-    expect_warning(verdict, is_stalled: false)
-    expect verdict.json_at("advice.suggestion.step") == `{"add":{"red":8}}`
-  })
-}
 
 // Ann has a kit for each of two palettes, and Bo has one for the first.
 type Desk = ann | anns_other | bo

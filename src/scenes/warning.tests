@@ -1,5 +1,5 @@
 // The warning that her last two steps changed too little.
-import server/scenarios { Reply }
+import server/scenarios { power_loss, Reply, start }
 import ../main { with_server }
 import ./atelier { Bowl, earths_kit, earths_student, Student }
 
@@ -41,6 +41,34 @@ fn Student.stall(self) -> (Bowl, Reply) {
   warned = bowl.add_and_measure(last_dabs, at_1_15)
   expect_warning(warned, is_stalled: true)
   (bowl, warned)
+}
+
+test "she's warned while her last two steps should have matched, and changed too little" {
+  with_server(() => {
+    (bowl, warned) = earths_student("ann").stall()
+    expect bowl.advice().body == warned.json_at("advice")
+    power_loss()
+    start([])
+    expect bowl.advice().body == warned.json_at("advice")
+
+    // A measurement that she replaces doesn't count, and nor does a step that she takes back.
+    expect not bowl.measure([0.37, 0.56, 0.73]).json_at("advice").contains("is_stalled")
+    expect_warning(bowl.measure(at_1_15), is_stalled: true)
+    _ = bowl.undo()
+    expect_warning(bowl.measure(at_1_19), is_stalled: false)
+    expect_warning(bowl.add_and_measure(last_dabs, at_1_15), is_stalled: true)
+  })
+}
+
+test "steps that wouldn't have been predicted to match bring no warning" {
+  with_server(() => {
+    bowl = earths_student("ann").begin(`{"white":40,"ochre":16}`)
+    _ = bowl.measure([0.395, 0.662, 0.778])
+    _ = bowl.add_and_measure(`{"white":1}`, [0.399, 0.665, 0.78])
+    verdict = bowl.add_and_measure(`{"white":1}`, [0.403, 0.667, 0.782])
+    expect_warning(verdict, is_stalled: false)
+    expect verdict.json_at("advice.suggestion.step") == `{"add":{"red":8}}`
+  })
 }
 
 test "a step that's recorded straight after an undo can be idle" {
