@@ -68,178 +68,207 @@ def real_color(palette, strengths, weights):
     return color
 
 
-def coach_to_a_match(teacher, student, palette, strengths, rng, **amount):
+def noise(rng):
+    return [rng.random() for _ in range(BANDS)]
+
+
+def tubes_of(names, dab_mg):
+    """A full tube of each paint."""
+    return {name: {"dabs": 10_000, "dab_mg": dab_mg} for name in names}
+
+
+def heaviest_tubes(names):
+    """The heaviest dabs, except that one paint has the lightest."""
+    return tubes_of(names, 10_000) | tubes_of([names[1]], 1)
+
+
+def weights_in(mixture):
+    return {name: paint["in_mixture_mg"] for name, paint in mixture["recipe"]["paints"].items()}
+
+
+class Desk:
+    """A student's work with one published palette, for which the teacher sets each target."""
+
+    def __init__(self, teacher, student, palette):
+        self.teacher, self.student, self.palette = teacher, student, palette
+        self.names = [paint["name"] for paint in palette["paints"]]
+
+    def with_new_palette(self, palette):
+        return Desk(self.teacher, self.student, call(self.teacher, "POST", "/palettes", palette))
+
+    def teachers_color(self, weights):
+        return real_color(self.palette, dict.fromkeys(self.names, 1), weights)
+
+    def set_target(self, color, tolerance=1):
+        target = {"name": "goal", "color": color, "tolerance": tolerance}
+        return call(self.teacher, "POST", f"/palettes/{self.palette['id']}/targets", target)
+
+    def put_kit(self, spoonful_mg, tubes):
+        kit = {"spoonful_mg": spoonful_mg, "tubes": tubes}
+        call(self.student, "PUT", f"/kits/{self.palette['id']}", kit)
+
+    def tubes(self):
+        return call(self.student, "GET", f"/kits/{self.palette['id']}")["tubes"]
+
+    def begin(self, target, add, **amount):
+        new = {"palette": self.palette["id"], "target": target["id"], "add": add, **amount}
+        return call(self.student, "POST", "/mixtures", new)
+
+    def send(self, method, mixture, route="", body=None):
+        return call(self.student, method, f"/mixtures/{mixture['id']}{route}", body)
+
+    def step(self, mixture, step):
+        return self.send("POST", mixture, "/steps", step)
+
+    def measure(self, mixture, color):
+        return self.send("POST", mixture, "/measurements", {"color": color})
+
+    def saved_recipe(self, mixture):
+        return call(self.student, "GET", f"/recipes/{mixture['id']}")
+
+
+def coach_to_a_match(desk, strengths, rng, **amount):
     """Follows the advice, and returns the saved recipe."""
     goal = {name: rng.random() for name in rng.sample(sorted(strengths), 5)} | {"paint 0": 3}
-    target = {"name": "goal", "color": real_color(palette, strengths, goal)}
-    target = call(teacher, "POST", f"/palettes/{palette['id']}/targets", target)
-    guess = {name: rng.randint(1, 5) for name in strengths}
-    mixture = call(student, "POST", "/mixtures", {"palette": palette["id"], "target": target["id"], "add": guess, **amount})
-    path = f"/mixtures/{mixture['id']}"
+    target = desk.set_target(real_color(desk.palette, strengths, goal))
+    mixture = desk.begin(target, {name: rng.randint(1, 5) for name in desk.names}, **amount)
     for _ in range(12):
-        held = {name: paint["in_mixture_mg"] for name, paint in mixture["recipe"]["paints"].items()}
-        measured = {"color": real_color(palette, strengths, held)}
-        advice = call(student, "POST", f"{path}/measurements", measured)["advice"]
+        advice = desk.measure(mixture, real_color(desk.palette, strengths, weights_in(mixture)))["advice"]
         if advice["action"] == "matched":
-            return call(student, "GET", f"/recipes/{mixture['id']}")
-        mixture = call(student, "POST", f"{path}/steps", advice["suggestion"]["step"])
+            return desk.saved_recipe(mixture)
+        mixture = desk.step(mixture, advice["suggestion"]["step"])
     raise AssertionError("the advice didn't lead to a match")
 
 
-def fill_a_mixture(teacher, student, palette, rng, **amount):
+def fill_a_mixture(desk, rng, **amount):
     """Takes every step allowed, with the heaviest dabs, and measurements that make no sense."""
-    names = [paint["name"] for paint in palette["paints"]]
-    noise = lambda: [rng.random() for _ in range(BANDS)]
-    target = call(teacher, "POST", f"/palettes/{palette['id']}/targets", {"name": "noise", "color": noise(), "tolerance": 0.1})
-    tubes = {name: {"dabs": 10_000, "dab_mg": 10_000} for name in names}
-    tubes[names[1]]["dab_mg"] = 1
-    restock = lambda: call(student, "PUT", f"/kits/{palette['id']}", {"spoonful_mg": 100_000, "tubes": tubes})
-    restock()
-    mixture = call(student, "POST", "/mixtures", {"palette": palette["id"], "target": target["id"], "add": {names[0]: 100}, **amount})
-    path = f"/mixtures/{mixture['id']}"
+    target = desk.set_target(noise(rng), tolerance=0.1)
+    desk.put_kit(100_000, heaviest_tubes(desk.names))
+    mixture = desk.begin(target, {desk.names[0]: 100}, **amount)
     for step in range(1, 200):
-        restock()
+        desk.put_kit(100_000, heaviest_tubes(desk.names))
         if step <= 64 or step == 199:
-            call(student, "POST", f"{path}/measurements", {"color": noise()})
+            desk.measure(mixture, noise(rng))
         most = 10_000 if step > 64 else 10
-        add = {name: rng.randint(1, most) for name in names}
-        mixture = call(student, "POST", f"{path}/steps", {"keep_mg": int(mixture["recipe"]["weight_mg"]) - 7, "add": add})
-    call(student, "GET", f"{path}/advice")
-    return call(student, "GET", path)
+        add = {name: rng.randint(1, most) for name in desk.names}
+        mixture = desk.step(mixture, {"keep_mg": int(mixture["recipe"]["weight_mg"]) - 7, "add": add})
+    desk.send("GET", mixture, "/advice")
+    return desk.send("GET", mixture)
 
 
-def fill_her_measurements(teacher, student, palette):
+def fill_her_measurements(desk):
     """Measures as many mixtures as her kit keeps. Each one matches, so there's no slow search."""
-    ones = {paint["name"]: 1 for paint in palette["paints"]}
-    color = real_color(palette, ones, ones)
-    target = call(teacher, "POST", f"/palettes/{palette['id']}/targets", {"name": "even", "color": color})
-    tubes = dict.fromkeys(ones, {"dabs": 10_000, "dab_mg": 50})
-    call(student, "PUT", f"/kits/{palette['id']}", {"spoonful_mg": 1_000, "tubes": tubes})
+    one_of_each = dict.fromkeys(desk.names, 1)
+    color = desk.teachers_color(one_of_each)
+    target = desk.set_target(color)
+    desk.put_kit(1_000, tubes_of(desk.names, 50))
     for _ in range(260):
-        mixture = call(student, "POST", "/mixtures", {"palette": palette["id"], "target": target["id"], "add": ones})
-        assert call(student, "POST", f"/mixtures/{mixture['id']}/measurements", {"color": color})["is_matched"]
+        assert desk.measure(desk.begin(target, one_of_each), color)["is_matched"]
 
 
-def take_back_steps(student, palette, longest, rng):
+def take_back_steps(desk, longest, rng):
     """Takes back the longest mixture's last steps, measuring it before each undo."""
-    kit, path = f"/kits/{palette['id']}", f"/mixtures/{longest['id']}"
     steps = longest["recipe"]["steps"]
     for left in range(199, 195, -1):
-        tubes = {name: {"dabs": 0, "dab_mg": dabs["dab_mg"]} for name, dabs in steps[left]["add"].items()}
-        call(student, "PUT", kit, {"spoonful_mg": 100_000, "tubes": tubes})
-        call(student, "POST", f"{path}/measurements", {"color": [rng.random() for _ in range(BANDS)]})
-        assert call(student, "POST", f"{path}/undo")["recipe"]["steps"] == steps[:left]
-        for name, tube in call(student, "GET", kit)["tubes"].items():
-            assert tube["dabs"] == steps[left]["add"][name]["dabs"] and tube["measurements"] == 60
+        added = steps[left]["add"]
+        desk.put_kit(100_000, {name: {"dabs": 0, "dab_mg": dabs["dab_mg"]} for name, dabs in added.items()})
+        desk.measure(longest, noise(rng))
+        assert desk.send("POST", longest, "/undo")["recipe"]["steps"] == steps[:left]
+        for name, tube in desk.tubes().items():
+            assert tube["dabs"] == added[name]["dabs"] and tube["measurements"] == 60
 
 
-def measure_with_tiny_coefficients(teacher, student, rng, **amount):
+def measure_with_tiny_coefficients(desk, rng, **amount):
     """Each paint only absorbs or only scatters in each band, and has 5e-324 in place of 0."""
     palette = largest_palette()
     for paint in palette["paints"][1:]:
         for band, absorption in enumerate(paint["absorption"]):
             paint["scattering" if absorption > 0.1 else "absorption"][band] = 5e-324
-    palette = call(teacher, "POST", "/palettes", palette)
-    names = [paint["name"] for paint in palette["paints"]]
-    noise = lambda: [rng.random() for _ in range(BANDS)]
-    target = call(teacher, "POST", f"/palettes/{palette['id']}/targets", {"name": "noise", "color": noise(), "tolerance": 0.1})
-    tubes = {name: {"dabs": 10_000, "dab_mg": 10_000} for name in names}
-    tubes[names[1]]["dab_mg"] = 1
-    call(student, "PUT", f"/kits/{palette['id']}", {"spoonful_mg": 1_000, "tubes": tubes})
-    mixture = call(student, "POST", "/mixtures", {"palette": palette["id"], "target": target["id"], "add": dict.fromkeys(names, 1), **amount})
-    color = noise()
-    reply = call(student, "POST", f"/mixtures/{mixture['id']}/measurements", {"color": color})
+    desk = desk.with_new_palette(palette)
+    target = desk.set_target(noise(rng), tolerance=0.1)
+    desk.put_kit(1_000, heaviest_tubes(desk.names))
+    color = noise(rng)
+    reply = desk.measure(desk.begin(target, dict.fromkeys(desk.names, 1), **amount), color)
     assert reply["measurement"]["color"] == color and "suggestion" in reply["advice"]
 
 
-def measure_with_any_spoonful(teacher, student, palette, rng):
+def measure_with_any_spoonful(desk, rng):
     """The target is within reach but hard to hit, so the search for a full plan runs its course."""
-    names = [paint["name"] for paint in palette["paints"]]
-    goal = real_color(palette, dict.fromkeys(names, 1), {name: rng.random() for name in names})
-    target = {"name": "goal", "color": goal, "tolerance": rng.choice([0.1, 1])}
-    target = call(teacher, "POST", f"/palettes/{palette['id']}/targets", target)
-    tubes = {name: {"dabs": 10_000, "dab_mg": rng.choice([1, 100, 10_000])} for name in names}
-    call(student, "PUT", f"/kits/{palette['id']}", {"spoonful_mg": rng.choice([1, 1, 300, 100_000]), "tubes": tubes})
-    guess = {name: rng.randint(1, rng.choice([5, 5_000])) for name in names}
-    new = {"palette": palette["id"], "target": target["id"], "add": guess, "need_mg": rng.choice([1, 5_000, 1_000_000])}
-    mixture = call(student, "POST", "/mixtures", new)
-    held = {name: paint["in_mixture_mg"] for name, paint in mixture["recipe"]["paints"].items()}
-    color = real_color(palette, dict.fromkeys(names, 1), held)
-    advice = call(student, "POST", f"/mixtures/{mixture['id']}/measurements", {"color": color})["advice"]
-    assert advice == call(student, "GET", f"/mixtures/{mixture['id']}/advice")
+    goal = desk.teachers_color({name: rng.random() for name in desk.names})
+    target = desk.set_target(goal, tolerance=rng.choice([0.1, 1]))
+    tubes = {name: {"dabs": 10_000, "dab_mg": rng.choice([1, 100, 10_000])} for name in desk.names}
+    desk.put_kit(rng.choice([1, 1, 300, 100_000]), tubes)
+    guess = {name: rng.randint(1, rng.choice([5, 5_000])) for name in desk.names}
+    mixture = desk.begin(target, guess, need_mg=rng.choice([1, 5_000, 1_000_000]))
+    advice = desk.measure(mixture, desk.teachers_color(weights_in(mixture)))["advice"]
+    assert advice == desk.send("GET", mixture, "/advice")
 
 
-def measure_where_any_dabs_match(teacher, student, rng, **amount):
+def measure_where_any_dabs_match(desk, rng, **amount):
     """Each paint is nearly the target's color, so every plan of up to four dabs has to be weighed."""
     palette = largest_palette()
     for paint in palette["paints"]:
         paint["absorption"] = [1 + rng.random() / 10 for _ in range(BANDS)]
         paint["scattering"] = [1.0] * BANDS
-    palette = call(teacher, "POST", "/palettes", palette)
-    names = [paint["name"] for paint in palette["paints"]]
-    target = call(teacher, "POST", f"/palettes/{palette['id']}/targets", {"name": "gray", "color": [0.26] * BANDS, "tolerance": 20})
-    tubes = {name: {"dabs": 10_000, "dab_mg": rng.randint(5_000, 10_000)} for name in names}
-    tubes[names[0]]["dab_mg"] = 1
-    call(student, "PUT", f"/kits/{palette['id']}", {"spoonful_mg": 1, "tubes": tubes})
-    mixture = call(student, "POST", "/mixtures", {"palette": palette["id"], "target": target["id"], "add": {names[0]: 2}, **amount})
-    advice = call(student, "POST", f"/mixtures/{mixture['id']}/measurements", {"color": [0.9] * BANDS})["advice"]
+    desk = desk.with_new_palette(palette)
+    target = desk.set_target([0.26] * BANDS, tolerance=20)
+    tubes = {name: {"dabs": 10_000, "dab_mg": rng.randint(5_000, 10_000)} for name in desk.names}
+    desk.put_kit(1, tubes | tubes_of([desk.names[0]], 1))
+    advice = desk.measure(desk.begin(target, {desk.names[0]: 2}, **amount), [0.9] * BANDS)["advice"]
     assert advice["suggestion"]["is_predicted_to_match"] and advice["alternative"]["is_predicted_to_match"]
 
 
-def measure_swatches_that_disagree(teacher, student, palette, rng):
+def measure_swatches_that_disagree(desk, rng):
     """Each pair of swatches shows other strengths, so weighing them runs its course."""
-    names = [paint["name"] for paint in palette["paints"]]
-    goal = real_color(palette, dict.fromkeys(names, 1), {name: rng.random() for name in names})
-    target = call(teacher, "POST", f"/palettes/{palette['id']}/targets", {"name": "goal", "color": goal, "tolerance": 0.1})
-    tubes = {name: {"dabs": 10_000, "dab_mg": 50} for name in names}
-    call(student, "PUT", f"/kits/{palette['id']}", {"spoonful_mg": 300, "tubes": tubes})
+    goal = desk.teachers_color({name: rng.random() for name in desk.names})
+    target = desk.set_target(goal, tolerance=0.1)
+    desk.put_kit(300, tubes_of(desk.names, 50))
     for _ in range(31):
-        strengths = {name: 4 ** rng.uniform(-1, 1) for name in names}
-        guess = {name: rng.randint(1, 20) for name in names}
+        strengths = {name: 4 ** rng.uniform(-1, 1) for name in desk.names}
+        guess = {name: rng.randint(1, 20) for name in desk.names}
         for _ in range(2):
-            new = {"palette": palette["id"], "target": target["id"], "add": guess, "need_mg": 50_000}
-            path = "/mixtures/" + call(student, "POST", "/mixtures", new)["id"]
-            call(student, "POST", f"{path}/measurements", {"color": real_color(palette, strengths, guess)})
-    call(student, "POST", f"{path}/steps", {"add": guess})
-    call(student, "POST", f"{path}/undo")
-    call(student, "DELETE", path)
-    assert all(tube["measurements"] == 60 for tube in call(student, "GET", f"/kits/{palette['id']}")["tubes"].values())
+            mixture = desk.begin(target, guess, need_mg=50_000)
+            desk.measure(mixture, real_color(desk.palette, strengths, guess))
+    desk.step(mixture, {"add": guess})
+    desk.send("POST", mixture, "/undo")
+    desk.send("DELETE", mixture)
+    assert all(tube["measurements"] == 60 for tube in desk.tubes().values())
 
 
 server = start()
 try:
     teacher, ann = sign_in("/login", "teacher"), sign_in("/join", "ann")
     palette = call(teacher, "POST", "/palettes", largest_palette())
+    desk = Desk(teacher, ann, palette)
     rng = random.Random(1)
-    strengths = {paint["name"]: 2 ** rng.uniform(-1, 1) for paint in palette["paints"]}
-    tubes = {name: {"dabs": 10_000, "dab_mg": 50} for name in strengths}
-    call(ann, "PUT", f"/kits/{palette['id']}", {"spoonful_mg": 1_000, "tubes": tubes})
-    recipes = [coach_to_a_match(teacher, ann, palette, strengths, rng) for _ in range(8)]
+    strengths = {name: 2 ** rng.uniform(-1, 1) for name in desk.names}
+    desk.put_kit(1_000, tubes_of(desk.names, 50))
+    recipes = [coach_to_a_match(desk, strengths, rng) for _ in range(8)]
     for spoonful_mg, need_mg in [(1, 1), (1, 300_000), (1_000, 20_000), (100_000, 100_000)]:
-        call(ann, "PUT", f"/kits/{palette['id']}", {"spoonful_mg": spoonful_mg, "tubes": tubes})
-        recipes.append(coach_to_a_match(teacher, ann, palette, strengths, rng, need_mg=need_mg))
+        desk.put_kit(spoonful_mg, tubes_of(desk.names, 50))
+        recipes.append(coach_to_a_match(desk, strengths, rng, need_mg=need_mg))
         assert recipes[-1]["short_mg"] == 0 and recipes[-1]["recipe"]["weight_mg"] >= need_mg
     print("steps to a match:", [len(recipe["recipe"]["steps"]) for recipe in recipes])
     # Without an amount, a measurement does only the first part of this work.
-    longest = fill_a_mixture(teacher, ann, palette, rng, need_mg=1_000_000)
+    longest = fill_a_mixture(desk, rng, need_mg=1_000_000)
     for _ in range(24):
-        measure_with_any_spoonful(teacher, ann, palette, rng)
+        measure_with_any_spoonful(desk, rng)
 
     server.kill()
     server.wait()
     server = start()
     assert call(ann, "GET", "/palettes")["items"] == [palette]
-    assert [call(ann, "GET", f"/recipes/{recipe['id']}") for recipe in recipes] == recipes
-    assert call(ann, "GET", f"/mixtures/{longest['id']}") == longest
-    fill_her_measurements(teacher, ann, palette)
-    take_back_steps(ann, palette, longest, rng)
-    call(ann, "DELETE", f"/mixtures/{longest['id']}")
+    assert [desk.saved_recipe(recipe) for recipe in recipes] == recipes
+    assert desk.send("GET", longest) == longest
+    fill_her_measurements(desk)
+    take_back_steps(desk, longest, rng)
+    desk.send("DELETE", longest)
     for seed in range(8):
-        measure_with_tiny_coefficients(teacher, ann, random.Random(seed))
-        measure_with_tiny_coefficients(teacher, ann, random.Random(seed), need_mg=1_000_000)
-    measure_where_any_dabs_match(teacher, ann, rng)
-    measure_where_any_dabs_match(teacher, ann, rng, need_mg=1)
-    measure_swatches_that_disagree(teacher, sign_in("/join", "bo"), palette, rng)
+        measure_with_tiny_coefficients(desk, random.Random(seed))
+        measure_with_tiny_coefficients(desk, random.Random(seed), need_mg=1_000_000)
+    measure_where_any_dabs_match(desk, rng)
+    measure_where_any_dabs_match(desk, rng, need_mg=1)
+    measure_swatches_that_disagree(Desk(teacher, sign_in("/join", "bo"), palette), rng)
     for route, seconds in slowest.items():
         print(f"{route}: at most {seconds * 1000:.0f} ms")
 
