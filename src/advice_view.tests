@@ -4,7 +4,7 @@ import ./kit { Kit }
 import ./mixture { Measurement }
 import ./optics { Blend }
 import ./palette { Coefficient, Palette }
-import ./samples { earths, flesh, full_kit, zorn }
+import ./samples { bench_with, earths, flesh, full_kit, zorn }
 import ./strengths { Strengths }
 
 fn plan(keep_mg: Int?, counts: [DabCount], distance: Distance, waste_mg: Int) -> Plan {
@@ -13,9 +13,7 @@ fn plan(keep_mg: Int?, counts: [DabCount], distance: Distance, waste_mg: Int) ->
 
 // The mixture weighs 8000 mg.
 fn view_of(advice: Advice, need_mg: mixture.Need? = none) -> AdviceView {
-  var kit = full_kit()
-  started = mixture.start("zorn", flesh(), edit kit, [40, 0, 0, 0], need_mg)
-  advice_view(Bench { id: "m", palette: zorn(), kit, mixture: started }, advice)
+  advice_view(bench_with(zorn(), full_kit(), flesh(), [40, 0, 0, 0], need_mg), advice)
 }
 
 test "a restart at the very edge of the tolerance is sent with its saving" {
@@ -82,9 +80,8 @@ fn student_with_dull_ochre(edit rng: random.Rng) -> Student {
   var paints = earths()
   paints.paints[1].absorption[2] = Coefficient(0.24 + 0.03 * rng.float())
   tubes = [200, 100, 50].map(each_mg => Dabs { count: 10_000, each_mg })
-  var kit = Kit { tubes, spoonful_mg: 2_000, strengths: Strengths(3) }
-  started = mixture.start("earths", flesh(), edit kit, [52, 20, 10])
-  bench = Bench { id: "m", palette: earths(), kit, mixture: started }
+  kit = Kit { tubes, spoonful_mg: 2_000, strengths: Strengths(3) }
+  bench = bench_with(earths(), kit, flesh(), [52, 20, 10])
   Student { bench, paints, entries: [Entry {}] }
 }
 

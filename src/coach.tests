@@ -5,7 +5,7 @@ import ./kit { Kit, Spoonful }
 import ./named_step { dabs_by_name, KeptWeight, NamedStep }
 import ./optics { Blend }
 import ./palette { Coefficient, Paint, Palette }
-import ./samples { drawn_palette, earths, flesh, full_kit, zorn }
+import ./samples { bench_with, drawn_palette, earths, flesh, full_kit, zorn }
 import ./strengths { Strengths }
 import ./target { Target, Tolerance }
 
@@ -38,18 +38,8 @@ fn Bench.record(edit self, keep_mg: Int?, counts: [DabCount]) {
   })
 }
 
-fn begin(
-  take kit: Kit,
-  target: Target,
-  counts: [DabCount],
-  need_mg: mixture.Need? = none,
-) -> Bench {
-  started = mixture.start("zorn", target, edit kit, counts, need_mg)
-  Bench { id: "m", palette: zorn(), kit, mixture: started }
-}
-
 fn measured(take kit: Kit, target: Target, counts: [DabCount]) -> Bench {
-  var bench = begin(kit, target, counts)
+  var bench = bench_with(zorn(), kit, target, counts)
   bench.measure(bench.real_color(as_teachers), Moment.epoch())
   bench
 }
@@ -102,15 +92,8 @@ fn first_lesson(
   need_mg: mixture.Need? = none,
 ) -> Bench {
   tubes = [(200, 200), (100, 100), (100, 50)].map(((count, each_mg)) => Dabs { count, each_mg })
-  var kit = Kit { tubes, spoonful_mg, strengths: Strengths(3) }
-  started = mixture.start(
-    "earths",
-    Target { name: "goal", color: goal, tolerance },
-    edit kit,
-    counts,
-    need_mg,
-  )
-  Bench { id: "m", palette: earths(), kit, mixture: started }
+  kit = Kit { tubes, spoonful_mg, strengths: Strengths(3) }
+  bench_with(earths(), kit, Target { name: "goal", color: goal, tolerance }, counts, need_mg)
 }
 
 // Measures the mixture, and returns the advice, which has to be predicted to match.
@@ -310,7 +293,7 @@ fn drawn_near_a_match(edit rng: random.Rng) -> Bench {
   counts[rng.below(paint_count)] += 1
   tubes =
     counts.map(count => Dabs { count: count + rng.below(most_left), each_mg: 10 + rng.below(200) })
-  var kit = Kit { tubes, spoonful_mg: 20 + rng.below(500), strengths: Strengths(paint_count) }
+  kit = Kit { tubes, spoonful_mg: 20 + rng.below(500), strengths: Strengths(paint_count) }
 
   var weights = List.filled_by(paint_count, paint => F64(counts[paint] * tubes[paint].each_mg))
   first_color = Blend(palette, weights).color()
@@ -324,8 +307,7 @@ fn drawn_near_a_match(edit rng: random.Rng) -> Bench {
   tolerance = Tolerance(1 + rng.below(2))
   target = Target { name: "goal", color: Blend(palette, weights).color(), tolerance }
   need_mg: mixture.Need? = if rng.chance(0.3) { mixture.Need(1 + rng.below(3_000)) } else { none }
-  started = mixture.start("drawn", target, edit kit, counts, need_mg)
-  var bench = Bench { id: "m", palette, kit, mixture: started }
+  var bench = bench_with(palette, kit, target, counts, need_mg)
   bench.measure(first_color, Moment.epoch())
   bench
 }
@@ -596,7 +578,7 @@ test "with only paints that would make it worse, the student is stuck" {
 }
 
 test "nothing is suggested that a full recipe couldn't record" {
-  var bench = begin(full_kit(), flesh(), [1, 0, 0, 0])
+  var bench = bench_with(zorn(), full_kit(), flesh(), [1, 0, 0, 0])
   for _ in 1..200 { bench.record(none, [1, 0, 0, 0]) }
   bench.measure(bench.real_color(as_teachers), Moment.epoch())
   expect advice(bench) is :out_of_steps
@@ -612,13 +594,14 @@ test "with the teacher's own paints, a prediction comes true" (counts: [u8; 4]) 
 }
 
 test "with paints as strong as she's learned, both plans' predictions come true" {
-  var swatch = begin(full_kit(), flesh(), [10, 4, 2, 3])
+  var swatch = bench_with(zorn(), full_kit(), flesh(), [10, 4, 2, 3])
   swatch.measure(swatch.real_color([1.0, 0.5, 3.0, 2.0]), Moment.epoch())
   learned = swatch.kit.strengths.factors
   expect learned[2] > 2.0 * learned[1]
 
   // Measuring the mixture alone, and not the bench, leaves the strengths as they are.
-  var bench = begin(swatch.kit, flesh(), [each(15, 40), each(0, 14), each(1, 6), each(0, 2)])
+  var bench =
+    bench_with(zorn(), swatch.kit, flesh(), [each(15, 40), each(0, 14), each(1, 6), each(0, 2)])
   bench.mixture.measure(bench.real_color(learned), Moment.epoch())
   :suggest(best, some(other)) = advice(bench) else panic("no choice")
   for plan in [best, other] {
@@ -630,7 +613,8 @@ test "with paints as strong as she's learned, both plans' predictions come true"
 
 test "a color that these paints can't make doesn't use up the kit" {
   var rng = random.new(1)
-  var bench = begin(full_kit(), Target { name: "blue", color: [0.6, 0.2, 0.1] }, [10, 2, 2, 0])
+  var bench =
+    bench_with(zorn(), full_kit(), Target { name: "blue", color: [0.6, 0.2, 0.1] }, [10, 2, 2, 0])
   expect bench.follow(as_teachers, noise: 0.0, rng: edit rng) is :stuck
   expect bench.kit.tubes.all(tube => tube.count > 400)
 }
@@ -646,7 +630,8 @@ test "a student who follows the advice soon has a match, and any amount that she
   first_guess = [5 + rng.below(15), rng.below(6), rng.below(4), rng.below(3)]
   target = Target { name: "goal", color: real_color(goal, as_teachers) }
   need_mg: mixture.Need? = if has_amount { mixture.Need(1 + rng.below(20_000)) } else { none }
-  var bench = begin(full_kit(), target, first_guess.map(count => DabCount(count)), need_mg)
+  var bench =
+    bench_with(zorn(), full_kit(), target, first_guess.map(count => DabCount(count)), need_mg)
   expect bench.follow(truth, noise: 0.01, rng: edit rng) is :matched
   expect bench.mixture.recipe.steps.size <= 10
 
@@ -700,13 +685,11 @@ fn try_odd_case(
     }),
   })
 
-  var kit = Kit { tubes, spoonful_mg, strengths: Strengths(3) }
+  kit = Kit { tubes, spoonful_mg, strengths: Strengths(3) }
   counts = tubes.map(tube => DabCount(tube.count.ceil_div(3)))
   if counts.all(count => count == 0) { return }
-  started =
-    mixture.start("odd", Target { name: "odd", color: colors[0] }, edit kit, counts, need_mg)
   palette = Palette { name: "odd", bands: ["a", "b"], paints }
-  var bench = Bench { id: "m", palette, kit, mixture: started }
+  var bench = bench_with(palette, kit, Target { name: "odd", color: colors[0] }, counts, need_mg)
   bench.measure(colors[1], Moment.epoch())
   :suggest(best, _) = advice(bench) else return
   expect color.distance(best.color, colors[0]) < color.distance(colors[1], colors[0])

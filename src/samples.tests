@@ -1,8 +1,9 @@
 // Paints and colors that several modules' tests share.
 import random
+import ./bench { Bench }
 import ./dabs { DabCount, Dabs }
 import ./kit { Kit }
-import ./mixture { Mixture }
+import ./mixture { Mixture, Need }
 import ./palette { Coefficient, Paint, Palette }
 import ./strengths { Strengths }
 import ./target { Target }
@@ -56,4 +57,16 @@ pub fn full_kit() -> Kit {
 pub fn mixture_of(counts: [DabCount]) -> Mixture {
   var kit = full_kit()
   mixture.start("zorn", flesh(), edit kit, counts)
+}
+
+// A bench on which she has mixed these dabs from this kit, and hasn't measured them yet.
+pub fn bench_with(
+  palette: Palette,
+  take kit: Kit,
+  target: Target,
+  counts: [DabCount],
+  need_mg: Need? = none,
+) -> Bench {
+  started = mixture.start(palette.name, target, edit kit, counts, need_mg)
+  Bench { id: "m", palette, kit, mixture: started }
 }

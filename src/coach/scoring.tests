@@ -1,13 +1,9 @@
 import ../color { Distance }
-import ../samples { flesh, full_kit, zorn }
+import ../samples { bench_with, flesh, full_kit, zorn }
 import ../target { Target, Tolerance }
 
 // A mixture of 2000 mg.
-fn bench_for(target: Target) -> Bench {
-  var kit = full_kit()
-  started = mixture.start("zorn", target, edit kit, [10, 0, 0, 0])
-  Bench { id: "m", palette: zorn(), kit, mixture: started }
-}
+fn bench_for(target: Target) -> Bench { bench_with(zorn(), full_kit(), target, [10, 0, 0, 0]) }
 
 fn measured_at(distance: Distance) -> Measurement {
   Measurement { color: flesh().color, distance, measured_at: Moment.epoch() }
