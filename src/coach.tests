@@ -1,46 +1,20 @@
 import random
+import ./coach/lessons {
+  as_teachers, color_on, first_lesson, measure_exactly, real_color, record, would_be_full,
+}
+import ./coach/surveys { is_beaten_by_other_kind }
 import ./color { Color, Distance }
 import ./dabs { DabCount, Dabs }
 import ./kit { Kit, Spoonful }
-import ./named_step { dabs_by_name, KeptWeight, NamedStep }
 import ./optics { Blend }
 import ./palette { Coefficient, Paint, Palette }
 import ./samples { bench_with, drawn_palette, earths, flesh, full_kit, zorn }
 import ./strengths { Strengths }
 import ./target { Target, Tolerance }
 
-const as_teachers = [1.0, 1.0, 1.0, 1.0]
-const paints_of_zorn = zorn().paints
-
-// The real color of these weights of Zorn's paints, written from the textbook's formula.
-fn real_color(weights: [F64], truth: [F64]) -> Color {
-  Color.filled_by(3, band => {
-    var absorption = 0.0, scattering = 0.0
-    for paint, weight in weights {
-      absorption += weight * truth[paint] * paints_of_zorn[paint].absorption[band]
-      scattering += weight * truth[paint] * paints_of_zorn[paint].scattering[band]
-    }
-
-    ratio = absorption / scattering
-    1.0 + ratio - (ratio * ratio + 2.0 * ratio).sqrt()
-  })
-}
-
-fn Bench.real_color(self, truth: [F64]) -> Color {
-  real_color(@mixture.recipe.held.map(amount => F64(amount)), truth)
-}
-
-// Records a step as the route does.
-fn Bench.record(edit self, keep_mg: Int?, counts: [DabCount]) {
-  @take_step(NamedStep {
-    keep_mg: keep_mg.map(mg => KeptWeight(mg)),
-    add: dabs_by_name(@palette, counts),
-  })
-}
-
 fn measured(take kit: Kit, target: Target, counts: [DabCount]) -> Bench {
   var bench = bench_with(zorn(), kit, target, counts)
-  bench.measure(bench.real_color(as_teachers), Moment.epoch())
+  measure_exactly(edit bench)
   bench
 }
 
@@ -48,14 +22,14 @@ fn measured(take kit: Kit, target: Target, counts: [DabCount]) -> Bench {
 // Returns the last advice.
 fn Bench.follow(edit self, truth: [F64], noise: F64, edit rng: random.Rng) -> Advice {
   loop {
-    shades = @real_color(truth)
+    shades = color_on(self, truth)
     @measure(
       shades.map(shade => color.Reflectance(shade * (1.0 + noise * (2.0 * rng.float() - 1.0)))),
       Moment.epoch(),
     )
     last = advice(self)
     :suggest(best, _) = last else return last
-    @record(best.keep_mg, best.counts)
+    record(edit self, best.keep_mg, best.counts)
   }
 }
 
@@ -81,19 +55,6 @@ test "a spoonful is advised when there isn't enough paint to correct it all" {
   :suggest(best, some(carry_on)) =
     advice(measured(kit, flesh(), [100, 40, 0, 0])) else panic("no choice")
   expect best.keep_mg == 2_000 and best.distance <= 1 and carry_on.distance > 1
-}
-
-// A new student with the tubes of README.md's first lesson, who has mixed these dabs.
-fn first_lesson(
-  spoonful_mg: Spoonful,
-  goal: Color,
-  tolerance: Tolerance,
-  counts: [DabCount],
-  need_mg: mixture.Need? = none,
-) -> Bench {
-  tubes = [(200, 200), (100, 100), (100, 50)].map(((count, each_mg)) => Dabs { count, each_mg })
-  kit = Kit { tubes, spoonful_mg, strengths: Strengths(3) }
-  bench_with(earths(), kit, Target { name: "goal", color: goal, tolerance }, counts, need_mg)
 }
 
 // Measures the mixture, and returns the advice, which has to be predicted to match.
@@ -155,69 +116,15 @@ test "the first lesson adds red, and restarts when that overshoots" {
   var bench = first_lesson(2_000, flesh().color, 1, [40, 16, 0])
   first = bench.match_advised([0.395, 0.662, 0.778])
   expect first.keep_mg is none and first.counts == [0, 0, 7]
-  bench.record(none, first.counts)
+  record(edit bench, none, first.counts)
   expect bench.match_advised([0.277, 0.374, 0.753]).keep_mg == 2_000
-}
-
-// Whether any dabs of her three paints, added to this much of the mixture, would waste less than
-// the advice and really come at least as close. It tries every combination.
-fn Bench.can_beat(self, advised: Plan, keep_mg: Int?) -> Bool {
-  whole_mg = @weight_mg()
-  kept_mg = keep_mg else whole_mg
-  kept = @mixture.recipe.held.map(amount => F64(amount * kept_mg) / F64(@mixture.recipe.held.sum()))
-  [white, ochre, red] = @kit.tubes else panic("she has three paints")
-  for whites in 0..=white.count {
-    for ochres in 0..=ochre.count {
-      for reds in 0..=red.count {
-        added = [whites * white.each_mg, ochres * ochre.each_mg, reds * red.each_mg]
-        if whole_mg - kept_mg + added[0] + added[1] + added[2] >= advised.waste_mg { break }
-        weights = [kept[0] + F64(added[0]), kept[1] + F64(added[1]), kept[2] + F64(added[2])]
-        distance = color.distance(real_color(weights, as_teachers), @mixture.target.color)
-        if distance <= advised.distance { return true }
-      }
-    }
-  }
-
-  false
-}
-
-// A first guess at a color that the first lesson's paints can make, measured exactly.
-fn drawn_lesson(edit rng: random.Rng) -> Bench {
-  goal = real_color([5.0 + 30.0 * rng.float(), 10.0 * rng.float(), 4.0 * rng.float()], as_teachers)
-  counts = [1 + rng.below(24), rng.below(13), rng.below(9)].map(count => DabCount(count))
-  spoonful_mg = Spoonful(1_000 * (1 + rng.below(2)))
-  var bench = first_lesson(spoonful_mg, goal, Tolerance(1 + rng.below(2)), counts)
-  bench.measure(bench.real_color(as_teachers), Moment.epoch())
-  bench
 }
 
 // The first choice is a restart, and the second look turns that into an addition.
 test "advice that the second look changes gets a second look of its own" {
   var bench = first_lesson(2_000, [0.4567, 0.6908, 0.8064], 2, [9, 1, 4])
   best = bench.match_advised([0.36093, 0.41707, 0.81002])
-  expect not bench.can_beat(best, if best.keep_mg is none { 2_000 } else { none })
-}
-
-// README.md quotes these counts, and those for 10,000 mixtures, which take over a minute.
-test "trying every combination of a small kit seldom beats advice that would match" {
-  set_time_limit(5m)
-  var rng = random.new(2), tried = 0, beaten_by_other_kind = 0, beaten_by_either = 0
-  while tried < 1_000 {
-    bench = drawn_lesson(edit rng)
-    spoonful_mg = bench.kit.spoonful_mg
-    if not bench.mixture.recipe.can_keep(spoonful_mg) { continue }
-    :suggest(best, _) = advice(bench) else continue
-    if best.distance > bench.mixture.target.tolerance { continue }
-
-    tried += 1
-    other_keep_mg: Int? = if best.keep_mg is none { spoonful_mg } else { none }
-    other_kind_wins = bench.can_beat(best, other_keep_mg)
-    if other_kind_wins { beaten_by_other_kind += 1 }
-    if other_kind_wins or bench.can_beat(best, best.keep_mg) { beaten_by_either += 1 }
-  }
-
-  expect beaten_by_other_kind == 0
-  expect beaten_by_either <= 39
+  expect not is_beaten_by_other_kind(bench, best)
 }
 
 // The advice for a new student of the first lesson, once she's measured her first dabs.
@@ -343,7 +250,7 @@ test "if up to four dabs would match, the advice is a match that they don't beat
     for plan in bench.plans_of_four_dabs().filter(each => each.distance <= tolerance) {
       :suggest(best, _) = given else panic("she's stuck")
       expect best.distance <= tolerance
-      if bench.would_be_full(plan) or not bench.would_be_full(best) {
+      if would_be_full(bench, plan) or not would_be_full(bench, best) {
         expect best.waste_mg <= plan.waste_mg or best.distance < plan.distance
       }
     }
@@ -357,15 +264,9 @@ const far_too_dark: Color = [0.0363, 0.0786, 0.5231]
 fn Bench.full_advice(edit self, measured: Color) -> (Plan, Plan?) {
   @measure(measured, Moment.epoch())
   :suggest(best, alternative) = advice(self) else panic("no suggestion")
-  expect @would_be_full(best)
-  if alternative is some(other) { expect @would_be_full(other) }
+  expect would_be_full(self, best)
+  if alternative is some(other) { expect would_be_full(self, other) }
   (best, alternative)
-}
-
-fn Bench.would_be_full(self, plan: Plan) -> Bool {
-  var after = copy self
-  after.record(plan.keep_mg, plan.counts)
-  plan.distance <= @mixture.target.tolerance and after.mixture.short_mg() == 0
 }
 
 test "needing 10,000 mg, she carries on to about that much, and not just with 2 red" {
@@ -394,14 +295,14 @@ test "needing 5000 mg, she adds 7 red, and the alternative leaves enough too" {
 
 test "she may start clean from less than a spoonful, and after one clean start" {
   var bench = first_lesson(2_000, pale, 1, [1, 0, 0], 3_000)
-  bench.record(0, [0, 9, 18])
+  record(edit bench, 0, [0, 9, 18])
   expect bench.full_advice(far_too_dark).0.keep_mg == 0
 }
 
 test "after two clean starts no other is shown, so she's told to add all her white" {
   var bench = first_lesson(2_000, pale, 1, [1, 0, 0], 3_000)
-  bench.record(0, [1, 0, 0])
-  bench.record(0, [0, 10, 20])
+  record(edit bench, 0, [1, 0, 0])
+  record(edit bench, 0, [0, 10, 20])
   bench.measure(far_too_dark, Moment.epoch())
   :suggest(best, none) = advice(bench) else panic("not just one plan")
   expect best.keep_mg is none and best.counts == [198, 0, 0] and best.distance > 1
@@ -409,148 +310,9 @@ test "after two clean starts no other is shown, so she's told to add all her whi
 
 test "after two clean starts, she may still restart from spoonfuls" {
   var bench = first_lesson(2_000, flesh().color, 1, [1, 0, 0], 12_000)
-  bench.record(0, [1, 0, 0])
-  bench.record(0, [44, 16, 28])
+  record(edit bench, 0, [1, 0, 0])
+  record(edit bench, 0, [44, 16, 28])
   expect bench.full_advice([0.2685, 0.3558, 0.7535]).0.keep_mg == 4_000
-}
-
-// Whether any dabs of her three paints, added to this much of the mixture, would really leave any
-// amount and come this close, for no more than this waste. It tries every combination, except that
-// white lightens every band, so it stops taking white away once a band is far too dark.
-fn Bench.has_full_plan(self, kept_mg: Int, max_distance: Distance, max_waste_mg: Int) -> Bool {
-  need_mg = @mixture.need_mg else 1
-  whole_mg = @weight_mg()
-  kept = @mixture.recipe.held.map(amount => F64(amount * kept_mg) / F64(@mixture.recipe.held.sum()))
-  too_dark = @mixture.target.color.map(shade => color.lightness(shade) - 2.0 * F64(max_distance))
-  [white, ochre, red] = @kit.tubes else panic("she has three paints")
-  for ochres in 0..=ochre.count {
-    for reds in 0..=red.count {
-      for whites in reverse 0..white.count + 1 {
-        added = [whites * white.each_mg, ochres * ochre.each_mg, reds * red.each_mg]
-        if kept_mg + added.sum() < need_mg { break }
-        if whole_mg - kept_mg + added.sum() > max_waste_mg { continue }
-        weights = [kept[0] + F64(added[0]), kept[1] + F64(added[1]), kept[2] + F64(added[2])]
-        mixed = real_color(weights, as_teachers)
-        if any band, shade in mixed { color.lightness(shade) < too_dark[band] } { break }
-        if color.distance(mixed, @mixture.target.color) <= max_distance { return true }
-      }
-    }
-  }
-
-  false
-}
-
-// The same, for every portion that a plan of this kind could keep.
-fn Bench.kind_has_full_plan(
-  self,
-  is_restart: Bool,
-  max_distance: Distance,
-  max_waste_mg: Int = Int.max_value(),
-) -> Bool {
-  whole_mg = @weight_mg()
-  if not is_restart { return @has_full_plan(whole_mg, max_distance, max_waste_mg) }
-  for kept_mg in 0..whole_mg by @kit.spoonful_mg {
-    if @has_full_plan(kept_mg, max_distance, max_waste_mg) { return true }
-  }
-
-  false
-}
-
-// A wilder first guess than `drawn_lesson`'s. Half of the amounts run up to nearly all her paint.
-fn drawn_lesson_with_amount(edit rng: random.Rng) -> Bench {
-  goal = real_color([5.0 + 30.0 * rng.float(), 10.0 * rng.float(), 4.0 * rng.float()], as_teachers)
-  counts = [1 + rng.below(50), rng.below(25), rng.below(25)].map(count => DabCount(count))
-  need_mg = mixture.Need(1 + rng.below(if rng.below(2) == 0 { 10_000 } else { 55_000 }))
-  var bench = first_lesson(2_000, goal, Tolerance(1 + rng.below(2)), counts, need_mg)
-  bench.measure(bench.real_color(as_teachers), Moment.epoch())
-  bench
-}
-
-// README.md quotes these counts, and those for 10,000 mixtures.
-test "trying every combination of a small kit seldom finds a full plan that the search missed" {
-  set_time_limit(5m)
-  var rng = random.new(3), tried = 0, advised = 0, missed = 0, missed_alternatives = 0, beaten = 0
-  while tried < 200 {
-    bench = drawn_lesson_with_amount(edit rng)
-    if bench.mixture.is_matched() { continue }
-
-    tried += 1
-    tolerance = bench.mixture.target.tolerance
-    given = advice(bench)
-    if given is :suggest(best, alternative) and bench.would_be_full(best) {
-      advised += 1
-
-      // Trying every combination does find what's there.
-      kept_mg = best.keep_mg else bench.weight_mg()
-      expect bench.has_full_plan(kept_mg, best.distance + 0.01, best.waste_mg)
-
-      if alternative is none and bench.kind_has_full_plan(not best.is_restart(), tolerance) {
-        missed_alternatives += 1
-      }
-
-      if [false, true].any(
-        kind => bench.kind_has_full_plan(kind, best.distance, best.waste_mg - 1)
-      ) {
-        beaten += 1
-      }
-    } else if [false, true].any(kind => bench.kind_has_full_plan(kind, tolerance)) {
-      missed += 1
-    }
-  }
-
-  expect (advised, missed, missed_alternatives, beaten) == (184, 0, 0, 0)
-}
-
-// The target is any mix of the first lesson's paints, and often has next to none of one.
-fn drawn_hard_lesson(edit rng: random.Rng, is_small: Bool, is_low: Bool) -> Bench {
-  goal = real_color(List.filled_by(3, _ => 0.001 + rng.float().powi(3)), as_teachers)
-  var counts = List<DabCount>.filled(3, 0)
-  for _ in 0..if is_small { 1 + rng.below(4) } else { 5 + rng.below(40) } {
-    counts[rng.below(3)] += 1
-  }
-
-  var bench = first_lesson(2_000, goal, Tolerance(1 + rng.below(2)), counts)
-  if is_low {
-    for edit tube in bench.kit.tubes { tube.count = 3 + rng.below(18) }
-  }
-
-  bench.measure(bench.real_color(as_teachers), Moment.epoch())
-  bench
-}
-
-// Whether carrying on, or keeping a spoonful, could come this close for no more than this waste.
-fn Bench.has_plan(self, max_distance: Distance, max_waste_mg: Int = Int.max_value()) -> Bool {
-  (whole_mg, spoonful_mg) = (@weight_mg(), @kit.spoonful_mg)
-  @has_full_plan(whole_mg, max_distance, max_waste_mg)
-    or spoonful_mg < whole_mg and @has_full_plan(spoonful_mg, max_distance, max_waste_mg)
-}
-
-// How the advice compares with every combination. A plan beats it `by_far` with a quarter of the
-// waste.
-type Verdict = no_match_exists | unbeaten | beaten | beaten_by_far | missed | missed_and_stuck
-
-fn Bench.verdict(self) -> Verdict {
-  (given, tolerance) = (advice(self), @mixture.target.tolerance)
-  if given is :suggest(best, _) and best.distance <= tolerance {
-    if not @has_plan(best.distance, best.waste_mg - 1) { return :unbeaten }
-    return if @has_plan(best.distance, best.waste_mg / 4) { :beaten_by_far } else { :beaten }
-  }
-
-  if not @has_plan(tolerance) { return :no_match_exists }
-  if given is :stuck { :missed_and_stuck } else { :missed }
-}
-
-// README.md quotes these counts, and those for 10,000 mixtures.
-test "with small first guesses and low tubes, trying every combination seldom finds a missed match" {
-  set_time_limit(5m)
-  var rng = random.new(5), verdicts = List<Verdict>()
-  while verdicts.size < 200 {
-    bench =
-      drawn_hard_lesson(edit rng, is_small: verdicts.size % 2 == 0, is_low: verdicts.size % 4 < 2)
-    if not bench.mixture.is_matched() { verdicts.push(bench.verdict()) }
-  }
-
-  expect Verdict.all.map(kind => verdicts.count(each => each == kind)) == [84, 104, 10, 0, 2, 0]
 }
 
 test "when no full plan is shown, her advice is what she'd get with no amount" (seed: u32) {
@@ -559,14 +321,14 @@ test "when no full plan is shown, her advice is what she'd get with no amount" (
   counts = [1 + rng.below(50), rng.below(25), rng.below(25)].map(count => DabCount(count))
   var bench = first_lesson(2_000, goal, 2, counts, mixture.Need(1 + rng.below(70_000)))
   var plain = first_lesson(2_000, goal, 2, counts)
-  bench.measure(bench.real_color(as_teachers), Moment.epoch())
-  plain.measure(plain.real_color(as_teachers), Moment.epoch())
+  measure_exactly(edit bench)
+  measure_exactly(edit plain)
   (given, usual) = (advice(bench), advice(plain))
-  if given is :suggest(best, alternative) and bench.would_be_full(best) {
-    if alternative is some(other) { expect bench.would_be_full(other) }
+  if given is :suggest(best, alternative) and would_be_full(bench, best) {
+    if alternative is some(other) { expect would_be_full(bench, other) }
   } else {
     expect given == usual
-    if usual is :suggest(best, _) { expect not bench.would_be_full(best) }
+    if usual is :suggest(best, _) { expect not would_be_full(bench, best) }
   }
 }
 
@@ -579,35 +341,35 @@ test "with only paints that would make it worse, the student is stuck" {
 
 test "nothing is suggested that a full recipe couldn't record" {
   var bench = bench_with(zorn(), full_kit(), flesh(), [1, 0, 0, 0])
-  for _ in 1..200 { bench.record(none, [1, 0, 0, 0]) }
-  bench.measure(bench.real_color(as_teachers), Moment.epoch())
+  for _ in 1..200 { record(edit bench, none, [1, 0, 0, 0]) }
+  measure_exactly(edit bench)
   expect advice(bench) is :out_of_steps
 }
 
 test "with the teacher's own paints, a prediction comes true" (counts: [u8; 4]) {
   var bench = measured(full_kit(), flesh(), [Int(counts[0]) + 1, counts[1], counts[2], counts[3]])
   :suggest(best, _) = advice(bench) else return
-  before = color.distance(bench.real_color(as_teachers), flesh().color)
-  bench.record(best.keep_mg, best.counts)
-  expect color.distance(bench.real_color(as_teachers), best.color) <= 0.02
-  expect color.distance(bench.real_color(as_teachers), flesh().color) < before
+  before = color.distance(color_on(bench), flesh().color)
+  record(edit bench, best.keep_mg, best.counts)
+  expect color.distance(color_on(bench), best.color) <= 0.02
+  expect color.distance(color_on(bench), flesh().color) < before
 }
 
 test "with paints as strong as she's learned, both plans' predictions come true" {
   var swatch = bench_with(zorn(), full_kit(), flesh(), [10, 4, 2, 3])
-  swatch.measure(swatch.real_color([1.0, 0.5, 3.0, 2.0]), Moment.epoch())
+  swatch.measure(color_on(swatch, [1.0, 0.5, 3.0, 2.0]), Moment.epoch())
   learned = swatch.kit.strengths.factors
   expect learned[2] > 2.0 * learned[1]
 
   // Measuring the mixture alone, and not the bench, leaves the strengths as they are.
   var bench =
     bench_with(zorn(), swatch.kit, flesh(), [each(15, 40), each(0, 14), each(1, 6), each(0, 2)])
-  bench.mixture.measure(bench.real_color(learned), Moment.epoch())
+  bench.mixture.measure(color_on(bench, learned), Moment.epoch())
   :suggest(best, some(other)) = advice(bench) else panic("no choice")
   for plan in [best, other] {
     var after = copy bench
-    after.record(plan.keep_mg, plan.counts)
-    expect color.distance(after.real_color(learned), plan.color) <= 0.01
+    record(edit after, plan.keep_mg, plan.counts)
+    expect color.distance(color_on(after, learned), plan.color) <= 0.01
   }
 }
 
@@ -693,7 +455,7 @@ fn try_odd_case(
   bench.measure(colors[1], Moment.epoch())
   :suggest(best, _) = advice(bench) else return
   expect color.distance(best.color, colors[0]) < color.distance(colors[1], colors[0])
-  expect bench.record(best.keep_mg, best.counts) succeeds
+  expect record(edit bench, best.keep_mg, best.counts) succeeds
 
   // The recipe bears out the weight and the waste.
   expect best.weight_mg == bench.weight_mg()
