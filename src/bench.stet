@@ -6,7 +6,7 @@ import ./mixture { Measurement, Mixture }
 import ./named_step { counts_in, NamedStep, stands_for }
 import ./optics { Blend }
 import ./palette { Palette }
-import ./strengths { Reading }
+import ./reading { Reading }
 
 pub data Bench { id: Text, palette: Palette, kit: Kit, mixture: Mixture }
 
