@@ -2,6 +2,12 @@
 //
 // A color only shows how its paints' strengths compare. So the estimate is the one that explains
 // her measurements while staying nearest to the teacher's paints, which have a strength of 1.
+//
+// A fit settles on the first readings that it can explain, which may be one bad swatch. So the
+// readings vote. Each one that the fit leaves visibly off *proposes* a fit that explains it.
+// Between two fits, a reading *votes* for the one that comes clearly closer to it, if either does.
+// A proposal is *seconded* if at least two readings vote for it, so that it doesn't rest on one
+// swatch alone.
 import ./color { lightness }
 import ./least_squares { Bounds, sum_of_squares }
 import ./optics { Blend }
@@ -20,15 +26,22 @@ const measurement_error = 0.5
 // A prediction that's further than this from a reading can be told from it by eye.
 const visible_miss = 1.0
 
+// A reading votes for a fit if the other's miss is more than this many times that fit's, plus the
+// margin. The ratio keeps a reading that both fits miss widely from voting on a slight difference.
+// The margin does the same for one that both explain, where the difference is only noise.
+const clearly_further = 1.5
+const vote_margin = measurement_error / 2.0
+
+// A reading that's this many usual errors off pulls on a fit half as hard as it would unsoftened.
+const outlier_errors = 2.0
+
 // The estimate tries no other fit once it has worked out this many colors. Most of that is kept for
-// the fits that two readings favor from the start.
+// proposals that are seconded.
 const max_effort = 50_000
 const max_effort_unless_seconded = 5_000
 
 // This starts afresh each time, so a reading that's been replaced or forgotten leaves no trace.
-//
-// A fit settles on the first readings that it can explain, which may be one bad swatch. So each
-// reading that it leaves visibly off proposes another fit, and the readings vote between the two.
+// The newest readings propose first.
 pub fn estimate(palette: Palette, readings: [Reading]) -> List<F64> {
   var effort = 0
   var best = fit_to_all(palette, readings, palette.paints.map(_ => 0.0), edit effort)
@@ -39,7 +52,8 @@ pub fn estimate(palette: Palette, readings: [Reading]) -> List<F64> {
     is_seconded = proposed.votes_over(best) >= 2
     if not is_seconded and effort >= max_effort_unless_seconded { continue }
 
-    // A swatch that has much more of a paint than the others can pull this fit back to itself.
+    // The proposal explains one reading, so it's refitted to them all. But a swatch that has much
+    // more of a paint than the others can pull it back, so a seconded one may also win as it is.
     refitted = fit_to_all(palette, readings, proposed.logarithms, edit effort)
     if refitted.outvotes(best) {
       best = refitted
@@ -63,11 +77,11 @@ fn Fit.new(palette: Palette, readings: [Reading], logarithms: [F64]) -> Fit {
   Fit { logarithms, misses }
 }
 
-// How many readings this fit comes clearly closer to than the other does.
+// How many readings vote for this fit against the other.
 fn Fit.votes_over(self, other: Fit) -> Int {
   var votes = 0
   for at, miss in @misses {
-    if other.misses[at] > 1.5 * miss + measurement_error / 2.0 { votes += 1 }
+    if other.misses[at] > clearly_further * miss + vote_margin { votes += 1 }
   }
 
   votes
@@ -133,7 +147,7 @@ fn errors_of(blend: Blend, measured: [F64]) -> List<F64> {
 // Shrinks the errors of a reading that's far off, so that it hardly moves a fit that explains the
 // others. Their squares then add up to Cauchy's loss.
 fn softened(errors: [F64]) -> List<F64> {
-  excess = sum_of_squares(errors) / (4.0 * F64(errors.size))
+  excess = sum_of_squares(errors) / (outlier_errors * outlier_errors * F64(errors.size))
   shrink = if excess > 0.0 { (excess.log1p() / excess).sqrt() } else { 1.0 }
   errors.map(error => error * shrink)
 }
