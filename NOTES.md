@@ -34,9 +34,9 @@ There are no open questions about the spec. README.md defines the terms that are
 Steps and measurements:
 - Advice needs a measurement since the last step, even if that step only set paint aside.
 - A step that's taken back doesn't count toward the 200 steps or the two clean starts.
-- After an undo, the measurement from before the undone step still counts toward her strengths and
-  the warning, until she measures again or takes back its step too. So a step that's recorded straight
-  after an undo can be idle.
+- An undo leaves the mixture with no measurement. One from before the undone step still counts toward
+  her strengths and the warning, until she measures again or takes back its step too. So a step that's
+  recorded straight after an undo can be idle.
 - A `need_mg` of null is refused, like any other value that isn't a whole number in its range.
 
 Choosing a plan:
@@ -58,13 +58,3 @@ Strengths:
   however old.
 - When an undo or a deletion forgets measurements, the 60 are picked as if she had never taken them,
   so those that they had pushed out count again. The last 200 that were pushed out are kept for that.
-
-Palettes, kits and mixtures:
-- Putting a kit replaces its tubes and spoonful, and keeps its strengths.
-- Measuring again before the next step replaces the last measurement.
-- Deleting a mixture deletes its recipe and forgets its measurements. Its paint isn't returned.
-- A palette can't be changed or removed, so a teacher publishes a new one. A mixture keeps its target
-  if that's withdrawn.
-- A palette has up to 16 paints and 40 bands, and a tolerance is from 0.1 to 20. A tube has up to
-  10,000 dabs of 1 mg to 10 g, and a spoonful is 1 mg to 100 g. A mixture has up to 200 steps, and a
-  student up to 1,000 mixtures.
