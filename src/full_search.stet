@@ -40,8 +40,8 @@ pub data FullSearch {
 // The solver starts from `plan`, and nothing within `bounds` should cost less than `least_cost`.
 data Branch { bounds: List<Bounds>, plan: List<F64>, least_cost: F64 = 0.0 }
 
-// Each proposal costs less than the one before. As in coach.stet, the cost is a plan's waste,
-// marked up to double at `max_distance`.
+// Each proposal costs less than the one before. As in coach/scoring.stet, the cost is a plan's
+// waste, marked up to double at `max_distance`.
 pub fn FullSearch.proposals(self) -> List<Proposal> {
   Portions { fewest, most, .. } = @portions
   limits = @bounds_keeping(fewest, most)

@@ -1,21 +1,22 @@
 // A service that tells a painting student which dabs to add next to reach a target color.
 //
 // What must never happen, and what stops it:
-// - A suggestion needs paint that the student lacks, isn't predicted to help, or restarts when
-//   carrying on is better. The claims on `coach.advice` rule those out.
-// - A student is shown a plan that would miss, and gain too little to see. A claim on
-//   `coach.advice` holds each such plan to the least gain.
-// - A student is told to carry on to a match when the coach has found a restart that wastes less
-//   and comes at least as close, or the reverse. Or she's stuck, or has no alternative, when a
-//   worthwhile plan was found. Or she's shown a match that one of its own kind beats. The claims on
-//   `coach.advice` rule those out too.
-// - A student is stuck, or told to waste more paint, when up to four dabs would match. A claim on
-//   `coach.advice` rules that out for every such plan, whatever the search proposes.
-// - A student is shown a plan that would miss or leave her short when the coach has found one that
-//   would do neither, or is shown a third clean start. Claims on `coach.advice` rule those out.
+// - A student gets bad advice. `coach.advice` claims a promise from coach/promises.stet against
+//   each of these:
+//   - A plan needs paint that she lacks, isn't predicted to help, or would miss and gain too little
+//     to see (`shows_only_good_plans`).
+//   - She's told to restart when carrying on is better, or the reverse (`advises_the_better_kind`).
+//   - She's advised a match when the coach has found a plan that beats it. Or she's stuck, or has
+//   no
+//     alternative, when a worthwhile plan was found (`does_justice_to`).
+//   - She's stuck, or told to waste more paint, when up to four dabs would match, whatever the
+//     search proposes (`matches_as_well_as`).
+//   - She's shown a plan that would miss or leave her short when the coach has found one that would
+//     do neither (`shows_only_full_plans`).
+//   - She's shown a third clean start (`shows_no_third_clean_start`).
 // - A student is told to use more paint, with no warning, after two steps that should have matched
 //   and changed too little. The claims on `advice_view`, `Progress.is_stalled` and
-//   `Bench.take_step` rule that out, and the fourth claim below stops a route from going round
+//   `Bench.take_step` rule that out, and the fourth claim below stops a route from bypassing
 //   them.
 // - A reply misstates the advice or how short she'd be, or suggests a step that would be refused.
 //   The claims in advice_view.stet, and on a mixture's and a saved recipe's replies, rule those

@@ -1,5 +1,5 @@
 // Looks for whole dabs that would bring a mixture to its target. It only proposes them, and
-// coach.stet decides, so nothing that a student is promised depends on this module.
+// the coach decides, so nothing that a student is promised depends on this module.
 //
 // It tries ever larger weights of new paint. The small ones give cheap corrections. The large ones
 // reach further, and also dilute a strong paint of which one dab would otherwise be too much.

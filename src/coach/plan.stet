@@ -42,6 +42,7 @@ pub fn Plan.beats(self, other: Plan) -> Bool {
   @waste_mg < other.waste_mg and @distance <= other.distance
 }
 
+// Whether it's a full plan. If she has no amount, no plan is.
 pub fn fills_need(bench: Bench, plan: Plan) -> Bool {
   claim if has_true_weight(bench, plan) { result == is_full(bench, plan) }
 

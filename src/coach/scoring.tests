@@ -13,7 +13,7 @@ fn plan_at(distance: Distance, waste_mg: Int) -> Plan {
   Plan { keep_mg: none, counts: [], color: [], distance, waste_mg, weight_mg: 0 }
 }
 
-// The claims on `advice` take `shortfall`'s word for what's worth its paint.
+// The claims on `advice` take `cost_of_miss`'s word for what's worth its paint.
 test "a plan that misses, and wastes the mixture's own weight, has to gain 16%" {
   bench = bench_for(flesh())
   latest = measured_at(10)

@@ -1,6 +1,6 @@
 // README.md's surveys, which compare the advice with every combination of the first lesson's three
 // paints. Each test repeats the start of one. README.md gives the counts for a size of 10,000,
-// which takes minutes even with `stet test --optimized`.
+// which takes far longer than their time limits.
 import random
 import ../bench { Bench }
 import ../coach { advice }
