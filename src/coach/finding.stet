@@ -17,7 +17,8 @@ const max_clean_starts = 2
 // at least the amount that she needs.
 pub type Aim = any_gain | full
 
-// The plans of one kind that the searches for this aim find. With `to_beat`, it's a second look.
+// The plans of one kind that the searches for this aim find. With `to_beat`, it's a second look:
+// a narrower search for plans that beat the one that's about to be advised.
 pub fn plans_for(
   bench: Bench,
   latest: Measurement,
